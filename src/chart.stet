@@ -1,0 +1,133 @@
+// The organization chart over time: which departments exist on each day, and what becomes of them.
+pub module
+
+import json { Json }
+import time { Date }
+
+pub type Name = Text where not it.is_empty(), "can't be blank"
+
+pub type Hundredths = Decimal(2)
+pub type Percent = Hundredths where 0 <= it <= 100
+
+// A department with no opening day has always existed. Only a change ends one.
+pub data Department is Json { opened: Date? = none }
+
+// `on` is the first day of the new arrangement, so a department that ends is gone on that day.
+pub type Change = split(Split) | merge(Merge) | close(Close)
+pub Change is Json { tag = :member("type") }
+
+// `from` carries on if it's one of `into`, and ends otherwise.
+pub data Split { on: Date, from: Name, into: Map<Name, Percent> }
+
+// `into` may be one of `from`, and then absorbs the others.
+pub data Merge { on: Date, from: List<Name>, into: Name }
+
+pub data Close { on: Date, department: Name }
+
+// Why a department doesn't exist on some day.
+pub table Absence | message: Str {
+  not_listed      | "isn't among the departments"
+  not_open_yet    | "hasn't opened yet"
+  ended           | "has ended by then"
+}
+
+pub data BadChange { department: Text, on: Date, flaw: Flaw }
+pub type Flaw = absent(Absence) | changed_twice | bad_shares
+
+pub BadChange is Shown {
+  fn text(self) -> Text {
+    reason = match @flaw {
+      :absent(absence) => absence.message
+      :changed_twice => "has more than one change that day"
+      :bad_shares => "is split into shares that don't add up to 100"
+    }
+
+    "the change on {@on} can't be made: {@department} {reason}"
+  }
+}
+
+data Share { department: Text, percent: Percent }
+
+// What a change does to one department. A closure has no successors.
+data Step { on: Date, successors: List<Share> }
+
+data History { opened: Date?, ended: Date? = none, steps: List<Step> = [] }
+
+pub type Chart { histories: Map<Text, History> }
+
+// The changes may come in any order. Those of one day all happen at once, so a successor has to be
+// a department that's still there afterward.
+pub fn Chart.new(departments: Map<Name, Department>, changes: [Change]) -> Chart fails BadChange {
+  var chart = Chart { histories: Map() }
+  for name, department in departments {
+    chart.histories[name] = History { opened: department.opened }
+  }
+
+  for change in changes { chart.record(change) }
+  for _, edit history in chart.histories { history.steps.sort_by(step => step.on) }
+  for name, history in chart.histories { chart.check_steps(name, history) }
+  chart
+}
+
+fn Chart.record(edit self, change: Change) {
+  match change {
+    :split(split) => {
+      if split.into.values().sum(percent => percent.units) != Hundredths(100).units {
+        fail BadChange { department: split.from, on: split.on, flaw: :bad_shares }
+      }
+
+      var successors = split.into.map((department, percent) => Share { department, percent })
+
+      // An odd cent that's tied goes to the earlier share, which mustn't depend on the input's
+      // order.
+      successors.sort_by(share => share.department[..])
+      @add_step(split.from, Step { on: split.on, successors }, ends: not split.into.has(split.from))
+    }
+    :merge(merge) => for name in merge.from {
+      if name == merge.into { continue }
+      successors: List<Share> = [Share { department: merge.into, percent: 100 }]
+      @add_step(name, Step { on: merge.on, successors }, ends: true)
+    }
+    :close(close) => @add_step(close.department, Step { on: close.on, successors: [] }, ends: true)
+  }
+}
+
+fn Chart.add_step(edit self, name: Str, take step: Step, ends: Bool) {
+  edit history = @histories.get(name)
+    else fail BadChange { department: name, on: step.on, flaw: :absent(:not_listed) }
+  if ends and not (history.ended is some(ended) and ended < step.on) { history.ended = step.on }
+  history.steps.push(step)
+}
+
+fn Chart.check_steps(self, name: Str, history: History) {
+  for at, step in history.steps {
+    on = step.on
+    if history.opened is some(opened) and on < opened {
+      fail BadChange { department: name, on, flaw: :absent(:not_open_yet) }
+    }
+
+    if history.ended is some(ended) and ended < on {
+      fail BadChange { department: name, on, flaw: :absent(:ended) }
+    }
+
+    if at > 0 and history.steps[at - 1].on == on {
+      fail BadChange { department: name, on, flaw: :changed_twice }
+    }
+
+    for share in step.successors {
+      if @absence(share.department, on) is some(absence) {
+        fail BadChange { department: share.department, on, flaw: :absent(absence) }
+      }
+    }
+  }
+}
+
+// Returns none if the department exists on that day.
+pub fn Chart.absence(self, department: Str, day: Date) -> Absence? {
+  history = @histories.get(department) else return :not_listed
+  if history.opened is some(opened) and day < opened { return :not_open_yet }
+  if history.ended is some(ended) and ended <= day { return :ended }
+  none
+}
+
+pub fn Chart.exists(self, department: Str, day: Date) -> Bool { @absence(department, day) is none }

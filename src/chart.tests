@@ -1,0 +1,60 @@
+import ./samples { chart_of, close, day, merge, sales_split, split }
+
+test "on the day of a split, the old department is gone and the new ones exist" {
+  chart = chart_of([sales_split()])
+  expect chart.exists("Sales", day("01-31"))
+  expect chart.absence("Sales", day("02-01")) == :ended
+  expect chart.absence("North", day("01-31")) == :not_open_yet
+  expect chart.exists("North", day("02-01"))
+  expect chart.absence("sales", day("01-31")) == :not_listed
+}
+
+test "a department that's among its own successors carries on" {
+  chart = chart_of([
+    split("02-01", "Sales", [("Sales", 70), ("North", 30)]),
+    merge("02-01", ["Legal", "Audit"], "Legal"),
+    close("02-01", "Print"),
+  ])
+  expect chart.exists("Sales", day("12-31")) and chart.exists("Legal", day("12-31"))
+  expect not chart.exists("Audit", day("02-01")) and not chart.exists("Print", day("02-01"))
+}
+
+test "shares have to add up to 100" {
+  expect chart_of([
+    split("02-01", "Sales", [("North", 60), ("South", each(39.99, 40.01))]),
+  ]) fails BadChange { department: "Sales", flaw: :bad_shares, .. }
+  expect chart_of([split("02-01", "Sales", [])]) fails BadChange { flaw: :bad_shares, .. }
+}
+
+test "a department can only change while it exists, and once a day" {
+  expect chart_of([close("02-01", "Nowhere")]) fails BadChange { flaw: :absent(:not_listed), .. }
+  expect chart_of([close("01-31", "North")]) fails BadChange { flaw: :absent(:not_open_yet), .. }
+  expect chart_of([close("03-01", "Sales"), sales_split()]) fails BadChange {
+    flaw: :absent(:ended),
+    ..,
+  }
+
+  expect chart_of([close("02-01", "Sales"), sales_split()]) fails BadChange {
+    flaw: :changed_twice,
+    ..,
+  }
+}
+
+test "a successor has to exist on the day of the change" {
+  expect chart_of([merge("01-31", ["Legal"], "North")]) fails BadChange {
+    department: "North",
+    flaw: :absent(:not_open_yet),
+    ..,
+  }
+
+  expect chart_of([merge("02-01", ["Legal"], "Nowhere")]) fails BadChange {
+    department: "Nowhere",
+    flaw: :absent(:not_listed),
+    ..,
+  }
+
+  expect chart_of([
+    merge("02-01", ["Legal"], "Audit"),
+    merge("02-01", ["Audit"], "Legal"),
+  ]) fails BadChange { flaw: :absent(:ended), .. }
+}

@@ -1,0 +1,31 @@
+// Short ways to write the tests' input. Every date is in 2026, as in "01-31".
+import time { Date }
+import ./chart { Change, Chart, Close, Department, Merge, Name, Percent, Split }
+
+pub fn day(month_and_day: Str) -> Date {
+  Date.read("2026-{month_and_day}") else panic("a test's dates are valid")
+}
+
+pub fn split(on: Str, from: Str, into: [(Str, Percent)]) -> Change {
+  var shares = Map<Name, Percent>()
+  for (name, percent) in into { shares[name] = percent }
+  :split(Split { on: day(on), from, into: shares })
+}
+
+pub fn merge(on: Str, from: [Str], into: Str) -> Change {
+  :merge(Merge { on: day(on), from: from.map(name => Name(name)), into })
+}
+
+pub fn close(on: Str, department: Str) -> Change { :close(Close { on: day(on), department }) }
+
+// North and South open on February 1, and the others have always existed.
+pub fn departments() -> Map<Name, Department> {
+  var listed = Map<Name, Department>()
+  for name in ["Sales", "Legal", "Audit", "Print"] { listed[name] = Department {} }
+  for name in ["North", "South"] { listed[name] = Department { opened: day("02-01") } }
+  listed
+}
+
+pub fn chart_of(changes: [Change]) -> Chart { Chart.new(departments(), changes) }
+
+pub fn sales_split() -> Change { split("02-01", "Sales", [("North", 60), ("South", 40)]) }
