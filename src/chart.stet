@@ -1,8 +1,11 @@
 // The organization chart over time: which departments exist on each day, and what becomes of them.
 pub module
 
+part shares
+
 import json { Json }
 import time { Date }
+import ./money { Money }
 
 pub type Name = Text where not it.is_empty(), "can't be blank"
 

@@ -58,3 +58,34 @@ test "a successor has to exist on the day of the change" {
     merge("02-01", ["Audit"], "Legal"),
   ]) fails BadChange { flaw: :absent(:ended), .. }
 }
+
+fn held(changes: [Change], amount: Money, on: Str) -> List<Text> {
+  holders = chart_of(changes).share_out(Position { department: "Sales" }, amount, day(on))
+  holders.map((department, part) => "{department} {part}").sorted()
+}
+
+test "shares apply from the day of the split" {
+  expect held([sales_split()], 10, "01-31") == ["Sales 10.00"]
+  expect held([sales_split()], 10, "02-01") == ["North 6.00", "South 4.00"]
+}
+
+test "a tied cent goes to the first name, and a refund mirrors its charge" {
+  halves = split("02-01", "Sales", [("South", 50), ("North", 50)])
+  expect held([halves], 0.55, "02-01") == ["North 0.28", "South 0.27"]
+  expect held([halves], -0.55, "02-01") == ["North -0.28", "South -0.27"]
+}
+
+test "an amount follows a chain of changes, and stops at a closure" {
+  changes = [close("04-01", "South"), merge("03-01", ["North", "Audit"], "Legal"), sales_split()]
+  expect held(changes, 10, "02-28") == ["North 6.00", "South 4.00"]
+  expect held(changes, 10, "04-01") == ["Legal 6.00", "South 4.00"]
+}
+
+test "a successor's change only splits what it held before that day" {
+  spin_off = split(each("01-15", "02-01"), "Legal", [("Legal", 50), ("Audit", 50)])
+  expect held([merge("02-01", ["Sales"], "Legal"), spin_off], 10, "03-01") == ["Legal 10.00"]
+
+  later = split("02-02", "Legal", [("Legal", 50), ("Audit", 50)])
+  expect held([merge("02-01", ["Sales"], "Legal"), later], 10, "03-01")
+    == ["Audit 5.00", "Legal 5.00"]
+}

@@ -1,0 +1,72 @@
+// Follows an amount through the chart's changes, by the agreed shares.
+part of chart
+
+// Somebody or something that's in a department, and that the changes after `since` have yet to
+// reach. With no `since`, that's all of them.
+pub data Position { department: Text, since: Date? = none }
+
+// Returns what each department holds of the amount on `day`. A department that has closed keeps
+// what it held, so the caller has to ask which of them exist.
+pub fn Chart.share_out(self, start: Position, amount: Money, day: Date) -> Map<Text, Money> {
+  claim result.values().sum() == amount
+
+  var held = Map<Text, Money>()
+  held[start.department] = amount
+  for on in @change_days(start, day) {
+    invariant held.values().sum() == amount
+
+    // A new map, so that what a department gets today isn't caught by its own change today.
+    var next = Map<Text, Money>()
+    for department, part in held {
+      invariant next.values().sum() + _rest.entry_list().sum(entry => entry.value) == amount
+
+      pass_on(department, part, @successors(department, on), edit next)
+    }
+
+    held = next
+  }
+
+  held
+}
+
+fn pass_on(department: Str, amount: Money, successors: [Share], edit held: Map<Text, Money>) {
+  claim held.values().sum() == (old held).values().sum() + amount
+
+  if successors.is_empty() {
+    held.get_or_insert(department, 0) += amount
+    return
+  }
+
+  parts = amount.split_by_weights(successors.map(share => share.percent.units))
+    else panic("a split's shares add up to 100")
+  for at, part in parts { held.get_or_insert(successors[at].department, 0) += part }
+}
+
+// Returns, in order, the days up to `last` on which a change reaches `start` or its successors.
+pub fn Chart.change_days(self, start: Position, last: Date) -> List<Date> {
+  var reached = Set.of([start.department]), since = start.since, days = List<Date>()
+  loop {
+    next = reached.filter_map(department => @next_step(department, since)?.on).min() else break
+    if next > last { break }
+    for department in reached.keys() {
+      for share in @successors(department, next) { reached.add(share.department) }
+    }
+
+    days.push(next)
+    since = next
+  }
+
+  days
+}
+
+fn Chart.next_step(self, department: Str, since: Date?) -> read Step? {
+  history = try @histories.get(department)
+  history.steps.first_where(step => not (since is some(passed) and step.on <= passed))
+}
+
+// This is empty if the department closes that day, or doesn't change.
+fn Chart.successors(self, department: Str, on: Date) -> [Share] {
+  history = @histories.get(department) else return []
+  step = history.steps.first_where(step => step.on == on) else return []
+  step.successors
+}
