@@ -1,6 +1,7 @@
 // Short ways to write the tests' input. Every date is in 2026, as in "01-31".
 import time { Date }
 import ./chart { Change, Chart, Close, Department, Merge, Name, Percent, Split }
+import ./moves { Move, Moves }
 
 pub fn day(month_and_day: Str) -> Date {
   Date.read("2026-{month_and_day}") else panic("a test's dates are valid")
@@ -29,3 +30,13 @@ pub fn departments() -> Map<Name, Department> {
 pub fn chart_of(changes: [Change]) -> Chart { Chart.new(departments(), changes) }
 
 pub fn sales_split() -> Change { split("02-01", "Sales", [("North", 60), ("South", 40)]) }
+
+// Each row says who moves, on which day, and where to.
+pub fn moves_of(rows: [(Str, Str, Str?)]) -> Moves {
+  var all_moves = Map<Name, List<Move>>()
+  for (mover, on, to) in rows {
+    all_moves.get_or_insert(mover, []).push(Move { on: day(on), to: to.map(name => Name(name)) })
+  }
+
+  all_moves
+}

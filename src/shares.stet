@@ -1,4 +1,4 @@
-// Follows an amount through the chart's changes, by the agreed shares.
+// Follows an amount, a person or a project through the chart's changes.
 part of chart
 
 // Somebody or something that's in a department, and that the changes after `since` have yet to
@@ -40,6 +40,26 @@ fn pass_on(department: Str, amount: Money, successors: [Share], edit held: Map<T
   parts = amount.split_by_weights(successors.map(share => share.percent.units))
     else panic("a split's shares add up to 100")
   for at, part in parts { held.get_or_insert(successors[at].department, 0) += part }
+}
+
+// Follows a person or a project, which can't be divided. It stays with a department that carries
+// on, and goes along to a sole successor. The trail ends just before any other split, or a closure.
+pub fn Chart.follow(self, start: Position, day: Date) -> Position {
+  claim if @exists(start.department, day) { result == start }
+
+  var position = start
+  while not @exists(position.department, day) {
+    step = @next_step(position.department, position.since) else break
+    if step.on > day { break }
+    if not @exists(position.department, step.on) {
+      [successor] = step.successors else break
+      position.department = successor.department
+    }
+
+    position.since = step.on
+  }
+
+  position
 }
 
 // Returns, in order, the days up to `last` on which a change reaches `start` or its successors.

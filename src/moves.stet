@@ -1,0 +1,76 @@
+// Where people and projects are on each day. Both move in the same way.
+pub module
+
+import json { Json }
+import time { Date }
+import ./chart { Absence, Chart, Name, Position }
+
+// From `on`, the person or project is in `to`. None means that they've left, or that it's over.
+pub data Move is Json { on: Date, to: Name? }
+
+// Each person's or project's moves, in any order.
+pub type Moves = Map<Name, List<Move>>
+
+pub data BadMove { mover: Text, on: Date, flaw: Flaw }
+pub type Flaw = absent(Text, Absence) | two_places
+
+pub BadMove is Shown {
+  fn text(self) -> Text {
+    reason = match @flaw {
+      :absent(department, absence) => "{department} {absence.message}"
+      :two_places => "another move that day disagrees"
+    }
+
+    "the move of {@mover} on {@on} can't be made: {reason}"
+  }
+}
+
+pub fn validate(chart: Chart, all_moves: Moves) fails BadMove {
+  for mover, moves in all_moves {
+    var destinations = Map<Date, Name?>()
+    for move in moves {
+      if move.to is some(department) and chart.absence(department, move.on) is some(absence) {
+        fail BadMove { mover, on: move.on, flaw: :absent(department, absence) }
+      }
+
+      if destinations.get_or_insert(move.on, move.to) != move.to {
+        fail BadMove { mover, on: move.on, flaw: :two_places }
+      }
+    }
+  }
+}
+
+// Says that the moves alone put `mover` in `department` on `day`: one of them leads there, and
+// none has overtaken it.
+pub spec fn moved_to(all_moves: Moves, mover: Name?, department: Str, day: Date) -> Bool {
+  name = mover else return false
+  moves = all_moves.get(name) else return false
+  any move in moves {
+    move.on <= day and every other in moves {
+      if move.on <= other.on <= day { other.to is some(to) and to == department }
+    }
+  }
+}
+
+// Returns the last department that `mover` can be traced to by `day`, which may have split or
+// closed since. Returns none for someone who has no move yet, or has left.
+pub fn locate(chart: Chart, all_moves: Moves, mover: Name?, day: Date) -> Position? {
+  claim every department: Text {
+    if moved_to(all_moves, mover, department, day) and chart.exists(department, day) {
+      result is some(position) and position.department == department
+    }
+  }
+
+  moves = try all_moves.get(try mover)
+  latest = try latest_move(moves, day)
+  chart.follow(Position { department: try latest.to, since: latest.on }, day)
+}
+
+fn latest_move(moves: [Move], day: Date) -> Move? {
+  claim (result is none) == moves.all(move => move.on > day)
+  claim if result is some(latest) {
+    moves.has(latest) and latest.on <= day and moves.all(move => not latest.on < move.on <= day)
+  }
+
+  moves.filter(move => move.on <= day).max_by(move => move.on)
+}
