@@ -1,11 +1,16 @@
 // Short ways to write the tests' input. Every date is in 2026, as in "01-31".
-import time { Date }
+import time { Date, YearMonth }
 import ./chart { Change, Chart, Close, Department, Merge, Name, Percent, Split }
+import ./journal { Line }
+import ./money { Money }
 import ./moves { Move, Moves }
+import ./owners { Charge }
 
 pub fn day(month_and_day: Str) -> Date {
   Date.read("2026-{month_and_day}") else panic("a test's dates are valid")
 }
+
+pub fn month(number: Str) -> YearMonth { day("{number}-01").year_month() }
 
 pub fn split(on: Str, from: Str, into: [(Str, Percent)]) -> Change {
   var shares = Map<Name, Percent>()
@@ -39,4 +44,12 @@ pub fn moves_of(rows: [(Str, Str, Str?)]) -> Moves {
   }
 
   all_moves
+}
+
+pub fn charge(id: Str, date: Str, department: Str, amount: Money, sender: Name? = none) -> Charge {
+  Charge { id, date: day(date), department, amount, sender }
+}
+
+pub fn shown(lines: [Line]) -> Text {
+  lines.map(line => "{line.department} {line.amount}").join(", ")
 }

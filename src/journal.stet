@@ -1,0 +1,36 @@
+// Turns a decision about owners into balanced lines, and picks the month to post them in.
+pub module
+
+import json { Json }
+import time { YearMonth }
+import ./money { Money }
+import ./owners { Portions }
+
+// A positive amount adds to the department's costs or budget, and a negative one takes from it.
+pub data Line is Json { department: Text, amount: Money }
+
+// Returns the lines that move each portion from `source` to its owner, or no lines if nothing
+// moves. The first is for `source`. A portion with no owner stays where it is.
+pub fn lines_for(source: Str, portions: Portions) -> List<Line> {
+  claim result.sum(line => line.amount) == 0
+  claim if result.size > 0 { result[0].department == source }
+  claim every at in 1..result.size {
+    portions.get(:department(result[at].department)) == result[at].amount
+  }
+
+  received = portions.filter_map((owner, amount) => match owner {
+    :department(department) if department != source and amount != 0 => Line { department, amount }
+    else => none
+  })
+
+  if received.is_empty() { return [] }
+  [Line { department: source, amount: -received.sum(line => line.amount) }] + received
+}
+
+// Books close in order, so every month before `first_open` is closed, and no later one is.
+pub fn posting_month(month: YearMonth, first_open: YearMonth) -> YearMonth {
+  claim result >= first_open
+  claim result == if month >= first_open { month } else { first_open }
+
+  if month < first_open { first_open } else { month }
+}

@@ -1,0 +1,74 @@
+import ./samples { charge, close, day, departments, month, moves_of, sales_split, shown, split }
+
+fn books_of(changes: List<Change>, charges: List<Charge>) -> Books {
+  staff = moves_of([("ann", "01-01", "Legal")])
+  Books { first_open_month: month("05"), departments: departments(), changes, staff, charges }
+}
+
+fn entries_of(changes: List<Change>, charges: List<Charge>) -> List<Text> {
+  correct(books_of(changes, charges)).entries
+    .map(entry => "{entry.charge} in {entry.posted_in}: {shown(entry.lines)}")
+}
+
+test "a closed month is corrected in the first open one, and an open month in itself" {
+  charges = [
+    charge("april", "04-30", "Sales", 10),
+    charge("may", "05-01", "Sales", 10, "ann"),
+    charge("refund", "06-01", "Sales", -10),
+  ]
+  expect entries_of([sales_split()], charges) == [
+    "april in 2026-05: Sales -10.00, North 6.00, South 4.00",
+    "may in 2026-05: Sales -10.00, Legal 10.00",
+    "refund in 2026-06: Sales 10.00, North -6.00, South -4.00",
+  ]
+}
+
+test "only what moves is in an entry" {
+  spin_off = split("02-01", "Sales", [("Sales", 70), ("North", 30), ("South", 0)])
+  charges = [
+    charge("early", "01-31", "Sales", 10),
+    charge("right", "02-01", "Legal", 10, "ann"),
+    charge("free", "02-01", "Sales", 0),
+    charge("part", "02-01", "Sales", 10),
+  ]
+  expect entries_of([spin_off], charges) == ["part in 2026-05: Sales -3.00, North 3.00"]
+}
+
+test "the part of a charge with no owner is listed, and stays where it was billed" {
+  changes = [sales_split(), close("03-01", "South")]
+  corrections = correct(books_of(changes, [charge("1", "03-01", "Sales", 10)]))
+  expect corrections.entries.map(entry => shown(entry.lines)) == ["Sales -6.00, North 6.00"]
+  expect corrections.unowned_charges == [
+    UnownedCharge {
+      charge: "1",
+      date: day("03-01"),
+      billed_to: "Sales",
+      amount: 4,
+      traced_to: "South",
+      reason: :ended,
+    },
+  ]
+}
+
+test "a repeated charge is refused" {
+  expect entries_of(
+    [],
+    [charge("1", "02-01", "Sales", 1), charge("1", "03-01", "Legal", 2)],
+  ) fails BadBooks.repeated_charge("1")
+}
+
+test "the largest amount is moved exactly, and a cent more is refused" {
+  largest = charge("1", "02-01", "Sales", Money.units(Int.max_value()))
+  expect entries_of([sales_split()], [largest]) == [
+    "1 in 2026-05: Sales -92233720368547758.07, North 55340232221128654.84, "
+      + "South 36893488147419103.23",
+  ]
+  expect entries_of(
+    [],
+    [largest, charge("2", "02-01", "Sales", each(0.01, -0.01))],
+  ) fails BadBooks.charges_too_large
+  expect entries_of(
+    [],
+    [Charge { ..largest, amount: Money.units(Int.min_value()) }],
+  ) fails BadBooks.charges_too_large
+}

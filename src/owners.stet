@@ -1,0 +1,103 @@
+// Decides whose each charge rightfully is.
+pub module
+
+import json { Json }
+import time { Date }
+import ./chart { Absence, Chart, Name, Position }
+import ./money { Money }
+import ./moves { Moves }
+
+// `department` is the one that was billed.
+pub data Charge is Json {
+  id: Name,
+  date: Date,
+  department: Name,
+  amount: Money,
+  sender: Name? = none,
+  project: Name? = none,
+}
+
+pub data Organization { chart: Chart, staff: Moves, projects: Moves }
+
+// `nobody` names the department at which the trail ends, and says why it can't be the owner.
+pub type Owner = department(Text) | nobody(Text, Absence)
+
+// How much of one amount belongs to each owner.
+pub type Portions = Map<Owner, Money>
+
+// What decided a charge's owners.
+pub type Basis = sender | project | shares
+
+pub data Allocation { basis: Basis, portions: Portions }
+
+pub fn allocate(organization: Organization, charge: Charge) -> Allocation {
+  // No cent is lost or made up, and none goes to a department that didn't exist that day.
+  claim result.portions.values().sum() == charge.amount
+  claim every name: Text {
+    if result.portions.has(:department(name)) { organization.chart.exists(name, charge.date) }
+  }
+
+  // A known sender takes the whole charge, whatever its project and the shares say.
+  claim every name: Text {
+    if moves.moved_to(organization.staff, charge.sender, name, charge.date)
+        and organization.chart.exists(name, charge.date) {
+      result.basis == :sender and is_all_for(result.portions, name, charge.amount)
+    }
+  }
+
+  // With no sender, so does a known project.
+  claim every name: Text {
+    if charge.sender is none
+        and moves.moved_to(organization.projects, charge.project, name, charge.date)
+        and organization.chart.exists(name, charge.date) {
+      result.basis == :project and is_all_for(result.portions, name, charge.amount)
+    }
+  }
+
+  chart = organization.chart
+  sender = moves.locate(chart, organization.staff, charge.sender, charge.date)
+  if sender is some(position) and chart.exists(position.department, charge.date) {
+    return all_for(position.department, charge.amount, :sender)
+  }
+
+  project = moves.locate(chart, organization.projects, charge.project, charge.date)
+  if project is some(position) and chart.exists(position.department, charge.date) {
+    return all_for(position.department, charge.amount, :project)
+  }
+
+  // A trail that ends at a split is still better evidence than the department that was billed.
+  start = sender else project else Position { department: charge.department }
+  Allocation { basis: :shares, portions: by_shares(chart, start, charge.amount, charge.date) }
+}
+
+pub spec fn is_all_for(portions: Portions, name: Text, amount: Money) -> Bool {
+  portions.size == 1 and portions.get(:department(name)) == amount
+}
+
+fn all_for(name: Str, amount: Money, basis: Basis) -> Allocation {
+  var portions = Map<Owner, Money>()
+  portions[:department(name)] = amount
+  Allocation { basis, portions }
+}
+
+pub fn by_shares(chart: Chart, start: Position, amount: Money, day: Date) -> Portions {
+  claim result.values().sum() == amount
+  claim every name: Text {
+    if result.has(:department(name)) { chart.exists(name, day) }
+  }
+
+  var portions = Map<Owner, Money>()
+  held = chart.share_out(start, amount, day)
+  for name, part in held {
+    invariant portions.values().sum() + _rest.entry_list().sum(entry => entry.value) == amount
+
+    owner: Owner = match chart.absence(name, day) {
+      none => :department(name)
+      some(absence) => :nobody(name, absence)
+    }
+
+    portions.get_or_insert(owner, 0) += part
+  }
+
+  portions
+}
