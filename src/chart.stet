@@ -134,3 +134,5 @@ pub fn Chart.absence(self, department: Str, day: Date) -> Absence? {
 }
 
 pub fn Chart.exists(self, department: Str, day: Date) -> Bool { @absence(department, day) is none }
+
+pub fn Chart.opening_day(self, department: Str) -> Date? { (try @histories.get(department)).opened }

@@ -22,8 +22,21 @@ pub data Organization { chart: Chart, staff: Moves, projects: Moves }
 // `nobody` names the department at which the trail ends, and says why it can't be the owner.
 pub type Owner = department(Text) | nobody(Text, Absence)
 
+pub fn Owner.sort_key(self) -> (Str, Int) {
+  match self {
+    :department(name) => (name, 0)
+    :nobody(name, absence) => (name, 1 + Int(absence))
+  }
+}
+
 // How much of one amount belongs to each owner.
 pub type Portions = Map<Owner, Money>
+
+pub fn add(edit totals: Portions, more: Portions) {
+  claim totals.values().sum() == (old totals).values().sum() + more.values().sum()
+
+  for owner, amount in more { totals.get_or_insert(owner, 0) += amount }
+}
 
 // What decided a charge's owners.
 pub type Basis = sender | project | shares

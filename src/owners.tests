@@ -1,5 +1,5 @@
 import ./chart { Change }
-import ./samples { chart_of, close, day, merge, moves_of, sales_split }
+import ./samples { chart_of, close, day, merge, moves_of, sales_split, shown_portions }
 
 fn charge(date: Str, department: Str, sender: Name? = none, project: Name? = none) -> Charge {
   Charge { id: "1", date: day(date), department, amount: 10, sender, project }
@@ -19,12 +19,7 @@ fn owners_of(billed: Charge, later_changes: List<Change> = []) -> Text {
   }
 
   allocation = allocate(organization, billed)
-  portions = allocation.portions.map((owner, amount) => match owner {
-    :department(name) => "{name} {amount}"
-    :nobody(name, absence) => "nobody {amount} ({name} {absence.name})"
-  })
-
-  "{allocation.basis.name}: {portions.join(", ")}"
+  "{allocation.basis.name}: {shown_portions(allocation.portions)}"
 }
 
 test "the sender comes first, then the project, then the shares" {

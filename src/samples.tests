@@ -4,7 +4,7 @@ import ./chart { Change, Chart, Close, Department, Merge, Name, Percent, Split }
 import ./journal { Line }
 import ./money { Money }
 import ./moves { Move, Moves }
-import ./owners { Charge }
+import ./owners { Charge, Portions }
 
 pub fn day(month_and_day: Str) -> Date {
   Date.read("2026-{month_and_day}") else panic("a test's dates are valid")
@@ -52,4 +52,13 @@ pub fn charge(id: Str, date: Str, department: Str, amount: Money, sender: Name? 
 
 pub fn shown(lines: [Line]) -> Text {
   lines.map(line => "{line.department} {line.amount}").join(", ")
+}
+
+pub fn shown_portions(portions: Portions) -> Text {
+  parts = portions.map((owner, amount) => match owner {
+    :department(name) => "{name} {amount}"
+    :nobody(name, absence) => "nobody {amount} ({name} {absence.name})"
+  })
+
+  parts.sorted().join(", ")
 }

@@ -1,0 +1,69 @@
+// Decides whose each budget rightfully is. The spent part goes with the costs that it paid for, and
+// the rest by the agreed shares.
+pub module
+
+import json { Json }
+import time { Date, YearMonth }
+import ./chart { Chart, Name, Position }
+import ./money { Money }
+import ./owners { Owner, Portions }
+
+pub type Allowance = Money where it >= 0
+
+// What a department was given to spend on mail in one month.
+pub data Budget is Json { department: Name, month: YearMonth, amount: Allowance }
+
+// `costs` says who owns the charges that were billed to this department in this month.
+pub fn allocate(chart: Chart, budget: Budget, costs: Portions) -> Portions {
+  claim result.values().sum() == budget.amount
+
+  var portions = cover(costs, budget.amount)
+  unspent = budget.amount - portions.values().sum()
+  stretches = stretches_of(chart, budget)
+  parts = unspent.split_by_weights(stretches.map(stretch => stretch.days))
+    else panic("a stretch has at least one day")
+  start = Position { department: budget.department }
+  for at, part in parts {
+    owners.add(edit portions, owners.by_shares(chart, start, part, stretches[at].first))
+  }
+
+  portions
+}
+
+// Gives each owner as much as its costs, or if `available` is too little, a part in proportion to
+// them. An owner whose refunds outweigh its charges needs nothing.
+fn cover(costs: Portions, available: Allowance) -> Portions {
+  // Sorted, so that the order of the charges doesn't decide who gets a tied cent.
+  needs = costs.entry_list().filter(cost => cost.value > 0).sorted_by(cost => cost.key.sort_key())
+  amounts = if needs.sum(need => need.value) <= available {
+    needs.map(need => need.value)
+  } else {
+    available.split_by_weights(needs.map(need => need.value.units))
+      else panic("the needs are positive")
+  }
+
+  var portions = Map<Owner, Money>()
+  for at, amount in amounts { portions.get_or_insert(needs[at].key, 0) += amount }
+  portions
+}
+
+// A run of days on which the same shares apply.
+data Stretch { first: Date, days: Int }
+
+// Cuts the budget's month at each change that reaches its department. If the department opens
+// during the month, its budget is only for the days from then on.
+fn stretches_of(chart: Chart, budget: Budget) -> List<Stretch> {
+  month = budget.month
+  first = match chart.opening_day(budget.department) {
+    some(opened) if opened.year_month() == month => opened
+    else => month.first_day()
+  }
+
+  last = month.last_day()
+  changes = chart.change_days(Position { department: budget.department }, last)
+  starts = [first] + changes.filter(on => on.year_month() == month and on > first)
+  List.filled_by(starts.size, at => {
+    end: Int = if starts.get(at + 1) is some(next) { next.day } else { last.day + 1 }
+    Stretch { first: starts[at], days: end - starts[at].day }
+  })
+}
