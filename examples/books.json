@@ -17,5 +17,9 @@
     {"id": "c2", "date": "2026-02-03", "department": "Print", "amount": 25.00, "project": "expo"},
     {"id": "c3", "date": "2026-03-17", "department": "Sales", "amount": 10.01},
     {"id": "c4", "date": "2026-04-30", "department": "Print", "amount": 7.50}
+  ],
+  "budgets": [
+    {"department": "Sales", "month": "2026-01", "amount": 100.00},
+    {"department": "Print", "month": "2026-02", "amount": 30.00}
   ]
 }

@@ -62,5 +62,48 @@
       "traced_to": "Print",
       "reason": "ended"
     }
+  ],
+  "budget_transfers": [
+    {
+      "month": "2026-01",
+      "posted_in": "2026-05",
+      "lines": [
+        {
+          "department": "Sales",
+          "amount": -100.00
+        },
+        {
+          "department": "South",
+          "amount": 88.00
+        },
+        {
+          "department": "North",
+          "amount": 12.00
+        }
+      ]
+    },
+    {
+      "month": "2026-02",
+      "posted_in": "2026-05",
+      "lines": [
+        {
+          "department": "Print",
+          "amount": -25.00
+        },
+        {
+          "department": "North",
+          "amount": 25.00
+        }
+      ]
+    }
+  ],
+  "unowned_budgets": [
+    {
+      "month": "2026-02",
+      "given_to": "Print",
+      "amount": 5.00,
+      "traced_to": "Print",
+      "reason": "ended"
+    }
   ]
 }

@@ -3,13 +3,14 @@ pub module
 
 import json { Json }
 import time { Date, YearMonth }
+import ./budgets { Budget }
 import ./chart { Absence, Change, Chart, Department, Name }
 import ./journal { Line }
 import ./money { Money }
 import ./moves { Moves }
-import ./owners { Allocation, Basis, Charge, Organization }
+import ./owners { Allocation, Basis, Charge, Organization, Portions }
 
-// `changes` are those that the charges don't reflect yet.
+// `changes` are those that the charges and budgets don't reflect yet.
 pub data Books is Json {
   first_open_month: YearMonth,
   departments: Map<Name, Department>,
@@ -17,6 +18,7 @@ pub data Books is Json {
   staff: Moves = Map(),
   projects: Moves = Map(),
   charges: List<Charge> = [],
+  budgets: List<Budget> = [],
 }
 
 // Corrects one charge. `date` is the charge's, and the first line is for the billed department.
@@ -38,14 +40,33 @@ pub data UnownedCharge is Json {
   reason: Absence,
 }
 
-pub data Corrections is Json { entries: List<Entry>, unowned_charges: List<UnownedCharge> }
+// Moves one month's budget. The first line is for the department that was given it.
+pub data Transfer is Json { month: YearMonth, posted_in: YearMonth, lines: List<Line> }
 
-pub type BadBooks = repeated_charge(Text) | charges_too_large
+// All or part of a budget, which stays with `given_to`.
+pub data UnownedBudget is Json {
+  month: YearMonth,
+  given_to: Text,
+  amount: Money,
+  traced_to: Text,
+  reason: Absence,
+}
+
+// Each list is in the order of the books' charges or budgets.
+pub data Corrections is Json {
+  entries: List<Entry> = [],
+  unowned_charges: List<UnownedCharge> = [],
+  budget_transfers: List<Transfer> = [],
+  unowned_budgets: List<UnownedBudget> = [],
+}
+
+pub type BadBooks = repeated_charge(Text) | repeated_budget(Text, YearMonth) | charges_too_large
 
 pub BadBooks is Shown {
   fn text(self) -> Text {
     match self {
       :repeated_charge(id) => "charge {id} is listed twice"
+      :repeated_budget(department, month) => "{department} has two budgets for {month}"
       :charges_too_large => "the charges add up to more than {Money.units(Int.max_value())}"
     }
   }
@@ -59,17 +80,36 @@ pub fn correct(books: Books) -> Corrections fails BadBooks | chart.BadChange | m
     }
   }
 
+  claim if succeeds {
+    every transfer in result.budget_transfers {
+      transfer.lines.sum(line => line.amount) == 0 and transfer.posted_in >= books.first_open_month
+    }
+  }
+
   organization = organization_of(books)
   validate_charges(books.charges)
 
-  var corrections = Corrections { entries: [], unowned_charges: [] }
+  var corrections = Corrections {}, costs = empty_costs(books.budgets)
   for charge in books.charges {
     allocation = owners.allocate(organization, charge)
     if entry_for(charge, allocation, books.first_open_month) is some(entry) {
       corrections.entries.push(entry)
     }
 
-    corrections.unowned_charges.append(unowned_parts(charge, allocation))
+    corrections.unowned_charges.append(unowned_charges(charge, allocation.portions))
+    if edit costs.get((charge.department, charge.date.year_month())) is some(spent) {
+      owners.add(edit spent, allocation.portions)
+    }
+  }
+
+  for budget in books.budgets {
+    spent = costs[(budget.department, budget.month)]
+    portions = budgets.allocate(organization.chart, budget, spent)
+    if transfer_for(budget, portions, books.first_open_month) is some(transfer) {
+      corrections.budget_transfers.push(transfer)
+    }
+
+    corrections.unowned_budgets.append(unowned_budgets(budget, portions))
   }
 
   corrections
@@ -93,6 +133,21 @@ fn validate_charges(charges: [Charge]) {
   }
 }
 
+// Makes a place, by department and month, to add up who owns the charges against each budget.
+fn empty_costs(all_budgets: [Budget]) -> Map<(Text, YearMonth), Portions> {
+  var costs = Map<(Text, YearMonth), Portions>()
+  for budget in all_budgets {
+    key = (Text(budget.department), budget.month)
+    if costs.has(key) {
+      fail BadBooks.repeated_budget(budget.department, budget.month)
+    }
+
+    costs[key] = Map()
+  }
+
+  costs
+}
+
 fn entry_for(charge: Charge, allocation: Allocation, first_open: YearMonth) -> Entry? {
   lines = journal.lines_for(charge.department, allocation.portions)
   if lines.is_empty() { return none }
@@ -100,12 +155,35 @@ fn entry_for(charge: Charge, allocation: Allocation, first_open: YearMonth) -> E
   Entry { charge: charge.id, date: charge.date, posted_in, basis: allocation.basis, lines }
 }
 
-fn unowned_parts(charge: Charge, allocation: Allocation) -> List<UnownedCharge> {
-  allocation.portions.filter_map((owner, amount) => match owner {
+fn unowned_charges(charge: Charge, portions: Portions) -> List<UnownedCharge> {
+  portions.filter_map((owner, amount) => match owner {
     :nobody(traced_to, reason) if amount != 0 => UnownedCharge {
       charge: charge.id,
       date: charge.date,
       billed_to: charge.department,
+      amount,
+      traced_to,
+      reason,
+    }
+    else => none
+  })
+}
+
+fn transfer_for(budget: Budget, portions: Portions, first_open: YearMonth) -> Transfer? {
+  lines = journal.lines_for(budget.department, portions)
+  if lines.is_empty() { return none }
+  Transfer {
+    month: budget.month,
+    posted_in: journal.posting_month(budget.month, first_open),
+    lines,
+  }
+}
+
+fn unowned_budgets(budget: Budget, portions: Portions) -> List<UnownedBudget> {
+  portions.filter_map((owner, amount) => match owner {
+    :nobody(traced_to, reason) if amount != 0 => UnownedBudget {
+      month: budget.month,
+      given_to: budget.department,
       amount,
       traced_to,
       reason,

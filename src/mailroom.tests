@@ -72,3 +72,52 @@ test "the largest amount is moved exactly, and a cent more is refused" {
     [Charge { ..largest, amount: Money.units(Int.min_value()) }],
   ) fails BadBooks.charges_too_large
 }
+
+fn budget(department: Str, number: Str) -> Budget {
+  Budget { department, month: month(number), amount: 100 }
+}
+
+test "a budget goes with the charges of its own department and month" {
+  charges = [
+    charge("1", "02-01", "Sales", 30, "ann"),
+    charge("2", "02-28", "Sales", 20, "ann"),
+    charge("3", "03-01", "Sales", 7, "ann"),
+    charge("4", "02-10", "Print", 9, "ann"),
+  ]
+  corrections = correct(Books {
+    ..books_of([sales_split()], charges),
+    budgets: [budget("Sales", "01"), budget("Sales", "02"), budget("Sales", "06")],
+  })
+
+  expect corrections.budget_transfers.map(
+    transfer => "{transfer.month} in {transfer.posted_in}: {shown(transfer.lines)}"
+  )
+    == [
+      "2026-02 in 2026-05: Sales -100.00, Legal 50.00, North 30.00, South 20.00",
+      "2026-06 in 2026-06: Sales -100.00, North 60.00, South 40.00",
+    ]
+}
+
+test "what's left of a closed department's budget is listed" {
+  corrections = correct(Books {
+    ..books_of([close("02-01", "Print")], [charge("1", "02-10", "Print", 9, "ann")]),
+    budgets: [budget("Print", "02")],
+  })
+
+  expect corrections.budget_transfers.map(transfer => shown(transfer.lines))
+    == ["Print -9.00, Legal 9.00"]
+  expect corrections.unowned_budgets == [
+    UnownedBudget {
+      month: month("02"),
+      given_to: "Print",
+      amount: 91,
+      traced_to: "Print",
+      reason: :ended,
+    },
+  ]
+}
+
+test "a repeated budget is refused" {
+  books = Books { ..books_of([], []), budgets: [budget("Sales", "02"), budget("Sales", "02")] }
+  expect correct(books) fails BadBooks.repeated_budget("Sales", _)
+}
