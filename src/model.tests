@@ -1,8 +1,11 @@
 // Compares the library with a slow model that lives through the calendar a day at a time. The model
 // reads the books directly, and calls none of the library's code.
 import time { Date }
-import ./chart { Change, Name }
+import ./budgets { Budget }
+import ./chart { Name }
+import ./journal { Line }
 import ./mailroom { Books, Corrections }
+import ./money { Money }
 import ./moves { Moves }
 import ./owners { Charge }
 import ./random_books { books_from, calendar }
@@ -123,4 +126,64 @@ test "the random books reach every kind of outcome" {
   expect entries.any(entry => entry.lines.size > 3)
   unowned = all.flat_map(corrections => corrections.unowned_charges)
   expect Set.of(unowned.map(part => part.reason)).size == 3
+}
+
+// Returns what each department has once the lines are posted on top of `amount` at `source`.
+fn after_posting(source: Str, amount: Money, lines: [Line]) -> Map<Text, Int> {
+  var balances = Map.of_pairs([(Text(source), amount.units)])
+  for line in lines {
+    balances.get_or_insert(line.department, 0) += line.amount.units
+  }
+
+  balances
+}
+
+fn expect_fair_budget(books: Books, corrections: Corrections, budget: Budget) {
+  (source, month) = (budget.department, budget.month)
+  lines = corrections.budget_transfers
+    .filter(transfer => transfer.month == month and transfer.lines[0].department == source)
+    .flat_map(transfer => transfer.lines)
+  var owned = after_posting(source, budget.amount, lines)
+  owned[source] -= corrections.unowned_budgets
+    .filter(part => part.month == month and part.given_to == source)
+    .sum(part => part.amount.units)
+
+  // Once the listed part is set aside, only departments that existed that month have any.
+  days = month.first_day().through(month.last_day())
+  for name, cents in owned {
+    expect cents == 0 or (cents > 0 and days.any(date => existed(books, name, date)))
+  }
+
+  var costs = Map<(Text, Bool), Int>()
+  for charge in books.charges {
+    if charge.department != source or charge.date.year_month() != month { continue }
+    for name, cents in holders(books, charge) {
+      costs.get_or_insert((name, existed(books, name, charge.date)), 0) += cents
+    }
+  }
+
+  if costs.values().sum(cents => max(cents, 0)) > budget.amount.units { return }
+  for (name, is_owner), cents in costs {
+    if is_owner { expect (owned.get(name) else 0) >= cents }
+  }
+}
+
+test "a budget goes only to departments that existed, and covers the costs that it did" (
+  seed: u64,
+) {
+  books = books_from(seed)
+  corrections = mailroom.correct(books)
+  for budget in books.budgets { expect_fair_budget(books, corrections, budget) }
+}
+
+test "the order of the input changes nothing but the order of the output" (seed: u64) {
+  var books = books_from(seed)
+  forward = mailroom.correct(books)
+  books.changes.reverse()
+  books.charges.reverse()
+  for _, edit moves in books.staff { moves.reverse() }
+  backward = mailroom.correct(books)
+  expect backward.entries == forward.entries.reversed()
+  expect backward.budget_transfers == forward.budget_transfers
+  expect backward.unowned_budgets == forward.unowned_budgets
 }
