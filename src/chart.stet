@@ -58,9 +58,37 @@ data History { opened: Date?, ended: Date? = none, steps: List<Step> = [] }
 
 pub type Chart { histories: Map<Text, History> }
 
+// Says, from the input alone, that a department existed on `day`.
+pub spec fn existed(
+  departments: Map<Name, Department>,
+  changes: [Change],
+  name: Text,
+  day: Date,
+) -> Bool {
+  department = departments.get(name) else return false
+  not (department.opened is some(opened) and day < opened)
+    and every change in changes { not has_ended(change, name, day) }
+}
+
+pub spec fn has_ended(change: Change, name: Text, day: Date) -> Bool {
+  match change {
+    :split(split) => split.on <= day and split.from == name and not split.into.has(name)
+    :merge(merge) => merge.on <= day
+      and merge.into != name
+      and any from in merge.from { from == name }
+    :close(close) => close.on <= day and close.department == name
+  }
+}
+
 // The changes may come in any order. Those of one day all happen at once, so a successor has to be
 // a department that's still there afterward.
 pub fn Chart.new(departments: Map<Name, Department>, changes: [Change]) -> Chart fails BadChange {
+  claim if succeeds {
+    every name: Text, day: Date {
+      result.exists(name, day) == existed(departments, changes, name, day)
+    }
+  }
+
   var chart = Chart { histories: Map() }
   for name, department in departments {
     chart.histories[name] = History { opened: department.opened }
@@ -73,6 +101,12 @@ pub fn Chart.new(departments: Map<Name, Department>, changes: [Change]) -> Chart
 }
 
 fn Chart.record(edit self, change: Change) {
+  claim if succeeds {
+    every name: Text, day: Date {
+      @exists(name, day) == ((old self).exists(name, day) and not has_ended(change, name, day))
+    }
+  }
+
   match change {
     :split(split) => {
       if split.into.values().sum(percent => percent.units) != Hundredths(100).units {
@@ -86,10 +120,17 @@ fn Chart.record(edit self, change: Change) {
       successors.sort_by(share => share.department[..])
       @add_step(split.from, Step { on: split.on, successors }, ends: not split.into.has(split.from))
     }
-    :merge(merge) => for name in merge.from {
-      if name == merge.into { continue }
+    :merge(merge) => for at, source in merge.from {
+      invariant every name: Text, day: Date {
+        is_merged = merge.on <= day
+          and merge.into != name
+          and any i in 0..at { merge.from[i] == name }
+        @exists(name, day) == ((old self).exists(name, day) and not is_merged)
+      }
+
+      if source == merge.into { continue }
       successors: List<Share> = [Share { department: merge.into, percent: 100 }]
-      @add_step(name, Step { on: merge.on, successors }, ends: true)
+      @add_step(source, Step { on: merge.on, successors }, ends: true)
     }
     :close(close) => @add_step(close.department, Step { on: close.on, successors: [] }, ends: true)
   }

@@ -72,6 +72,10 @@ pub BadBooks is Shown {
   }
 }
 
+spec fn existed(books: Books, department: Text, day: Date) -> Bool {
+  chart.existed(books.departments, books.changes, department, day)
+}
+
 // Fails with a BadChange, a BadMove or BadBooks if the books contradict themselves.
 pub fn correct(books: Books) -> Corrections fails BadBooks | chart.BadChange | moves.BadMove {
   claim if succeeds {
@@ -83,6 +87,14 @@ pub fn correct(books: Books) -> Corrections fails BadBooks | chart.BadChange | m
   claim if succeeds {
     every transfer in result.budget_transfers {
       transfer.lines.sum(line => line.amount) == 0 and transfer.posted_in >= books.first_open_month
+    }
+  }
+
+  // Apart from the first line, which takes the charge off the billed department, an entry names
+  // only departments that existed on the charge's date.
+  claim if succeeds {
+    every entry in result.entries {
+      every at in 1..entry.lines.size { existed(books, entry.lines[at].department, entry.date) }
     }
   }
 
