@@ -18,6 +18,15 @@ pub fn lines_for(source: Str, portions: Portions) -> List<Line> {
     portions.get(:department(result[at].department)) == result[at].amount
   }
 
+  // No owner is left out.
+  claim every name: Text {
+    if name != source and portions.get(:department(name)) is some(amount) and amount != 0 {
+      result.has(Line { department: name, amount })
+    }
+  }
+
+  claim result.size <= portions.size + 1
+
   received = portions.filter_map((owner, amount) => match owner {
     :department(department) if department != source and amount != 0 => Line { department, amount }
     else => none

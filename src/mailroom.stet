@@ -76,6 +76,21 @@ spec fn existed(books: Books, department: Text, day: Date) -> Bool {
   chart.existed(books.departments, books.changes, department, day)
 }
 
+// Says that the charge's sender was in `department`, and that some other one was billed.
+spec fn belongs_with_sender(books: Books, charge: Charge, department: Text) -> Bool {
+  moves.moved_to(books.staff, charge.sender, department, charge.date)
+    and existed(books, department, charge.date)
+    and department != charge.department
+    and charge.amount != 0
+}
+
+spec fn moves_whole(entry: Entry, charge: Charge, department: Text) -> Bool {
+  entry.charge == charge.id
+    and entry.lines.size == 2
+    and entry.lines[0].department == charge.department
+    and entry.lines[1] == Line { department, amount: charge.amount }
+}
+
 // Fails with a BadChange, a BadMove or BadBooks if the books contradict themselves.
 pub fn correct(books: Books) -> Corrections fails BadBooks | chart.BadChange | moves.BadMove {
   claim if succeeds {
@@ -95,6 +110,17 @@ pub fn correct(books: Books) -> Corrections fails BadBooks | chart.BadChange | m
   claim if succeeds {
     every entry in result.entries {
       every at in 1..entry.lines.size { existed(books, entry.lines[at].department, entry.date) }
+    }
+  }
+
+  // A charge that was billed away from its known sender is moved to them whole.
+  claim if succeeds {
+    every charge in books.charges {
+      every name: Text {
+        if belongs_with_sender(books, charge, name) {
+          any entry in result.entries { moves_whole(entry, charge, name) }
+        }
+      }
     }
   }
 
