@@ -17,6 +17,14 @@ pub data Budget is Json { department: Name, month: YearMonth, amount: Allowance 
 pub fn allocate(chart: Chart, budget: Budget, costs: Portions) -> Portions {
   claim result.values().sum() == budget.amount
 
+  // Only a department that existed that month gets any, unless it owns one of the costs.
+  claim every name: Text {
+    if result.has(:department(name)) {
+      costs.has(:department(name))
+        or any day: Date { day.year_month() == budget.month and chart.exists(name, day) }
+    }
+  }
+
   var portions = cover(costs, budget.amount)
   unspent = budget.amount - portions.values().sum()
   stretches = stretches_of(chart, budget)
@@ -33,6 +41,10 @@ pub fn allocate(chart: Chart, budget: Budget, costs: Portions) -> Portions {
 // Gives each owner as much as its costs, or if `available` is too little, a part in proportion to
 // them. An owner whose refunds outweigh its charges needs nothing.
 fn cover(costs: Portions, available: Allowance) -> Portions {
+  claim every owner: Owner {
+    if result.has(owner) { costs.has(owner) }
+  }
+
   // Sorted, so that the order of the charges doesn't decide who gets a tied cent.
   needs = costs.entry_list().filter(cost => cost.value > 0).sorted_by(cost => cost.key.sort_key())
   amounts = if needs.sum(need => need.value) <= available {
@@ -53,6 +65,8 @@ data Stretch { first: Date, days: Int }
 // Cuts the budget's month at each change that reaches its department. If the department opens
 // during the month, its budget is only for the days from then on.
 fn stretches_of(chart: Chart, budget: Budget) -> List<Stretch> {
+  claim every stretch in result { stretch.first.year_month() == budget.month }
+
   month = budget.month
   first = match chart.opening_day(budget.department) {
     some(opened) if opened.year_month() == month => opened

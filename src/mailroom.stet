@@ -1,6 +1,8 @@
 // The library's entry point. Pass `correct` the books, and post what it returns.
 pub module
 
+part rules
+
 import json { Json }
 import time { Date, YearMonth }
 import ./budgets { Budget }
@@ -72,25 +74,6 @@ pub BadBooks is Shown {
   }
 }
 
-spec fn existed(books: Books, department: Text, day: Date) -> Bool {
-  chart.existed(books.departments, books.changes, department, day)
-}
-
-// Says that the charge's sender was in `department`, and that some other one was billed.
-spec fn belongs_with_sender(books: Books, charge: Charge, department: Text) -> Bool {
-  moves.moved_to(books.staff, charge.sender, department, charge.date)
-    and existed(books, department, charge.date)
-    and department != charge.department
-    and charge.amount != 0
-}
-
-spec fn moves_whole(entry: Entry, charge: Charge, department: Text) -> Bool {
-  entry.charge == charge.id
-    and entry.lines.size == 2
-    and entry.lines[0].department == charge.department
-    and entry.lines[1] == Line { department, amount: charge.amount }
-}
-
 // Fails with a BadChange, a BadMove or BadBooks if the books contradict themselves.
 pub fn correct(books: Books) -> Corrections fails BadBooks | chart.BadChange | moves.BadMove {
   claim if succeeds {
@@ -113,22 +96,27 @@ pub fn correct(books: Books) -> Corrections fails BadBooks | chart.BadChange | m
     }
   }
 
+  // Likewise, a budget goes only to departments that existed during its month.
+  claim if succeeds {
+    every transfer in result.budget_transfers { receivers_existed(books, transfer) }
+  }
+
   // A charge that was billed away from its known sender is moved to them whole.
   claim if succeeds {
-    every charge in books.charges {
-      every name: Text {
-        if belongs_with_sender(books, charge, name) {
-          any entry in result.entries { moves_whole(entry, charge, name) }
-        }
-      }
-    }
+    every charge in books.charges { follows_sender(books, charge, result.entries) }
   }
 
   organization = organization_of(books)
   validate_charges(books.charges)
 
   var corrections = Corrections {}, costs = empty_costs(books.budgets)
-  for charge in books.charges {
+  for done, charge in books.charges {
+    invariant every earlier in books.charges[..done] {
+      follows_sender(books, earlier, corrections.entries)
+    }
+
+    invariant every key, spent in costs { owners_existed(books, spent, key.1) }
+
     allocation = owners.allocate(organization, charge)
     if entry_for(charge, allocation, books.first_open_month) is some(entry) {
       corrections.entries.push(entry)
@@ -141,6 +129,8 @@ pub fn correct(books: Books) -> Corrections fails BadBooks | chart.BadChange | m
   }
 
   for budget in books.budgets {
+    invariant every transfer in corrections.budget_transfers { receivers_existed(books, transfer) }
+
     spent = costs[(budget.department, budget.month)]
     portions = budgets.allocate(organization.chart, budget, spent)
     if transfer_for(budget, portions, books.first_open_month) is some(transfer) {
@@ -173,6 +163,10 @@ fn validate_charges(charges: [Charge]) {
 
 // Makes a place, by department and month, to add up who owns the charges against each budget.
 fn empty_costs(all_budgets: [Budget]) -> Map<(Text, YearMonth), Portions> {
+  claim if succeeds {
+    every _, spent in result { spent.is_empty() }
+  }
+
   var costs = Map<(Text, YearMonth), Portions>()
   for budget in all_budgets {
     key = (Text(budget.department), budget.month)

@@ -34,6 +34,9 @@ pub type Portions = Map<Owner, Money>
 
 pub fn add(edit totals: Portions, more: Portions) {
   claim totals.values().sum() == (old totals).values().sum() + more.values().sum()
+  claim every owner: Owner {
+    totals.has(owner) == ((old totals).has(owner) or more.has(owner))
+  }
 
   for owner, amount in more { totals.get_or_insert(owner, 0) += amount }
 }
