@@ -13,9 +13,20 @@ pub type Allowance = Money where it >= 0
 // What a department was given to spend on mail in one month.
 pub data Budget is Json { department: Name, month: YearMonth, amount: Allowance }
 
+spec fn needed(costs: Portions) -> Money {
+  costs.entry_list().filter(cost => cost.value > 0).sum(cost => cost.value)
+}
+
+spec fn covers(portions: Portions, costs: Portions) -> Bool {
+  every owner, cost in costs {
+    if cost > 0 { (portions.get(owner) else 0) >= cost }
+  }
+}
+
 // `costs` says who owns the charges that were billed to this department in this month.
 pub fn allocate(chart: Chart, budget: Budget, costs: Portions) -> Portions {
   claim result.values().sum() == budget.amount
+  claim every _, part in result { part >= 0 }
 
   // Only a department that existed that month gets any, unless it owns one of the costs.
   claim every name: Text {
@@ -25,6 +36,9 @@ pub fn allocate(chart: Chart, budget: Budget, costs: Portions) -> Portions {
     }
   }
 
+  // If the budget was enough for every owner's costs, each owner gets enough for its own.
+  claim if needed(costs) <= budget.amount { covers(result, costs) }
+
   var portions = cover(costs, budget.amount)
   unspent = budget.amount - portions.values().sum()
   stretches = stretches_of(chart, budget)
@@ -32,6 +46,8 @@ pub fn allocate(chart: Chart, budget: Budget, costs: Portions) -> Portions {
     else panic("a stretch has at least one day")
   start = Position { department: budget.department }
   for at, part in parts {
+    invariant if needed(costs) <= budget.amount { covers(portions, costs) }
+
     owners.add(edit portions, owners.by_shares(chart, start, part, stretches[at].first))
   }
 
@@ -45,8 +61,17 @@ fn cover(costs: Portions, available: Allowance) -> Portions {
     if result.has(owner) { costs.has(owner) }
   }
 
+  claim result.values().sum() <= available
+  claim every _, part in result { part >= 0 }
+  claim if needed(costs) <= available { covers(result, costs) }
+
   // Sorted, so that the order of the charges doesn't decide who gets a tied cent.
   needs = costs.entry_list().filter(cost => cost.value > 0).sorted_by(cost => cost.key.sort_key())
+  prove needs.sum(need => need.value) == needed(costs)
+  prove every owner, cost in costs {
+    if cost > 0 { needs.has(MapEntry { key: owner, value: cost }) }
+  }
+
   amounts = if needs.sum(need => need.value) <= available {
     needs.map(need => need.value)
   } else {
@@ -55,7 +80,13 @@ fn cover(costs: Portions, available: Allowance) -> Portions {
   }
 
   var portions = Map<Owner, Money>()
-  for at, amount in amounts { portions.get_or_insert(needs[at].key, 0) += amount }
+  for at, amount in amounts {
+    invariant every _, part in portions { part >= 0 }
+    invariant every i in 0..at { (portions.get(needs[i].key) else 0) >= amounts[i] }
+
+    portions.get_or_insert(needs[at].key, 0) += amount
+  }
+
   portions
 }
 

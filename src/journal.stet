@@ -4,10 +4,16 @@ pub module
 import json { Json }
 import time { YearMonth }
 import ./money { Money }
-import ./owners { Portions }
+import ./owners { Owner, Portions }
 
 // A positive amount adds to the department's costs or budget, and a negative one takes from it.
 pub data Line is Json { department: Text, amount: Money }
+
+pub spec fn owned_by_others(source: Str, portions: [MapEntry<Owner, Money>]) -> Money {
+  portions
+    .filter(portion => portion.key is :department(name) and name != source)
+    .sum(portion => portion.value)
+}
 
 // Returns the lines that move each portion from `source` to its owner, or no lines if nothing
 // moves. The first is for `source`. A portion with no owner stays where it is.
@@ -27,10 +33,23 @@ pub fn lines_for(source: Str, portions: Portions) -> List<Line> {
 
   claim result.size <= portions.size + 1
 
-  received = portions.filter_map((owner, amount) => match owner {
-    :department(department) if department != source and amount != 0 => Line { department, amount }
-    else => none
-  })
+  // So `source` gives up just the portions that other departments own.
+  claim (result.first()?.amount else 0) == -owned_by_others(source, portions.entry_list())
+
+  entries = portions.entry_list()
+  var received = List<Line>()
+  for at, portion in entries {
+    invariant received.sum(line => line.amount) == owned_by_others(source, entries[..at])
+    invariant every i in 0..at {
+      if entries[i].key is :department(name) and name != source and entries[i].value != 0 {
+        received.has(Line { department: name, amount: entries[i].value })
+      }
+    }
+
+    if portion.key is :department(department) and department != source and portion.value != 0 {
+      received.push(Line { department, amount: portion.value })
+    }
+  }
 
   if received.is_empty() { return [] }
   [Line { department: source, amount: -received.sum(line => line.amount) }] + received

@@ -188,6 +188,8 @@ fn entry_for(charge: Charge, allocation: Allocation, first_open: YearMonth) -> E
 }
 
 fn unowned_charges(charge: Charge, portions: Portions) -> List<UnownedCharge> {
+  claim result.sum(part => part.amount) == owners.unowned_total(portions)
+
   portions.filter_map((owner, amount) => match owner {
     :nobody(traced_to, reason) if amount != 0 => UnownedCharge {
       charge: charge.id,
@@ -212,6 +214,8 @@ fn transfer_for(budget: Budget, portions: Portions, first_open: YearMonth) -> Tr
 }
 
 fn unowned_budgets(budget: Budget, portions: Portions) -> List<UnownedBudget> {
+  claim result.sum(part => part.amount) == owners.unowned_total(portions)
+
   portions.filter_map((owner, amount) => match owner {
     :nobody(traced_to, reason) if amount != 0 => UnownedBudget {
       month: budget.month,

@@ -38,7 +38,17 @@ pub fn add(edit totals: Portions, more: Portions) {
     totals.has(owner) == ((old totals).has(owner) or more.has(owner))
   }
 
+  claim every owner: Owner {
+    (totals.get(owner) else 0) == ((old totals).get(owner) else 0) + (more.get(owner) else 0)
+  }
+
   for owner, amount in more { totals.get_or_insert(owner, 0) += amount }
+}
+
+pub spec fn unowned_total(portions: Portions) -> Money {
+  portions.entry_list()
+    .filter(portion => portion.key is :nobody(_, _))
+    .sum(portion => portion.value)
 }
 
 // What decided a charge's owners.
@@ -49,6 +59,7 @@ pub data Allocation { basis: Basis, portions: Portions }
 pub fn allocate(organization: Organization, charge: Charge) -> Allocation {
   // No cent is lost or made up, and none goes to a department that didn't exist that day.
   claim result.portions.values().sum() == charge.amount
+  claim every _, part in result.portions { money.has_sign_of(part, charge.amount) }
   claim every name: Text {
     if result.portions.has(:department(name)) { organization.chart.exists(name, charge.date) }
   }
@@ -98,6 +109,7 @@ fn all_for(name: Str, amount: Money, basis: Basis) -> Allocation {
 
 pub fn by_shares(chart: Chart, start: Position, amount: Money, day: Date) -> Portions {
   claim result.values().sum() == amount
+  claim every _, part in result { money.has_sign_of(part, amount) }
   claim every name: Text {
     if result.has(:department(name)) { chart.exists(name, day) }
   }

@@ -9,16 +9,19 @@ pub data Position { department: Text, since: Date? = none }
 // what it held, so the caller has to ask which of them exist.
 pub fn Chart.share_out(self, start: Position, amount: Money, day: Date) -> Map<Text, Money> {
   claim result.values().sum() == amount
+  claim every _, part in result { money.has_sign_of(part, amount) }
 
   var held = Map<Text, Money>()
   held[start.department] = amount
   for on in @change_days(start, day) {
     invariant held.values().sum() == amount
+    invariant every _, each_part in held { money.has_sign_of(each_part, amount) }
 
     // A new map, so that what a department gets today isn't caught by its own change today.
     var next = Map<Text, Money>()
     for department, part in held {
       invariant next.values().sum() + _rest.entry_list().sum(entry => entry.value) == amount
+      invariant every _, each_part in next { money.has_sign_of(each_part, amount) }
 
       pass_on(department, part, @successors(department, on), edit next)
     }
@@ -31,6 +34,13 @@ pub fn Chart.share_out(self, start: Position, amount: Money, day: Date) -> Map<T
 
 fn pass_on(department: Str, amount: Money, successors: [Share], edit held: Map<Text, Money>) {
   claim held.values().sum() == (old held).values().sum() + amount
+  claim if amount >= 0 and (old held).values().all(part => part >= 0) {
+    every _, part in held { part >= 0 }
+  }
+
+  claim if amount <= 0 and (old held).values().all(part => part <= 0) {
+    every _, part in held { part <= 0 }
+  }
 
   if successors.is_empty() {
     held.get_or_insert(department, 0) += amount
@@ -39,6 +49,7 @@ fn pass_on(department: Str, amount: Money, successors: [Share], edit held: Map<T
 
   parts = amount.split_by_weights(successors.map(share => share.percent.units))
     else panic("a split's shares add up to 100")
+  prove every part in parts { money.has_sign_of(part, amount) }
   for at, part in parts { held.get_or_insert(successors[at].department, 0) += part }
 }
 
