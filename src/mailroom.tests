@@ -121,3 +121,20 @@ test "a repeated budget is refused" {
   books = Books { ..books_of([], []), budgets: [budget("Sales", "02"), budget("Sales", "02")] }
   expect correct(books) fails BadBooks.repeated_budget("Sales", _)
 }
+
+test "the largest budget, spent to the cent in the last month there is" {
+  (most, last_day) = (Money.units(Int.max_value()), Date.of(9999, 12, 31) else panic("a date"))
+  spent = Charge { ..charge("1", "02-01", "Sales", most, "ann"), date: last_day }
+  corrections = correct(Books {
+    ..books_of([sales_split()], [spent]),
+    budgets: [Budget { department: "Sales", month: last_day.year_month(), amount: most }],
+  })
+
+  [transfer] = corrections.budget_transfers else panic("one budget moves")
+  expect shown(transfer.lines) == "Sales {-most}, Legal {most}"
+  expect transfer.posted_in == last_day.year_month()
+}
+
+test "empty books need no corrections" {
+  expect correct(Books { first_open_month: month("05"), departments: Map() }) == Corrections {}
+}
