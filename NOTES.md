@@ -13,6 +13,9 @@ The spec is a short brief. These are the readings that I chose, for the owner to
    department that inherits the heavy senders would look overspent through no fault of its own.
 4. **Where does a charge with no rightful owner sit?** It stays where it was billed, and is listed.
    The spec names no suspense account, so I made none up.
+5. **What if the mailroom has already started billing by the new map?** I assumed that nothing in
+   the input reflects the changes. That only matters for a spin-off, where the old name lives on: a
+   charge to it is divided even if it was billed after the announcement.
 
 ## Rules that must always hold
 1. Every correcting entry adds up to zero.
@@ -22,4 +25,30 @@ The spec is a short brief. These are the readings that I chose, for the owner to
    month.
 5. No cent is lost or made up. All of a charge or a budget is either given an owner or listed as
    having none.
-6. If a budget covered its costs, whoever takes over a cost gets the budget to cover it.
+6. If a budget covered its costs, whoever takes over a cost gets the budget to cover it. An owner
+   whose refunds outweigh its charges counts as having no costs.
+
+## Other rules
+- A change or a move counts from its own day. The changes of one day happen at once, so a department
+  has at most one, and a successor has to exist afterward.
+- A person or a project with no new move goes along with a merger, and stays put in a spin-off.
+- If its department splits up or closes, it can't be placed. When neither the sender nor the project
+  can be, the shares start from the sender's last department, or else the project's, or else the
+  billed one. So a charge from someone whose department closed has no owner.
+- A sender who has left, or isn't in `staff`, is treated as no sender. The same goes for a project.
+- Each charge is rounded by itself, at each split. Odd cents go to the shares that lost the most,
+  and ties go by name. So a refund mirrors its charge, but many small charges can drift from the
+  agreed percentages by up to a cent each.
+- An open month is corrected in itself. A charge or a part that doesn't move gets no line, and an
+  amount of 0.00 is never listed.
+- An overspent budget is divided in proportion to the costs. Budget that paid for a charge with no
+  owner has no owner either.
+- A change during a month divides the unspent budget by calendar days. A department that opens during
+  a month has that budget for the days from then on.
+- A charge or a budget for an unknown department isn't refused, but listed unless a sender or a
+  project places it. A change or a move that names one is refused, as is a move to a department that
+  doesn't exist that day.
+- These are refused too: a repeated charge id, two budgets for one department and month, two moves
+  on one day that disagree, a negative budget, an unknown JSON field, and charges whose sizes add up
+  to more than 92,233,720,368,547,758.07.
+- Amounts are in one currency. They and percentages have two decimal places. Names match exactly.
