@@ -181,6 +181,8 @@ fn empty_costs(all_budgets: [Budget]) -> Map<(Text, YearMonth), Portions> {
 }
 
 fn entry_for(charge: Charge, allocation: Allocation, first_open: YearMonth) -> Entry? {
+  claim if result is some(entry) { entry.charge == charge.id and entry.date == charge.date }
+
   lines = journal.lines_for(charge.department, allocation.portions)
   if lines.is_empty() { return none }
   posted_in = journal.posting_month(charge.date.year_month(), first_open)
@@ -204,6 +206,8 @@ fn unowned_charges(charge: Charge, portions: Portions) -> List<UnownedCharge> {
 }
 
 fn transfer_for(budget: Budget, portions: Portions, first_open: YearMonth) -> Transfer? {
+  claim if result is some(transfer) { transfer.month == budget.month }
+
   lines = journal.lines_for(budget.department, portions)
   if lines.is_empty() { return none }
   Transfer {
