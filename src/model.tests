@@ -18,7 +18,7 @@ fn fate(books: Books, name: Str, on: Date) -> List<(Text, Int)>? {
       :split(split) => if split.on == on and split.from == name {
         return split.into.map((to, percent) => (Text(to), percent.units)).sorted()
       }
-      :merge(merge) => if merge.on == on and merge.from.any(from => from == name) {
+      :merge(merge) => if merge.on == on and merge.from.has(name) and merge.into != name {
         return [(Text(merge.into), 10_000)]
       }
       :close(close) => if close.on == on and close.department == name { return [] }
@@ -35,14 +35,14 @@ fn ends(books: Books, name: Str, on: Date) -> Bool {
 fn existed(books: Books, name: Str, date: Date) -> Bool {
   department = books.departments.get(name) else return false
   if department.opened is some(opened) and date < opened { return false }
-  not calendar().any(on => on <= date and ends(books, name, on))
+  not calendar.any(on => on <= date and ends(books, name, on))
 }
 
 // Returns the mover's last known department, and the day on which the trail was lost there, if any.
 fn whereabouts(books: Books, all_moves: Moves, mover: Name?, date: Date) -> (Text, Date?)? {
   moves = try all_moves.get(try mover)
   var place: (Text, Date?)? = none
-  for on in calendar().filter(on => on <= date) {
+  for on in calendar.filter(on => on <= date) {
     if place is some((name, none)) and ends(books, name, on) {
       place = if fate(books, name, on) is some([heir]) { (heir.0, none) } else { (name, on) }
     }
@@ -74,7 +74,7 @@ fn holders(books: Books, charge: Charge) -> Map<Text, Int> {
 
   (start, lost_on) = sender else project else (Text(charge.department), none)
   var held = Map.of_pairs([(start, charge.amount.units)])
-  for on in calendar() {
+  for on in calendar {
     if on > charge.date or (lost_on is some(lost) and on < lost) { continue }
     var next = Map<Text, Int>()
     for name, cents in held {
@@ -126,6 +126,19 @@ test "the random books reach every kind of outcome" {
   expect entries.any(entry => entry.lines.size > 3)
   unowned = all.flat_map(corrections => corrections.unowned_charges)
   expect Set.of(unowned.map(part => part.reason)).size == 3
+}
+
+test "the random books have every kind of merger, and changes on the calendar's odd days" {
+  changes = List.filled_by(20, seed => books_from(u64(seed))).flat_map(books => books.changes)
+  merges = changes.filter_map(change => if change is :merge(merge) { merge } else { none })
+  (is_absorber_listed, absorbed) = (each(false, true), each(1, 2, 3))
+  expect merges.any(
+    merge => merge.from.has(merge.into) == is_absorber_listed
+      and merge.from.count(from => from != merge.into) == absorbed
+  )
+  for date in ["2027-12-31", "2028-01-01", "2028-02-29"] {
+    expect merges.any(merge => "{merge.on}" == date)
+  }
 }
 
 // Returns what each department has once the lines are posted on top of `amount` at `source`.

@@ -7,13 +7,19 @@ import ./mailroom { Books }
 import ./money { Money }
 import ./moves { Move, Moves }
 import ./owners { Charge }
-import ./samples { day, month }
 
-const names: List<Name> = ["A", "B", "C", "D", "E", "F"]
+const names: List<Name> = ["A", "B", "C", "D", "E", "F", "G", "H"]
 const movers: List<Name> = ["x", "y", "z"]
 
-pub fn calendar() -> List<Date> {
-  ["01-01", "01-31", "02-01", "02-02", "02-28", "03-01", "03-15", "04-30"].map(text => day(text))
+// The only days on which anything happens. They cross a year's end and a leap day, and February
+// comes twice.
+pub const calendar: List<Date> = dates([
+  "2027-02-01", "2027-02-28", "2027-12-01", "2027-12-31", "2028-01-01", "2028-01-31",
+  "2028-02-01", "2028-02-02", "2028-02-28", "2028-02-29", "2028-03-01", "2028-03-15", "2028-04-30",
+])
+
+fn dates(texts: [Str]) -> List<Date> {
+  texts.map(text => Date.read(text) else panic("a test's dates are valid"))
 }
 
 fn pick<T: Copy>(edit rng: random.Rng, items: [T]) -> T { items[rng.below(items.size)] }
@@ -22,14 +28,47 @@ fn maybe(edit rng: random.Rng, items: [Name]) -> Name? {
   if items.is_empty() or rng.below(3) == 0 { none } else { pick(edit rng, items) }
 }
 
-fn random_change(edit rng: random.Rng, on: Date, from: Name, survivors: [Name]) -> Change {
-  if not survivors.has(from) {
-    if survivors.is_empty() or rng.below(4) == 0 { return :close(Close { on, department: from }) }
-    if rng.below(2) == 0 {
-      return :merge(Merge { on, from: [from], into: pick(edit rng, survivors) })
-    }
+// Each department in `existing` but not in `survivors` ends, and some of the others have a
+// spin-off.
+fn random_changes(
+  edit rng: random.Rng,
+  on: Date,
+  existing: [Name],
+  survivors: [Name],
+) -> List<Change> {
+  var changes = List<Change>(), ending = existing.filter(name => not survivors.has(name))
+  while ending.pop() is some(from) {
+    changes.push(
+      if survivors.is_empty() or rng.below(5) == 0 {
+        :close(Close { on, department: from })
+      } else if rng.below(2) == 0 {
+        others = ending.split_off(rng.below(ending.size + 1))
+        random_merge(edit rng, on, others + [from], survivors)
+      } else {
+        random_split(edit rng, on, from, survivors)
+      }
+    )
   }
 
+  for from in survivors {
+    if rng.below(8) == 0 { changes.push(random_split(edit rng, on, from, survivors)) }
+  }
+
+  changes
+}
+
+fn random_merge(
+  edit rng: random.Rng,
+  on: Date,
+  take from: List<Name>,
+  survivors: [Name],
+) -> Change {
+  into = pick(edit rng, survivors)
+  if rng.below(2) == 0 { from.insert(rng.below(from.size + 1), into) }
+  :merge(Merge { on, from, into })
+}
+
+fn random_split(edit rng: random.Rng, on: Date, from: Name, survivors: [Name]) -> Change {
   var units = Map<Name, Int>(), left = 10_000
   for _ in 0..1 + rng.below(4) {
     share = pick(edit rng, [0, left / 2, rng.below(left + 1)])
@@ -53,23 +92,21 @@ fn add_moves(edit rng: random.Rng, edit all_moves: Moves, on: Date, existing: [N
 
 pub fn books_from(seed: u64) -> Books {
   var rng = random.new(seed)
-  days = calendar()
-  months = ["01", "02", "03", "04"].map(number => month(number))
+  months = Set.of(calendar.map(date => date.year_month())).keys()
   var books = Books { first_open_month: pick(edit rng, months), departments: Map() }
   for name in names {
-    opened: Date? = if rng.below(3) == 0 { pick(edit rng, days) } else { none }
+    opened: Date? = if rng.below(3) == 0 { pick(edit rng, calendar) } else { none }
     books.departments[name] = Department { opened }
   }
 
   var existing = names.filter(name => books.departments[name].opened is none)
-  for on in days {
+  for on in calendar {
     existing += names.filter(name => books.departments[name].opened == on)
-    survivors = existing.filter(_ => rng.below(8) > 0)
-    for name in existing {
-      if survivors.has(name) and rng.below(5) > 0 { continue }
-      books.changes.push(random_change(edit rng, on, name, survivors))
-    }
 
+    // On most days few departments end, and on some many do.
+    odds = pick(edit rng, [3, 30, 30, 30])
+    survivors = existing.filter(_ => rng.below(odds) > 0)
+    books.changes += random_changes(edit rng, on, existing, survivors)
     existing = survivors
     add_moves(edit rng, edit books.staff, on, existing)
     add_moves(edit rng, edit books.projects, on, existing)
@@ -77,10 +114,10 @@ pub fn books_from(seed: u64) -> Books {
 
   rng.shuffle(edit books.changes)
   billed = names + ["unlisted"]
-  for id in 0..30 {
+  for id in 0..60 {
     books.charges.push(Charge {
       id: "{id}",
-      date: pick(edit rng, days),
+      date: pick(edit rng, calendar),
       department: pick(edit rng, billed),
       amount: Money.units(pick(edit rng, [rng.below(5), rng.below(5000), -rng.below(999)])),
       sender: maybe(edit rng, movers),
