@@ -44,7 +44,8 @@ The spec is a short brief. These are the readings that I chose, for the owner to
 - An overspent budget is divided in proportion to the costs. Budget that paid for a charge with no
   owner has no owner either.
 - A change during a month divides the unspent budget by calendar days. A department that opens during
-  a month has that budget for the days from then on.
+  a month has that budget for the days from then on. The part for each run of days between changes is
+  rounded first, with a tied cent going to the earlier run, and then goes by the shares.
 - A charge or a budget for an unknown department isn't refused, but listed unless a sender or a
   project places it. A change or a move that names one is refused, as is a move to a department that
   doesn't exist that day.

@@ -84,6 +84,6 @@ Of the steps that it's made of:
 - That `correct` passes each charge and budget through all of those steps, and matches each budget
   with the right costs.
 - That the percentages, the rounding and the division by days give the right amounts, and that a
-  sender or a project is followed through later mergers. Entries are compared with a slow model on
-  random books. Budgets' exact amounts are only checked in examples.
+  sender or a project is followed through later mergers. Entries and budget transfers are compared
+  to the cent with a slow model, on random books.
 - Which books are refused, that it always finishes without a crash, and the command's JSON.

@@ -2,12 +2,12 @@
 // reads the books directly, and calls none of the library's code.
 import time { Date }
 import ./budgets { Budget }
-import ./chart { Name }
+import ./chart { Absence, Name }
 import ./journal { Line }
 import ./mailroom { Books, Corrections }
 import ./money { Money }
 import ./moves { Moves }
-import ./owners { Charge }
+import ./owners { Basis, Charge }
 import ./random_books { books_from, calendar }
 
 // What the changes of one day turn a department into, in hundredths of a percent and by name.
@@ -32,11 +32,13 @@ fn ends(books: Books, name: Str, on: Date) -> Bool {
   fate(books, name, on) is some(heirs) and heirs.all(heir => heir.0 != name)
 }
 
-fn existed(books: Books, name: Str, date: Date) -> Bool {
-  department = books.departments.get(name) else return false
-  if department.opened is some(opened) and date < opened { return false }
-  not calendar.any(on => on <= date and ends(books, name, on))
+fn absence(books: Books, name: Str, date: Date) -> Absence? {
+  department = books.departments.get(name) else return :not_listed
+  if department.opened is some(opened) and date < opened { return :not_open_yet }
+  if calendar.any(on => on <= date and ends(books, name, on)) { :ended } else { none }
 }
+
+fn existed(books: Books, name: Str, date: Date) -> Bool { absence(books, name, date) is none }
 
 // Returns the mover's last known department, and the day on which the trail was lost there, if any.
 fn whereabouts(books: Books, all_moves: Moves, mover: Name?, date: Date) -> (Text, Date?)? {
@@ -56,31 +58,28 @@ fn whereabouts(books: Books, all_moves: Moves, mover: Name?, date: Date) -> (Tex
 }
 
 // Rounds each part toward zero, and hands the leftover cents to those who lost the most.
-fn divide(cents: Int, heirs: [(Text, Int)], edit held: Map<Text, Int>) {
-  left = cents.abs() - heirs.sum(heir => cents.abs() * heir.1 / 10_000)
-  for rank, (name, share) in heirs.sorted_by(heir => -(cents.abs() * heir.1 % 10_000)) {
-    held.get_or_insert(name, 0) += cents * share / 10_000
-      + if rank < left { cents.sign() } else { 0 }
-  }
+fn divide(cents: Int, weights: [Int]) -> List<Int> {
+  total = weights.sum()
+  var parts = weights.map(weight => cents * weight / total)
+  left = (cents - parts.sum()).abs()
+  ranked = List.filled_by(weights.size, at => (-(cents.abs() * weights[at] % total), at)).sorted()
+  for (_, at) in ranked[..left] { parts[at] += cents.sign() }
+  parts
 }
 
-// Returns the cents that end up with each department, whether or not it exists.
-fn holders(books: Books, charge: Charge) -> Map<Text, Int> {
-  sender = whereabouts(books, books.staff, charge.sender, charge.date)
-  project = whereabouts(books, books.projects, charge.project, charge.date)
-  for place in [sender, project] {
-    if place is some((name, none)) { return Map.of_pairs([(name, charge.amount.units)]) }
-  }
-
-  (start, lost_on) = sender else project else (Text(charge.department), none)
-  var held = Map.of_pairs([(start, charge.amount.units)])
+// Returns the cents that each department holds after the changes from `first` to `last`, whether or
+// not it exists.
+fn by_shares(books: Books, start: Str, cents: Int, first: Date?, last: Date) -> Map<Text, Int> {
+  var held = Map.of_pairs([(Text(start), cents)])
   for on in calendar {
-    if on > charge.date or (lost_on is some(lost) and on < lost) { continue }
+    if on > last or (first is some(earliest) and on < earliest) { continue }
     var next = Map<Text, Int>()
-    for name, cents in held {
-      heirs = fate(books, name, on) else []
-      if heirs.is_empty() { next.get_or_insert(name, 0) += cents }
-      divide(cents, heirs, edit next)
+    for name, own in held {
+      var heirs = fate(books, name, on) else []
+      if heirs.is_empty() { heirs.push((name, 1)) }
+      for at, part in divide(own, heirs.map(heir => heir.1)) {
+        next.get_or_insert(heirs[at].0, 0) += part
+      }
     }
 
     held = next
@@ -89,34 +88,163 @@ fn holders(books: Books, charge: Charge) -> Map<Text, Int> {
   held
 }
 
-fn expect_as_modeled(books: Books, corrections: Corrections, charge: Charge) {
-  var lines = List<(Text, Int)>(), unowned = List<(Text, Int)>()
-  for name, cents in holders(books, charge) {
-    if cents == 0 { continue }
-    if not existed(books, name, charge.date) {
-      unowned.push((name, cents))
-    } else if name != charge.department {
-      lines.push((name, cents))
-    }
+// Returns what decides the charge, and the cents that end up with each department.
+fn holders(books: Books, charge: Charge) -> (Basis, Map<Text, Int>) {
+  cents = charge.amount.units
+  sender = whereabouts(books, books.staff, charge.sender, charge.date)
+  project = whereabouts(books, books.projects, charge.project, charge.date)
+  if sender is some((name, none)) { return (:sender, Map.of_pairs([(name, cents)])) }
+  if project is some((name, none)) { return (:project, Map.of_pairs([(name, cents)])) }
+
+  (start, lost_on) = sender else project else (Text(charge.department), none)
+  (:shares, by_shares(books, start, cents, lost_on, charge.date))
+}
+
+// Cents by department, and by why it can't own them, if it can't.
+type Holdings = Map<(Text, Absence?), Int>
+
+fn add_holders(edit holdings: Holdings, books: Books, held: Map<Text, Int>, date: Date) {
+  for name, cents in held {
+    holdings.get_or_insert((name, absence(books, name, date)), 0) += cents
+  }
+}
+
+// Expects just the lines that move the holdings from `source`, in one posting or none.
+fn expect_posted(postings: [List<Line>], source: Str, holdings: Holdings) {
+  var received = List<(Text, Int)>()
+  for (name, reason), cents in holdings {
+    if reason is none and name != source and cents != 0 { received.push((name, cents)) }
   }
 
-  if not lines.is_empty() { lines.push((charge.department, -lines.sum(line => line.1))) }
+  expect postings.size == min(received.size, 1)
+  for lines in postings {
+    expect lines[0] == Line { department: source, amount: Money.units(-received.sum(to => to.1)) }
+    expect lines[1..].map(line => (line.department, line.amount.units)).sorted()
+      == received.sorted()
+  }
+}
+
+fn expect_listed(parts: [(Text, Absence, Money)], holdings: Holdings) {
+  expect parts.size == holdings.count((holder, cents) => holder.1 is not none and cents != 0)
+  for (name, reason), cents in holdings {
+    if reason is some(why) and cents != 0 { expect parts.has((name, why, Money.units(cents))) }
+  }
+}
+
+fn expect_charge_as_modeled(books: Books, corrections: Corrections, charge: Charge) {
+  (basis, held) = holders(books, charge)
+  var holdings: Holdings = Map()
+  add_holders(edit holdings, books, held, charge.date)
 
   entries = corrections.entries.filter(entry => entry.charge == charge.id)
-  expect entries.size == min(lines.size, 1)
+  expect_posted(entries.map(entry => entry.lines), charge.department, holdings)
   for entry in entries {
-    expect entry.lines.map(line => (line.department, line.amount.units)).sorted() == lines.sorted()
+    expect entry.basis == basis
     expect entry.posted_in == [charge.date.year_month(), books.first_open_month].max()
   }
 
   listed = corrections.unowned_charges.filter(part => part.charge == charge.id)
-  expect listed.map(part => (part.traced_to, part.amount.units)).sorted() == unowned.sorted()
+  expect_listed(listed.map(part => (part.traced_to, part.reason, part.amount)), holdings)
 }
 
 test "every charge is corrected as the model says" (seed: u64) {
   books = books_from(seed)
   corrections = mailroom.correct(books)
-  for charge in books.charges { expect_as_modeled(books, corrections, charge) }
+  for charge in books.charges { expect_charge_as_modeled(books, corrections, charge) }
+}
+
+// Returns who has which costs against the budget, by name and with owners first.
+fn needs_of(books: Books, budget: Budget) -> List<((Text, Absence?), Int)> {
+  var costs: Holdings = Map()
+  for charge in books.charges {
+    if charge.department == budget.department and charge.date.year_month() == budget.month {
+      add_holders(edit costs, books, holders(books, charge).1, charge.date)
+    }
+  }
+
+  costs
+    .filter_map((holder, cents) => if cents > 0 { (holder, cents) } else { none })
+    .sorted_by(((holder, _)) => (holder.0[..], holder.1.map(reason => Int(reason)) else -1))
+}
+
+// Walks through the budget's days. Each run of them begins when a holder of the budget changes.
+fn runs_of(books: Books, budget: Budget) -> List<List<Date>> {
+  var days = budget.month.first_day().through(budget.month.last_day())
+  if books.departments.get(budget.department)?.opened is some(opened) and days.has(opened) {
+    days.retain(date => date >= opened)
+  }
+
+  var runs: List<List<Date>> = [[days[0]]]
+  for at in 1..days.size {
+    has_change = calendar.has(days[at])
+      and by_shares(books, budget.department, 0, none, days[at - 1])
+        .any((name, _) => fate(books, name, days[at]) is not none)
+    if has_change { runs.push([]) }
+    runs[runs.size - 1].push(days[at])
+  }
+
+  runs
+}
+
+fn budget_holdings(books: Books, budget: Budget) -> Holdings {
+  var holdings: Holdings = Map()
+  needs = needs_of(books, budget)
+  spent = min(needs.sum(need => need.1), budget.amount.units)
+  for at, part in divide(spent, needs.map(need => need.1)) { holdings[needs[at].0] = part }
+
+  runs = runs_of(books, budget)
+  for at, part in divide(budget.amount.units - spent, runs.map(days => days.size)) {
+    date = runs[at][0]
+    add_holders(edit holdings, books, by_shares(books, budget.department, part, none, date), date)
+  }
+
+  holdings
+}
+
+fn expect_budget_as_modeled(books: Books, corrections: Corrections, budget: Budget) {
+  (source, month) = (budget.department, budget.month)
+  holdings = budget_holdings(books, budget)
+
+  transfers = corrections.budget_transfers.filter(
+    transfer => transfer.month == month and transfer.lines[0].department == source
+  )
+  expect_posted(transfers.map(transfer => transfer.lines), source, holdings)
+  for transfer in transfers {
+    expect transfer.posted_in == [month, books.first_open_month].max()
+  }
+
+  listed =
+    corrections.unowned_budgets.filter(part => part.month == month and part.given_to == source)
+  expect_listed(listed.map(part => (part.traced_to, part.reason, part.amount)), holdings)
+}
+
+test "every budget is moved as the model says" (seed: u64) {
+  books = books_from(seed)
+  corrections = mailroom.correct(books)
+  for budget in books.budgets { expect_budget_as_modeled(books, corrections, budget) }
+}
+
+test "the random books reach every kind of budget" {
+  var kinds = Set<Text>()
+  for seed in 0..20 {
+    books = books_from(u64(seed))
+    for budget in books.budgets.filter(budget => budget.amount >= 1) {
+      needs = needs_of(books, budget)
+      runs = runs_of(books, budget)
+      if needs.sum(need => need.1) > budget.amount.units {
+        if needs.size > 2 { kinds.add("overspent by several owners") }
+        if needs.any(need => need.0.1 is not none) { kinds.add("overspent with no owner") }
+        continue
+      }
+
+      if needs.size > 1 and runs.size > 1 { kinds.add("partly spent, with a change") }
+      if runs.size > 2 { kinds.add("several changes") }
+      if runs[0][0].day > 1 and runs.size > 1 { kinds.add("opened, and then changed") }
+      if runs.any(days => "{days[0]}" == "2028-02-29") { kinds.add("changed on a leap day") }
+    }
+  }
+
+  expect kinds.size == 6
 }
 
 test "the random books reach every kind of outcome" {
@@ -170,7 +298,7 @@ fn expect_fair_budget(books: Books, corrections: Corrections, budget: Budget) {
   var costs = Map<(Text, Bool), Int>()
   for charge in books.charges {
     if charge.department != source or charge.date.year_month() != month { continue }
-    for name, cents in holders(books, charge) {
+    for name, cents in holders(books, charge).1 {
       costs.get_or_insert((name, existed(books, name, charge.date)), 0) += cents
     }
   }
