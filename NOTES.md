@@ -30,7 +30,8 @@ The spec is a short brief. These are the readings that I chose, for the owner to
 
 ## Other rules
 - A change or a move counts from its own day. The changes of one day happen at once, so a department
-  has at most one, and a successor has to exist afterward.
+  has at most one, and a successor has to exist afterward. Absorbing others doesn't count as a change
+  of the absorbing department, even if the merger lists it among them.
 - A person or a project with no new move goes along with a merger, and stays put in a spin-off.
 - If its department splits up or closes, it can't be placed. When neither the sender nor the project
   can be, the shares start from the sender's last department, or else the project's, or else the

@@ -97,6 +97,12 @@ pub fn Chart.new(departments: Map<Name, Department>, changes: [Change]) -> Chart
   for change in changes { chart.record(change) }
   for _, edit history in chart.histories { history.steps.sort_by(step => step.on) }
   for name, history in chart.histories { chart.check_steps(name, history) }
+
+  // A merger that absorbs nobody has left no step to check.
+  for change in changes {
+    if change is :merge(merge) { chart.check_successor(merge.into, merge.on) }
+  }
+
   chart
 }
 
@@ -158,11 +164,13 @@ fn Chart.check_steps(self, name: Str, history: History) {
       fail BadChange { department: name, on, flaw: :changed_twice }
     }
 
-    for share in step.successors {
-      if @absence(share.department, on) is some(absence) {
-        fail BadChange { department: share.department, on, flaw: :absent(absence) }
-      }
-    }
+    for share in step.successors { @check_successor(share.department, on) }
+  }
+}
+
+fn Chart.check_successor(self, department: Str, on: Date) {
+  if @absence(department, on) is some(absence) {
+    fail BadChange { department, on, flaw: :absent(absence) }
   }
 }
 

@@ -59,6 +59,27 @@ test "a successor has to exist on the day of the change" {
   ]) fails BadChange { flaw: :absent(:ended), .. }
 }
 
+test "so does that of a merger which absorbs nobody" {
+  expect chart_of([merge("01-31", ["Nowhere"], "Nowhere")]) fails BadChange {
+    flaw: :absent(:not_listed),
+    ..,
+  }
+
+  expect chart_of([merge("01-31", [], "North")]) fails BadChange {
+    flaw: :absent(:not_open_yet),
+    ..,
+  }
+}
+
+test "absorbing others isn't a change of the absorbing department, even if it's listed" {
+  changes = [
+    merge("02-01", ["Legal", "Sales"], "Legal"),
+    merge("02-01", ["Print", "Legal"], "Legal"),
+    split("02-01", "Legal", [("Legal", 50), ("Audit", 50)]),
+  ]
+  expect held(changes, 10, "02-01") == ["Legal 10.00"]
+}
+
 fn held(changes: [Change], amount: Money, on: Str) -> List<Text> {
   holders = chart_of(changes).share_out(Position { department: "Sales" }, amount, day(on))
   holders.map((department, part) => "{department} {part}").sorted()

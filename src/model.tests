@@ -8,7 +8,7 @@ import ./mailroom { Books, Corrections }
 import ./money { Money }
 import ./moves { Moves }
 import ./owners { Basis, Charge }
-import ./random_books { books_from, calendar }
+import ./random_books { books_from, calendar, meddled_books_from }
 
 // What the changes of one day turn a department into, in hundredths of a percent and by name.
 // Returns none if they leave it alone.
@@ -327,4 +327,57 @@ test "the order of the input changes nothing but the order of the output" (seed:
   expect backward.entries == forward.entries.reversed()
   expect backward.budget_transfers == forward.budget_transfers
   expect backward.unowned_budgets == forward.unowned_budgets
+}
+
+fn are_changes_valid(books: Books) -> Bool {
+  var changed = List<(Name, Date)>(), successors = List<(Name, Date)>()
+  for change in books.changes {
+    match change {
+      :split(split) => {
+        changed.push((split.from, split.on))
+        successors += split.into.map((to, _) => (to, split.on))
+      }
+      :merge(merge) => {
+        changed += merge.from.filter(from => from != merge.into).map(from => (from, merge.on))
+        successors.push((merge.into, merge.on))
+      }
+      :close(close) => changed.push((close.department, close.on))
+    }
+  }
+
+  for (name, on) in changed {
+    if absence(books, name, on) is some(:not_listed | :not_open_yet) { return false }
+    if calendar.any(earlier => earlier < on and ends(books, name, earlier)) { return false }
+  }
+
+  Set.of(changed).size == changed.size and successors.all(((name, on)) => existed(books, name, on))
+}
+
+fn are_moves_valid(books: Books, all_moves: Moves) -> Bool {
+  all_moves.all((_, moves) => moves.all(move => {
+    if move.to is some(to) and not existed(books, to, move.on) { return false }
+    moves.all(other => other.on != move.on or other.to == move.to)
+  }))
+}
+
+// This leaves out the two refusals that no random books earn: bad shares, and too large a total.
+fn is_valid(books: Books) -> Bool {
+  are_changes_valid(books)
+    and are_moves_valid(books, books.staff)
+    and are_moves_valid(books, books.projects)
+    and Set.of(books.charges.map(charge => charge.id)).size == books.charges.size
+    and Set.of(books.budgets.map(budget => (budget.department, budget.month))).size
+      == books.budgets.size
+}
+
+test "books are refused just if they contradict themselves" (seed: u64) {
+  books = meddled_books_from(seed)
+  corrections = mailroom.correct(books) catch _ {
+    expect not is_valid(books)
+    return
+  }
+
+  expect is_valid(books)
+  for charge in books.charges { expect_charge_as_modeled(books, corrections, charge) }
+  for budget in books.budgets { expect_budget_as_modeled(books, corrections, budget) }
 }

@@ -135,3 +135,31 @@ pub fn books_from(seed: u64) -> Books {
 
   books
 }
+
+// Adds one thing with no regard for the rest, so the books may or may not still be valid.
+pub fn meddled_books_from(seed: u64) -> Books {
+  var books = books_from(seed), rng = random.new(~seed)
+  on = pick(edit rng, calendar)
+  all_names = names + ["unlisted"]
+  (name, other) = (pick(edit rng, all_names), pick(edit rng, all_names))
+  match rng.below(7) {
+    0 => books.changes.push(:close(Close { on, department: name }))
+    1 => books.changes.push(random_split(edit rng, on, name, [other, pick(edit rng, all_names)]))
+    2 => {
+      from = List.filled_by(rng.below(3), _ => pick(edit rng, all_names))
+      books.changes.push(random_merge(edit rng, on, from, [name]))
+    }
+    3 => add_moves(edit rng, edit books.staff, on, [name])
+    4 => add_moves(edit rng, edit books.projects, on, [name])
+    5 => books.charges.push(Charge {
+      id: "{rng.below(120)}",
+      date: on,
+      department: name,
+      amount: 1,
+    })
+    else => books.budgets.push(Budget { department: name, month: on.year_month(), amount: 1 })
+  }
+
+  rng.shuffle(edit books.changes)
+  books
+}
