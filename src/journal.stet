@@ -15,11 +15,16 @@ pub spec fn owned_by_others(source: Str, portions: [MapEntry<Owner, Money>]) -> 
     .sum(portion => portion.value)
 }
 
+// How much the lines add to a department.
+pub spec fn net(lines: [Line], name: Text) -> Money {
+  lines.filter(line => line.department == name).sum(line => line.amount)
+}
+
 // Returns the lines that move each portion from `source` to its owner, or no lines if nothing
 // moves. The first is for `source`. A portion with no owner stays where it is.
 pub fn lines_for(source: Str, portions: Portions) -> List<Line> {
   claim result.sum(line => line.amount) == 0
-  claim if result.size > 0 { result[0].department == source }
+  claim if result.size > 0 { result.size >= 2 and result[0].department == source }
   claim every at in 1..result.size {
     portions.get(:department(result[at].department)) == result[at].amount
   }
@@ -36,10 +41,33 @@ pub fn lines_for(source: Str, portions: Portions) -> List<Line> {
   // So `source` gives up just the portions that other departments own.
   claim (result.first()?.amount else 0) == -owned_by_others(source, portions.entry_list())
 
+  // Posting them leaves each department with just its own portion, and `source` with the unowned
+  // ones besides.
+  claim every name: Text {
+    if name != source {
+      net(result, name) == owners.portion_of(portions, :department(name))
+    }
+  }
+
+  claim portions.values().sum() + net(result, source)
+    == owners.portion_of(portions, :department(source)) + owners.unowned_total(portions)
+
   entries = portions.entry_list()
   var received = List<Line>()
   for at, portion in entries {
     invariant received.sum(line => line.amount) == owned_by_others(source, entries[..at])
+    invariant every line in received { portions.get(:department(line.department)) == line.amount }
+    invariant net(received, source) == 0
+    invariant every name: Text {
+      if name != source {
+        net(received, name) == owners.sum_for(entries[..at], :department(name))
+      }
+    }
+
+    invariant entries[..at].sum(entry => entry.value)
+      == owned_by_others(source, entries[..at])
+        + owners.sum_for(entries[..at], :department(source))
+        + entries[..at].filter(entry => entry.key is :nobody(_, _)).sum(entry => entry.value)
     invariant every i in 0..at {
       if entries[i].key is :department(name) and name != source and entries[i].value != 0 {
         received.has(Line { department: name, amount: entries[i].value })
@@ -51,8 +79,26 @@ pub fn lines_for(source: Str, portions: Portions) -> List<Line> {
     }
   }
 
+  prove every name: Text {
+    owners.sum_for(entries, :department(name)) == owners.portion_of(portions, :department(name))
+  } by {
+    owners.sum_is_portion(portions, :department(name))
+  }
+
+  prove entries.sum(entry => entry.value) == portions.values().sum()
+  prove portions.values().sum()
+    == received.sum(line => line.amount)
+      + owners.portion_of(portions, :department(source))
+      + owners.unowned_total(portions)
+
   if received.is_empty() { return [] }
-  [Line { department: source, amount: -received.sum(line => line.amount) }] + received
+  given_up = Line { department: source, amount: -received.sum(line => line.amount) }
+  prove every name: Text {
+    net([given_up] + received, name)
+      == net(received, name) + if name == source { given_up.amount } else { 0 }
+  }
+
+  [given_up] + received
 }
 
 // Books close in order, so every month before `first_open` is closed, and no later one is.

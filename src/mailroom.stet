@@ -106,6 +106,15 @@ pub fn correct(books: Books) -> Corrections fails BadBooks | chart.BadChange | m
     every charge in books.charges { follows_sender(books, charge, result.entries) }
   }
 
+  // Each charge is corrected at most once, and all of it ends up either with departments that
+  // existed or listed as having no owner.
+  claim if succeeds {
+    every charge in books.charges { is_settled(books, charge, charge_outcome(result, charge.id)) }
+  }
+
+  // Nothing is posted or listed for a charge that wasn't given.
+  claim if succeeds { is_only_about_charges(result, books.charges) }
+
   organization = organization_of(books)
   validate_charges(books.charges)
 
@@ -115,14 +124,17 @@ pub fn correct(books: Books) -> Corrections fails BadBooks | chart.BadChange | m
       follows_sender(books, earlier, corrections.entries)
     }
 
+    invariant every earlier in books.charges[..done] {
+      is_settled(books, earlier, charge_outcome(corrections, earlier.id))
+    }
+
+    invariant is_only_about_charges(corrections, books.charges[..done])
     invariant every key, spent in costs { owners_existed(books, spent, key.1) }
 
     allocation = owners.allocate(organization, charge)
-    if entry_for(charge, allocation, books.first_open_month) is some(entry) {
-      corrections.entries.push(entry)
-    }
-
-    corrections.unowned_charges.append(unowned_charges(charge, allocation.portions))
+    prove charge_outcome(corrections, charge.id).is_empty()
+    corrections.add_charge(charge, allocation, books.first_open_month)
+    prove is_settled(books, charge, charge_outcome(corrections, charge.id))
     if edit costs.get((charge.department, charge.date.year_month())) is some(spent) {
       owners.add(edit spent, allocation.portions)
     }
@@ -152,6 +164,12 @@ fn organization_of(books: Books) -> Organization {
 
 // A repeated charge would be corrected twice. The test of size means that no later sum overflows.
 fn validate_charges(charges: [Charge]) {
+  claim if succeeds {
+    every j in 0..charges.size {
+      every i in 0..j { charges[i].id != charges[j].id }
+    }
+  }
+
   var ids = Set<Text>(), size: i128 = 0
   for charge in charges {
     if ids.has(charge.id) { fail BadBooks.repeated_charge(charge.id) }
@@ -180,6 +198,40 @@ fn empty_costs(all_budgets: [Budget]) -> Map<(Text, YearMonth), Portions> {
   costs
 }
 
+fn Corrections.add_charge(
+  edit self,
+  charge: Charge,
+  allocation: Allocation,
+  first_open: YearMonth,
+) {
+  claim if charge_outcome(old self, charge.id).is_empty()
+      and allocation.portions.values().sum() == charge.amount {
+    carries_out(charge_outcome(self, charge.id), charge, allocation.portions, first_open)
+  }
+
+  claim every id: Text {
+    id == charge.id or charge_outcome(self, id) == charge_outcome(old self, id)
+  }
+
+  spec was_empty = charge_outcome(self, charge.id).is_empty()
+  correction = entry_for(charge, allocation, first_open)
+  if correction is some(entry) { @entries.push(entry) }
+  unowned = unowned_charges(charge, allocation.portions)
+  spec listed = unowned
+  @unowned_charges.append(unowned)
+
+  spec outcome = charge_outcome(self, charge.id)
+  prove if was_empty { outcome.unowned == listed }
+  prove if was_empty and correction is some(entry) { outcome.entries == [entry] }
+  prove if was_empty and correction is none { outcome.entries.size == 0 }
+  prove if was_empty { outcome.is_for(charge, first_open) }
+  prove every name: Text {
+    if was_empty and allocation.portions.values().sum() == charge.amount {
+      outcome.left_with(charge, name) == owners.portion_of(allocation.portions, :department(name))
+    }
+  }
+}
+
 fn entry_for(charge: Charge, allocation: Allocation, first_open: YearMonth) -> Entry? {
   claim if result is some(entry) { entry.charge == charge.id and entry.date == charge.date }
 
@@ -191,6 +243,13 @@ fn entry_for(charge: Charge, allocation: Allocation, first_open: YearMonth) -> E
 
 fn unowned_charges(charge: Charge, portions: Portions) -> List<UnownedCharge> {
   claim result.sum(part => part.amount) == owners.unowned_total(portions)
+  claim every part in result {
+    part.charge == charge.id
+      and part.date == charge.date
+      and part.billed_to == charge.department
+      and part.amount != 0
+      and portions.get(:nobody(part.traced_to, part.reason)) == part.amount
+  }
 
   portions.filter_map((owner, amount) => match owner {
     :nobody(traced_to, reason) if amount != 0 => UnownedCharge {

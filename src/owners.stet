@@ -32,6 +32,23 @@ pub fn Owner.sort_key(self) -> (Str, Int) {
 // How much of one amount belongs to each owner.
 pub type Portions = Map<Owner, Money>
 
+pub spec fn portion_of(portions: Portions, owner: Owner) -> Money { portions.get(owner) else 0 }
+
+// The same, added up from some of the entries.
+pub spec fn sum_for(entries: [MapEntry<Owner, Money>], owner: Owner) -> Money {
+  entries.filter(entry => entry.key == owner).sum(entry => entry.value)
+}
+
+pub proof fn sum_is_portion(portions: Portions, owner: Owner) {
+  claim sum_for(portions.entry_list(), owner) == portion_of(portions, owner)
+
+  entries = portions.entry_list()
+  prove every n in 0..=entries.size {
+    sum_for(entries[..n], owner)
+      == if any i in 0..n { entries[i].key == owner } { portion_of(portions, owner) } else { 0 }
+  }
+}
+
 pub fn add(edit totals: Portions, more: Portions) {
   claim totals.values().sum() == (old totals).values().sum() + more.values().sum()
   claim every owner: Owner {
@@ -62,6 +79,12 @@ pub fn allocate(organization: Organization, charge: Charge) -> Allocation {
   claim every _, part in result.portions { money.has_sign_of(part, charge.amount) }
   claim every name: Text {
     if result.portions.has(:department(name)) { organization.chart.exists(name, charge.date) }
+  }
+
+  claim every name: Text, absence: Absence {
+    if result.portions.has(:nobody(name, absence)) {
+      not organization.chart.exists(name, charge.date)
+    }
   }
 
   // A known sender takes the whole charge, whatever its project and the shares say.
@@ -112,6 +135,10 @@ pub fn by_shares(chart: Chart, start: Position, amount: Money, day: Date) -> Por
   claim every _, part in result { money.has_sign_of(part, amount) }
   claim every name: Text {
     if result.has(:department(name)) { chart.exists(name, day) }
+  }
+
+  claim every name: Text, absence: Absence {
+    if result.has(:nobody(name, absence)) { not chart.exists(name, day) }
   }
 
   var portions = Map<Owner, Money>()

@@ -45,3 +45,73 @@ spec fn moves_whole(entry: Entry, charge: Charge, department: Text) -> Bool {
     and entry.lines[0].department == charge.department
     and entry.lines[1] == Line { department, amount: charge.amount }
 }
+
+// All that the corrections say about one charge.
+spec data ChargeOutcome { entries: List<Entry>, unowned: List<UnownedCharge> }
+
+spec fn charge_outcome(corrections: Corrections, id: Text) -> ChargeOutcome {
+  ChargeOutcome {
+    entries: corrections.entries.filter(entry => entry.charge == id),
+    unowned: corrections.unowned_charges.filter(part => part.charge == id),
+  }
+}
+
+spec fn ChargeOutcome.is_empty(self) -> Bool { @entries.size == 0 and @unowned.size == 0 }
+
+// How much of the charge a department has, once the entries are posted and the listed parts are set
+// aside. As an entry adds up to zero, these and the listed parts add up to the charge.
+spec fn ChargeOutcome.left_with(self, charge: Charge, name: Text) -> Money {
+  posted = @entries.sum(entry => journal.net(entry.lines, name))
+  if name != charge.department { return posted }
+  charge.amount + posted - @unowned.sum(part => part.amount)
+}
+
+// Says that there's at most one entry, and that the dates and the billed department are the
+// charge's.
+spec fn ChargeOutcome.is_for(self, charge: Charge, first_open: YearMonth) -> Bool {
+  month = charge.date.year_month()
+  @entries.size <= 1
+    and @entries.all(
+      entry => entry.date == charge.date
+        and entry.posted_in == (if month < first_open { first_open } else { month })
+        and entry.lines.size >= 2
+        and entry.lines[0].department == charge.department
+    )
+    and @unowned.all(part => part.date == charge.date and part.billed_to == charge.department)
+}
+
+spec fn is_settled(books: Books, charge: Charge, outcome: ChargeOutcome) -> Bool {
+  opaque
+
+  has_owners = every name: Text {
+    part = outcome.left_with(charge, name)
+    part == 0 or (money.has_sign_of(part, charge.amount) and existed(books, name, charge.date))
+  }
+
+  outcome.is_for(charge, books.first_open_month) and has_owners and every part in outcome.unowned {
+    part.amount != 0
+      and money.has_sign_of(part.amount, charge.amount)
+      and not existed(books, part.traced_to, charge.date)
+  }
+}
+
+spec fn is_only_about_charges(corrections: Corrections, charges: [Charge]) -> Bool {
+  corrections.entries.all(entry => charges.any(charge => charge.id == entry.charge))
+    and corrections.unowned_charges.all(part => charges.any(charge => charge.id == part.charge))
+}
+
+// Says that the outcome gives each owner just its portion.
+spec fn carries_out(
+  outcome: ChargeOutcome,
+  charge: Charge,
+  portions: Portions,
+  first_open: YearMonth,
+) -> Bool {
+  has_owners = every name: Text {
+    outcome.left_with(charge, name) == owners.portion_of(portions, :department(name))
+  }
+
+  outcome.is_for(charge, first_open) and has_owners and every part in outcome.unowned {
+    part.amount != 0 and portions.get(:nobody(part.traced_to, part.reason)) == part.amount
+  }
+}
