@@ -4,7 +4,7 @@ pub module
 
 import json { Json }
 import time { Date, YearMonth }
-import ./chart { Chart, Name, Position }
+import ./chart { Absence, Chart, Name, Position }
 import ./money { Money }
 import ./owners { Owner, Portions }
 
@@ -33,6 +33,14 @@ pub fn allocate(chart: Chart, budget: Budget, costs: Portions) -> Portions {
     if result.has(:department(name)) {
       costs.has(:department(name))
         or any day: Date { day.year_month() == budget.month and chart.exists(name, day) }
+    }
+  }
+
+  claim every name: Text, absence: Absence {
+    if result.has(:nobody(name, absence)) {
+      costs.has(:nobody(name, absence)) or any day: Date {
+        day.year_month() == budget.month and not chart.exists(name, day)
+      }
     }
   }
 

@@ -115,6 +115,15 @@ pub fn correct(books: Books) -> Corrections fails BadBooks | chart.BadChange | m
   // Nothing is posted or listed for a charge that wasn't given.
   claim if succeeds { is_only_about_charges(result, books.charges) }
 
+  // The same two rules hold of the budgets.
+  claim if succeeds {
+    every budget in books.budgets {
+      is_placed(books, budget, budget_outcome(result, budget.department, budget.month))
+    }
+  }
+
+  claim if succeeds { is_only_about_budgets(result, books.budgets) }
+
   organization = organization_of(books)
   validate_charges(books.charges)
 
@@ -129,7 +138,7 @@ pub fn correct(books: Books) -> Corrections fails BadBooks | chart.BadChange | m
     }
 
     invariant is_only_about_charges(corrections, books.charges[..done])
-    invariant every key, spent in costs { owners_existed(books, spent, key.1) }
+    invariant every key, spent in costs { fits_month(books, spent, key.1) }
 
     allocation = owners.allocate(organization, charge)
     prove charge_outcome(corrections, charge.id).is_empty()
@@ -140,16 +149,19 @@ pub fn correct(books: Books) -> Corrections fails BadBooks | chart.BadChange | m
     }
   }
 
-  for budget in books.budgets {
+  for done, budget in books.budgets {
+    invariant every earlier in books.budgets[..done] {
+      is_placed(books, earlier, budget_outcome(corrections, earlier.department, earlier.month))
+    }
+
+    invariant is_only_about_budgets(corrections, books.budgets[..done])
     invariant every transfer in corrections.budget_transfers { receivers_existed(books, transfer) }
 
     spent = costs[(budget.department, budget.month)]
     portions = budgets.allocate(organization.chart, budget, spent)
-    if transfer_for(budget, portions, books.first_open_month) is some(transfer) {
-      corrections.budget_transfers.push(transfer)
-    }
-
-    corrections.unowned_budgets.append(unowned_budgets(budget, portions))
+    prove budget_outcome(corrections, budget.department, budget.month).is_empty()
+    corrections.add_budget(budget, portions, books.first_open_month)
+    prove is_placed(books, budget, budget_outcome(corrections, budget.department, budget.month))
   }
 
   corrections
@@ -185,6 +197,15 @@ fn empty_costs(all_budgets: [Budget]) -> Map<(Text, YearMonth), Portions> {
     every _, spent in result { spent.is_empty() }
   }
 
+  claim if succeeds {
+    every j in 0..all_budgets.size {
+      every i in 0..j {
+        all_budgets[i].department != all_budgets[j].department
+          or all_budgets[i].month != all_budgets[j].month
+      }
+    }
+  }
+
   var costs = Map<(Text, YearMonth), Portions>()
   for budget in all_budgets {
     key = (Text(budget.department), budget.month)
@@ -206,7 +227,7 @@ fn Corrections.add_charge(
 ) {
   claim if charge_outcome(old self, charge.id).is_empty()
       and allocation.portions.values().sum() == charge.amount {
-    carries_out(charge_outcome(self, charge.id), charge, allocation.portions, first_open)
+    charge_outcome(self, charge.id).carries_out(charge, allocation.portions, first_open)
   }
 
   claim every id: Text {
@@ -264,6 +285,36 @@ fn unowned_charges(charge: Charge, portions: Portions) -> List<UnownedCharge> {
   })
 }
 
+fn Corrections.add_budget(edit self, budget: Budget, portions: Portions, first_open: YearMonth) {
+  claim if budget_outcome(old self, budget.department, budget.month).is_empty()
+      and portions.values().sum() == budget.amount {
+    budget_outcome(self, budget.department, budget.month).carries_out(budget, portions, first_open)
+  }
+
+  claim every name: Text, month: YearMonth {
+    (name == budget.department and month == budget.month)
+      or budget_outcome(self, name, month) == budget_outcome(old self, name, month)
+  }
+
+  spec was_empty = budget_outcome(self, budget.department, budget.month).is_empty()
+  correction = transfer_for(budget, portions, first_open)
+  if correction is some(transfer) { @budget_transfers.push(transfer) }
+  unowned = unowned_budgets(budget, portions)
+  spec listed = unowned
+  @unowned_budgets.append(unowned)
+
+  spec outcome = budget_outcome(self, budget.department, budget.month)
+  prove if was_empty { outcome.unowned == listed }
+  prove if was_empty and correction is some(transfer) { outcome.transfers == [transfer] }
+  prove if was_empty and correction is none { outcome.transfers.size == 0 }
+  prove if was_empty { outcome.is_for(budget, first_open) }
+  prove every name: Text {
+    if was_empty and portions.values().sum() == budget.amount {
+      outcome.left_with(budget, name) == owners.portion_of(portions, :department(name))
+    }
+  }
+}
+
 fn transfer_for(budget: Budget, portions: Portions, first_open: YearMonth) -> Transfer? {
   claim if result is some(transfer) { transfer.month == budget.month }
 
@@ -278,6 +329,12 @@ fn transfer_for(budget: Budget, portions: Portions, first_open: YearMonth) -> Tr
 
 fn unowned_budgets(budget: Budget, portions: Portions) -> List<UnownedBudget> {
   claim result.sum(part => part.amount) == owners.unowned_total(portions)
+  claim every part in result {
+    part.month == budget.month
+      and part.given_to == budget.department
+      and part.amount != 0
+      and portions.get(:nobody(part.traced_to, part.reason)) == part.amount
+  }
 
   portions.filter_map((owner, amount) => match owner {
     :nobody(traced_to, reason) if amount != 0 => UnownedBudget {

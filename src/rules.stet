@@ -11,15 +11,26 @@ spec fn existed_in(books: Books, department: Text, month: YearMonth) -> Bool {
   }
 }
 
+spec fn was_absent_in(books: Books, department: Text, month: YearMonth) -> Bool {
+  any day: Date {
+    day.year_month() == month and not existed(books, department, day)
+  }
+}
+
 spec fn receivers_existed(books: Books, transfer: Transfer) -> Bool {
   every at in 1..transfer.lines.size {
     existed_in(books, transfer.lines[at].department, transfer.month)
   }
 }
 
-spec fn owners_existed(books: Books, portions: Portions, month: YearMonth) -> Bool {
-  every name: Text {
+// Says that the owners existed during the month, and that the other trails end where nobody was.
+spec fn fits_month(books: Books, portions: Portions, month: YearMonth) -> Bool {
+  have_existed = every name: Text {
     if portions.has(:department(name)) { existed_in(books, name, month) }
+  }
+
+  have_existed and every name: Text, absence: Absence {
+    if portions.has(:nobody(name, absence)) { was_absent_in(books, name, month) }
   }
 }
 
@@ -101,17 +112,83 @@ spec fn is_only_about_charges(corrections: Corrections, charges: [Charge]) -> Bo
 }
 
 // Says that the outcome gives each owner just its portion.
-spec fn carries_out(
-  outcome: ChargeOutcome,
+spec fn ChargeOutcome.carries_out(
+  self,
   charge: Charge,
   portions: Portions,
   first_open: YearMonth,
 ) -> Bool {
   has_owners = every name: Text {
-    outcome.left_with(charge, name) == owners.portion_of(portions, :department(name))
+    @left_with(charge, name) == owners.portion_of(portions, :department(name))
   }
 
-  outcome.is_for(charge, first_open) and has_owners and every part in outcome.unowned {
+  @is_for(charge, first_open) and has_owners and every part in @unowned {
+    part.amount != 0 and portions.get(:nobody(part.traced_to, part.reason)) == part.amount
+  }
+}
+
+// All that the corrections say about one department's budget for one month.
+spec data BudgetOutcome { transfers: List<Transfer>, unowned: List<UnownedBudget> }
+
+spec fn budget_outcome(corrections: Corrections, name: Text, month: YearMonth) -> BudgetOutcome {
+  BudgetOutcome {
+    transfers: corrections.budget_transfers.filter(transfer => is_out_of(transfer, name, month)),
+    unowned: corrections.unowned_budgets.filter(
+      part => part.given_to == name and part.month == month
+    ),
+  }
+}
+
+spec fn is_out_of(transfer: Transfer, name: Text, month: YearMonth) -> Bool {
+  transfer.month == month and transfer.lines.size >= 2 and transfer.lines[0].department == name
+}
+
+spec fn BudgetOutcome.is_empty(self) -> Bool { @transfers.size == 0 and @unowned.size == 0 }
+
+spec fn BudgetOutcome.left_with(self, budget: Budget, name: Text) -> Money {
+  posted = @transfers.sum(transfer => journal.net(transfer.lines, name))
+  if name != budget.department { return posted }
+  budget.amount + posted - @unowned.sum(part => part.amount)
+}
+
+spec fn BudgetOutcome.is_for(self, budget: Budget, first_open: YearMonth) -> Bool {
+  month = if budget.month < first_open { first_open } else { budget.month }
+  @transfers.size <= 1 and @transfers.all(transfer => transfer.posted_in == month)
+}
+
+spec fn is_placed(books: Books, budget: Budget, outcome: BudgetOutcome) -> Bool {
+  opaque
+
+  has_owners = every name: Text {
+    part = outcome.left_with(budget, name)
+    part == 0 or (part > 0 and existed_in(books, name, budget.month))
+  }
+
+  outcome.is_for(budget, books.first_open_month) and has_owners and every part in outcome.unowned {
+    part.amount > 0 and was_absent_in(books, part.traced_to, budget.month)
+  }
+}
+
+spec fn is_only_about_budgets(corrections: Corrections, given: [Budget]) -> Bool {
+  corrections.budget_transfers.all(
+    transfer => given.any(budget => is_out_of(transfer, budget.department, budget.month))
+  )
+    and corrections.unowned_budgets.all(
+      part => given.any(budget => budget.department == part.given_to and budget.month == part.month)
+    )
+}
+
+spec fn BudgetOutcome.carries_out(
+  self,
+  budget: Budget,
+  portions: Portions,
+  first_open: YearMonth,
+) -> Bool {
+  has_owners = every name: Text {
+    @left_with(budget, name) == owners.portion_of(portions, :department(name))
+  }
+
+  @is_for(budget, first_open) and has_owners and every part in @unowned {
     part.amount != 0 and portions.get(:nobody(part.traced_to, part.reason)) == part.amount
   }
 }
