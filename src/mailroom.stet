@@ -1,7 +1,7 @@
 // The library's entry point. Pass `correct` the books, and post what it returns.
 pub module
 
-part rules
+part charge_pass, budget_pass, rules, proofs/passes
 
 import json { Json }
 import time { Date, YearMonth }
@@ -117,9 +117,7 @@ pub fn correct(books: Books) -> Corrections fails BadBooks | chart.BadChange | m
 
   // The same two rules hold of the budgets.
   claim if succeeds {
-    every budget in books.budgets {
-      is_placed(books, budget, budget_outcome(result, budget.department, budget.month))
-    }
+    every budget in books.budgets { is_placed(books, budget, budget_outcome(result, budget)) }
   }
 
   claim if succeeds { is_only_about_budgets(result, books.budgets) }
@@ -127,47 +125,15 @@ pub fn correct(books: Books) -> Corrections fails BadBooks | chart.BadChange | m
   organization = organization_of(books)
   validate_charges(books.charges)
 
-  var corrections = Corrections {}, costs = empty_costs(books.budgets)
-  for done, charge in books.charges {
-    invariant every earlier in books.charges[..done] {
-      follows_sender(books, earlier, corrections.entries)
-    }
-
-    invariant every earlier in books.charges[..done] {
-      is_settled(books, earlier, charge_outcome(corrections, earlier.id))
-    }
-
-    invariant is_only_about_charges(corrections, books.charges[..done])
-    invariant every key, spent in costs { fits_month(books, spent, key.1) }
-
-    allocation = owners.allocate(organization, charge)
-    prove charge_outcome(corrections, charge.id).is_empty()
-    corrections.add_charge(charge, allocation, books.first_open_month)
-    prove is_settled(books, charge, charge_outcome(corrections, charge.id))
-    if edit costs.get((charge.department, charge.date.year_month())) is some(spent) {
-      owners.add(edit spent, allocation.portions)
-    }
-  }
-
-  for done, budget in books.budgets {
-    invariant every earlier in books.budgets[..done] {
-      is_placed(books, earlier, budget_outcome(corrections, earlier.department, earlier.month))
-    }
-
-    invariant is_only_about_budgets(corrections, books.budgets[..done])
-    invariant every transfer in corrections.budget_transfers { receivers_existed(books, transfer) }
-
-    spent = costs[(budget.department, budget.month)]
-    portions = budgets.allocate(organization.chart, budget, spent)
-    prove budget_outcome(corrections, budget.department, budget.month).is_empty()
-    corrections.add_budget(budget, portions, books.first_open_month)
-    prove is_placed(books, budget, budget_outcome(corrections, budget.department, budget.month))
-  }
-
+  var costs = empty_costs(books.budgets)
+  var corrections = correct_charges(books, organization, edit costs)
+  corrections.add_budgets(books, organization.chart, costs)
   corrections
 }
 
 fn organization_of(books: Books) -> Organization {
+  claim if succeeds { is_organization_of(books, result) }
+
   chart = Chart.new(books.departments, books.changes)
   moves.validate(chart, books.staff)
   moves.validate(chart, books.projects)
@@ -176,11 +142,7 @@ fn organization_of(books: Books) -> Organization {
 
 // A repeated charge would be corrected twice. The test of size means that no later sum overflows.
 fn validate_charges(charges: [Charge]) {
-  claim if succeeds {
-    every j in 0..charges.size {
-      every i in 0..j { charges[i].id != charges[j].id }
-    }
-  }
+  claim if succeeds { are_distinct_charges(charges) }
 
   var ids = Set<Text>(), size: i128 = 0
   for charge in charges {
@@ -191,20 +153,15 @@ fn validate_charges(charges: [Charge]) {
   }
 }
 
-// Makes a place, by department and month, to add up who owns the charges against each budget.
-fn empty_costs(all_budgets: [Budget]) -> Map<(Text, YearMonth), Portions> {
+// Who owns the charges against each budget, by department and month.
+type Costs = Map<(Text, YearMonth), Portions>
+
+fn empty_costs(all_budgets: [Budget]) -> Costs {
   claim if succeeds {
     every _, spent in result { spent.is_empty() }
   }
 
-  claim if succeeds {
-    every j in 0..all_budgets.size {
-      every i in 0..j {
-        all_budgets[i].department != all_budgets[j].department
-          or all_budgets[i].month != all_budgets[j].month
-      }
-    }
-  }
+  claim if succeeds { are_distinct_budgets(all_budgets) }
 
   var costs = Map<(Text, YearMonth), Portions>()
   for budget in all_budgets {
@@ -217,133 +174,4 @@ fn empty_costs(all_budgets: [Budget]) -> Map<(Text, YearMonth), Portions> {
   }
 
   costs
-}
-
-fn Corrections.add_charge(
-  edit self,
-  charge: Charge,
-  allocation: Allocation,
-  first_open: YearMonth,
-) {
-  claim if charge_outcome(old self, charge.id).is_empty()
-      and allocation.portions.values().sum() == charge.amount {
-    charge_outcome(self, charge.id).carries_out(charge, allocation.portions, first_open)
-  }
-
-  claim every id: Text {
-    id == charge.id or charge_outcome(self, id) == charge_outcome(old self, id)
-  }
-
-  spec was_empty = charge_outcome(self, charge.id).is_empty()
-  correction = entry_for(charge, allocation, first_open)
-  if correction is some(entry) { @entries.push(entry) }
-  unowned = unowned_charges(charge, allocation.portions)
-  spec listed = unowned
-  @unowned_charges.append(unowned)
-
-  spec outcome = charge_outcome(self, charge.id)
-  prove if was_empty { outcome.unowned == listed }
-  prove if was_empty and correction is some(entry) { outcome.entries == [entry] }
-  prove if was_empty and correction is none { outcome.entries.size == 0 }
-  prove if was_empty { outcome.is_for(charge, first_open) }
-  prove every name: Text {
-    if was_empty and allocation.portions.values().sum() == charge.amount {
-      outcome.left_with(charge, name) == owners.portion_of(allocation.portions, :department(name))
-    }
-  }
-}
-
-fn entry_for(charge: Charge, allocation: Allocation, first_open: YearMonth) -> Entry? {
-  claim if result is some(entry) { entry.charge == charge.id and entry.date == charge.date }
-
-  lines = journal.lines_for(charge.department, allocation.portions)
-  if lines.is_empty() { return none }
-  posted_in = journal.posting_month(charge.date.year_month(), first_open)
-  Entry { charge: charge.id, date: charge.date, posted_in, basis: allocation.basis, lines }
-}
-
-fn unowned_charges(charge: Charge, portions: Portions) -> List<UnownedCharge> {
-  claim result.sum(part => part.amount) == owners.unowned_total(portions)
-  claim every part in result {
-    part.charge == charge.id
-      and part.date == charge.date
-      and part.billed_to == charge.department
-      and part.amount != 0
-      and portions.get(:nobody(part.traced_to, part.reason)) == part.amount
-  }
-
-  portions.filter_map((owner, amount) => match owner {
-    :nobody(traced_to, reason) if amount != 0 => UnownedCharge {
-      charge: charge.id,
-      date: charge.date,
-      billed_to: charge.department,
-      amount,
-      traced_to,
-      reason,
-    }
-    else => none
-  })
-}
-
-fn Corrections.add_budget(edit self, budget: Budget, portions: Portions, first_open: YearMonth) {
-  claim if budget_outcome(old self, budget.department, budget.month).is_empty()
-      and portions.values().sum() == budget.amount {
-    budget_outcome(self, budget.department, budget.month).carries_out(budget, portions, first_open)
-  }
-
-  claim every name: Text, month: YearMonth {
-    (name == budget.department and month == budget.month)
-      or budget_outcome(self, name, month) == budget_outcome(old self, name, month)
-  }
-
-  spec was_empty = budget_outcome(self, budget.department, budget.month).is_empty()
-  correction = transfer_for(budget, portions, first_open)
-  if correction is some(transfer) { @budget_transfers.push(transfer) }
-  unowned = unowned_budgets(budget, portions)
-  spec listed = unowned
-  @unowned_budgets.append(unowned)
-
-  spec outcome = budget_outcome(self, budget.department, budget.month)
-  prove if was_empty { outcome.unowned == listed }
-  prove if was_empty and correction is some(transfer) { outcome.transfers == [transfer] }
-  prove if was_empty and correction is none { outcome.transfers.size == 0 }
-  prove if was_empty { outcome.is_for(budget, first_open) }
-  prove every name: Text {
-    if was_empty and portions.values().sum() == budget.amount {
-      outcome.left_with(budget, name) == owners.portion_of(portions, :department(name))
-    }
-  }
-}
-
-fn transfer_for(budget: Budget, portions: Portions, first_open: YearMonth) -> Transfer? {
-  claim if result is some(transfer) { transfer.month == budget.month }
-
-  lines = journal.lines_for(budget.department, portions)
-  if lines.is_empty() { return none }
-  Transfer {
-    month: budget.month,
-    posted_in: journal.posting_month(budget.month, first_open),
-    lines,
-  }
-}
-
-fn unowned_budgets(budget: Budget, portions: Portions) -> List<UnownedBudget> {
-  claim result.sum(part => part.amount) == owners.unowned_total(portions)
-  claim every part in result {
-    part.month == budget.month
-      and part.given_to == budget.department
-      and part.amount != 0
-      and portions.get(:nobody(part.traced_to, part.reason)) == part.amount
-  }
-
-  portions.filter_map((owner, amount) => match owner {
-    :nobody(traced_to, reason) if amount != 0 => UnownedBudget {
-      month: budget.month,
-      given_to: budget.department,
-      amount,
-      traced_to,
-      reason,
-    }
-    else => none
-  })
 }

@@ -23,17 +23,6 @@ spec fn receivers_existed(books: Books, transfer: Transfer) -> Bool {
   }
 }
 
-// Says that the owners existed during the month, and that the other trails end where nobody was.
-spec fn fits_month(books: Books, portions: Portions, month: YearMonth) -> Bool {
-  have_existed = every name: Text {
-    if portions.has(:department(name)) { existed_in(books, name, month) }
-  }
-
-  have_existed and every name: Text, absence: Absence {
-    if portions.has(:nobody(name, absence)) { was_absent_in(books, name, month) }
-  }
-}
-
 spec fn follows_sender(books: Books, charge: Charge, entries: [Entry]) -> Bool {
   every name: Text {
     if belongs_with_sender(books, charge, name) {
@@ -111,36 +100,24 @@ spec fn is_only_about_charges(corrections: Corrections, charges: [Charge]) -> Bo
     and corrections.unowned_charges.all(part => charges.any(charge => charge.id == part.charge))
 }
 
-// Says that the outcome gives each owner just its portion.
-spec fn ChargeOutcome.carries_out(
-  self,
-  charge: Charge,
-  portions: Portions,
-  first_open: YearMonth,
-) -> Bool {
-  has_owners = every name: Text {
-    @left_with(charge, name) == owners.portion_of(portions, :department(name))
-  }
-
-  @is_for(charge, first_open) and has_owners and every part in @unowned {
-    part.amount != 0 and portions.get(:nobody(part.traced_to, part.reason)) == part.amount
-  }
-}
-
 // All that the corrections say about one department's budget for one month.
 spec data BudgetOutcome { transfers: List<Transfer>, unowned: List<UnownedBudget> }
 
-spec fn budget_outcome(corrections: Corrections, name: Text, month: YearMonth) -> BudgetOutcome {
+spec fn budget_outcome(corrections: Corrections, budget: Budget) -> BudgetOutcome {
   BudgetOutcome {
-    transfers: corrections.budget_transfers.filter(transfer => is_out_of(transfer, name, month)),
-    unowned: corrections.unowned_budgets.filter(
-      part => part.given_to == name and part.month == month
-    ),
+    transfers: corrections.budget_transfers.filter(transfer => is_out_of(transfer, budget)),
+    unowned: corrections.unowned_budgets.filter(part => is_part_of(part, budget)),
   }
 }
 
-spec fn is_out_of(transfer: Transfer, name: Text, month: YearMonth) -> Bool {
-  transfer.month == month and transfer.lines.size >= 2 and transfer.lines[0].department == name
+spec fn is_out_of(transfer: Transfer, budget: Budget) -> Bool {
+  transfer.month == budget.month
+    and transfer.lines.size >= 2
+    and transfer.lines[0].department == budget.department
+}
+
+spec fn is_part_of(part: UnownedBudget, budget: Budget) -> Bool {
+  part.month == budget.month and part.given_to == budget.department
 }
 
 spec fn BudgetOutcome.is_empty(self) -> Bool { @transfers.size == 0 and @unowned.size == 0 }
@@ -170,25 +147,6 @@ spec fn is_placed(books: Books, budget: Budget, outcome: BudgetOutcome) -> Bool 
 }
 
 spec fn is_only_about_budgets(corrections: Corrections, given: [Budget]) -> Bool {
-  corrections.budget_transfers.all(
-    transfer => given.any(budget => is_out_of(transfer, budget.department, budget.month))
-  )
-    and corrections.unowned_budgets.all(
-      part => given.any(budget => budget.department == part.given_to and budget.month == part.month)
-    )
-}
-
-spec fn BudgetOutcome.carries_out(
-  self,
-  budget: Budget,
-  portions: Portions,
-  first_open: YearMonth,
-) -> Bool {
-  has_owners = every name: Text {
-    @left_with(budget, name) == owners.portion_of(portions, :department(name))
-  }
-
-  @is_for(budget, first_open) and has_owners and every part in @unowned {
-    part.amount != 0 and portions.get(:nobody(part.traced_to, part.reason)) == part.amount
-  }
+  corrections.budget_transfers.all(transfer => given.any(budget => is_out_of(transfer, budget)))
+    and corrections.unowned_budgets.all(part => given.any(budget => is_part_of(part, budget)))
 }

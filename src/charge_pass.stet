@@ -1,0 +1,109 @@
+// The first half of `correct`, which makes the entries and lists the charges that have no owner.
+part of mailroom
+
+// Also adds each charge to the costs of the budget that it was billed against.
+fn correct_charges(books: Books, organization: Organization, edit costs: Costs) -> Corrections {
+  proved require is_organization_of(books, organization) and are_distinct_charges(books.charges)
+  proved require every _, spent in costs { spent.is_empty() }
+  claim every entry in result.entries { is_sound_entry(books, entry) }
+  claim every charge in books.charges { follows_sender(books, charge, result.entries) }
+  claim every charge in books.charges {
+    is_settled(books, charge, charge_outcome(result, charge.id))
+  }
+
+  claim is_only_about_charges(result, books.charges)
+  claim result.budget_transfers.is_empty() and result.unowned_budgets.is_empty()
+  claim every key, spent in costs { fits_month(books, spent, key.1) }
+
+  var corrections = Corrections {}
+  for done, charge in books.charges {
+    invariant every entry in corrections.entries { is_sound_entry(books, entry) }
+    invariant every earlier in books.charges[..done] {
+      follows_sender(books, earlier, corrections.entries)
+    }
+
+    invariant every earlier in books.charges[..done] {
+      is_settled(books, earlier, charge_outcome(corrections, earlier.id))
+    }
+
+    invariant is_only_about_charges(corrections, books.charges[..done])
+    invariant every key, spent in costs { fits_month(books, spent, key.1) }
+
+    allocation = owners.allocate(organization, charge)
+    prove charge_outcome(corrections, charge.id).is_empty()
+    corrections.add_charge(charge, allocation, books.first_open_month)
+    prove is_settled(books, charge, charge_outcome(corrections, charge.id))
+    prove fits_month(books, allocation.portions, charge.date.year_month())
+    if edit costs.get((charge.department, charge.date.year_month())) is some(spent) {
+      owners.add(edit spent, allocation.portions)
+    }
+  }
+
+  corrections
+}
+
+fn Corrections.add_charge(
+  edit self,
+  charge: Charge,
+  allocation: Allocation,
+  first_open: YearMonth,
+) {
+  claim if charge_outcome(old self, charge.id).is_empty()
+      and allocation.portions.values().sum() == charge.amount {
+    charge_outcome(self, charge.id).carries_out(charge, allocation.portions, first_open)
+  }
+
+  claim every id: Text {
+    id == charge.id or charge_outcome(self, id) == charge_outcome(old self, id)
+  }
+
+  spec was_empty = charge_outcome(self, charge.id).is_empty()
+  correction = entry_for(charge, allocation, first_open)
+  if correction is some(entry) { @entries.push(entry) }
+  unowned = unowned_charges(charge, allocation.portions)
+  spec listed = unowned
+  @unowned_charges.append(unowned)
+
+  spec outcome = charge_outcome(self, charge.id)
+  prove if was_empty { outcome.unowned == listed }
+  prove if was_empty and correction is some(entry) { outcome.entries == [entry] }
+  prove if was_empty and correction is none { outcome.entries.size == 0 }
+  prove if was_empty { outcome.is_for(charge, first_open) }
+  prove every name: Text {
+    if was_empty and allocation.portions.values().sum() == charge.amount {
+      outcome.left_with(charge, name) == owners.portion_of(allocation.portions, :department(name))
+    }
+  }
+}
+
+fn entry_for(charge: Charge, allocation: Allocation, first_open: YearMonth) -> Entry? {
+  claim if result is some(entry) { entry.charge == charge.id and entry.date == charge.date }
+
+  lines = journal.lines_for(charge.department, allocation.portions)
+  if lines.is_empty() { return none }
+  posted_in = journal.posting_month(charge.date.year_month(), first_open)
+  Entry { charge: charge.id, date: charge.date, posted_in, basis: allocation.basis, lines }
+}
+
+fn unowned_charges(charge: Charge, portions: Portions) -> List<UnownedCharge> {
+  claim result.sum(part => part.amount) == owners.unowned_total(portions)
+  claim every part in result {
+    part.charge == charge.id
+      and part.date == charge.date
+      and part.billed_to == charge.department
+      and part.amount != 0
+      and portions.get(:nobody(part.traced_to, part.reason)) == part.amount
+  }
+
+  portions.filter_map((owner, amount) => match owner {
+    :nobody(traced_to, reason) if amount != 0 => UnownedCharge {
+      charge: charge.id,
+      date: charge.date,
+      billed_to: charge.department,
+      amount,
+      traced_to,
+      reason,
+    }
+    else => none
+  })
+}
