@@ -7,6 +7,7 @@ fn Corrections.add_budgets(edit self, books: Books, chart: Chart, costs: Costs) 
   proved require every key, spent in costs { fits_month(books, spent, key.1) }
   claim every transfer in @budget_transfers { is_sound_transfer(books, transfer) }
   claim every budget in books.budgets { is_placed(books, budget, budget_outcome(self, budget)) }
+  claim every budget in books.budgets { is_covered(costs, budget, budget_outcome(self, budget)) }
   claim is_only_about_budgets(self, books.budgets)
   claim @entries == old @entries and @unowned_charges == old @unowned_charges
 
@@ -16,6 +17,10 @@ fn Corrections.add_budgets(edit self, books: Books, chart: Chart, costs: Costs) 
       is_placed(books, earlier, budget_outcome(self, earlier))
     }
 
+    invariant every earlier in books.budgets[..done] {
+      is_covered(costs, earlier, budget_outcome(self, earlier))
+    }
+
     invariant is_only_about_budgets(self, books.budgets[..done])
 
     portions = budgets.allocate(chart, budget, costs[(budget.department, budget.month)])
@@ -23,6 +28,7 @@ fn Corrections.add_budgets(edit self, books: Books, chart: Chart, costs: Costs) 
     prove budget_outcome(self, budget).is_empty()
     @add_budget(budget, portions, books.first_open_month)
     prove is_placed(books, budget, budget_outcome(self, budget))
+    prove is_covered(costs, budget, budget_outcome(self, budget))
   }
 }
 

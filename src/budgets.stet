@@ -13,7 +13,8 @@ pub type Allowance = Money where it >= 0
 // What a department was given to spend on mail in one month.
 pub data Budget is Json { department: Name, month: YearMonth, amount: Allowance }
 
-spec fn needed(costs: Portions) -> Money {
+// An owner whose refunds outweigh its charges counts as having no costs.
+pub spec fn needed(costs: Portions) -> Money {
   costs.entry_list().filter(cost => cost.value > 0).sum(cost => cost.value)
 }
 

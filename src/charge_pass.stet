@@ -14,6 +14,7 @@ fn correct_charges(books: Books, organization: Organization, edit costs: Costs) 
   claim is_only_about_charges(result, books.charges)
   claim result.budget_transfers.is_empty() and result.unowned_budgets.is_empty()
   claim every key, spent in costs { fits_month(books, spent, key.1) }
+  claim are_costs(costs, books.charges, result)
 
   var corrections = Corrections {}
   for done, charge in books.charges {
@@ -28,18 +29,27 @@ fn correct_charges(books: Books, organization: Organization, edit costs: Costs) 
 
     invariant is_only_about_charges(corrections, books.charges[..done])
     invariant every key, spent in costs { fits_month(books, spent, key.1) }
+    invariant are_costs(costs, books.charges[..done], corrections)
 
+    spec (was, costs_were) = (corrections, costs)
     allocation = owners.allocate(organization, charge)
     prove charge_outcome(corrections, charge.id).is_empty()
     corrections.add_charge(charge, allocation, books.first_open_month)
     prove is_settled(books, charge, charge_outcome(corrections, charge.id))
     prove fits_month(books, allocation.portions, charge.date.year_month())
-    if edit costs.get((charge.department, charge.date.year_month())) is some(spent) {
-      owners.add(edit spent, allocation.portions)
-    }
+    add_cost(edit costs, charge, allocation.portions)
+    proof costs_grow(books.charges, done, was, corrections, costs_were, costs, allocation.portions)
   }
 
   corrections
+}
+
+fn add_cost(edit costs: Costs, charge: Charge, portions: Portions) {
+  claim has_added(old costs, costs, charge, portions)
+
+  if edit costs.get((charge.department, charge.date.year_month())) is some(spent) {
+    owners.add(edit spent, portions)
+  }
 }
 
 fn Corrections.add_charge(
@@ -95,15 +105,37 @@ fn unowned_charges(charge: Charge, portions: Portions) -> List<UnownedCharge> {
       and portions.get(:nobody(part.traced_to, part.reason)) == part.amount
   }
 
-  portions.filter_map((owner, amount) => match owner {
-    :nobody(traced_to, reason) if amount != 0 => UnownedCharge {
-      charge: charge.id,
-      date: charge.date,
-      billed_to: charge.department,
-      amount,
-      traced_to,
-      reason,
+  claim every name: Text, reason: Absence {
+    traced(result, name, reason) == owners.portion_of(portions, :nobody(name, reason))
+  }
+
+  var parts = List<UnownedCharge>()
+  for owner, amount in portions {
+    invariant parts.sum(part => part.amount)
+        + _rest.entry_list()
+          .filter(portion => portion.key is :nobody(_, _))
+          .sum(portion => portion.value)
+      == owners.unowned_total(portions)
+    invariant every name: Text, reason: Absence {
+      traced(parts, name, reason)
+        == if _rest.has(:nobody(name, reason)) {
+          0
+        } else {
+          owners.portion_of(portions, :nobody(name, reason))
+        }
     }
-    else => none
-  })
+
+    if owner is :nobody(traced_to, reason) and amount != 0 {
+      parts.push(UnownedCharge {
+        charge: charge.id,
+        date: charge.date,
+        billed_to: charge.department,
+        amount,
+        traced_to,
+        reason,
+      })
+    }
+  }
+
+  parts
 }

@@ -1,7 +1,7 @@
 // The library's entry point. Pass `correct` the books, and post what it returns.
 pub module
 
-part charge_pass, budget_pass, rules, proofs/passes
+part charge_pass, budget_pass, rules, proofs/costs, proofs/passes
 
 import json { Json }
 import time { Date, YearMonth }
@@ -10,7 +10,7 @@ import ./chart { Absence, Change, Chart, Department, Name }
 import ./journal { Line }
 import ./money { Money }
 import ./moves { Moves }
-import ./owners { Allocation, Basis, Charge, Organization, Portions }
+import ./owners { Allocation, Basis, Charge, Organization, Owner, Portions }
 
 // `changes` are those that the charges and budgets don't reflect yet.
 pub data Books is Json {
@@ -122,12 +122,23 @@ pub fn correct(books: Books) -> Corrections fails BadBooks | chart.BadChange | m
 
   claim if succeeds { is_only_about_budgets(result, books.budgets) }
 
+  // If a budget was enough for the costs billed against it, each department is left with enough of
+  // it for the costs that it's left with.
+  claim if succeeds {
+    every budget in books.budgets { keeps_cover(books.charges, result, budget) }
+  }
+
   organization = organization_of(books)
   validate_charges(books.charges)
 
   var costs = empty_costs(books.budgets)
   var corrections = correct_charges(books, organization, edit costs)
+  spec charged = corrections
   corrections.add_budgets(books, organization.chart, costs)
+  prove every budget in books.budgets { keeps_cover(books.charges, corrections, budget) } by {
+    cover_is_kept(books.charges, charged, corrections, costs, budget)
+  }
+
   corrections
 }
 

@@ -150,3 +150,59 @@ spec fn is_only_about_budgets(corrections: Corrections, given: [Budget]) -> Bool
   corrections.budget_transfers.all(transfer => given.any(budget => is_out_of(transfer, budget)))
     and corrections.unowned_budgets.all(part => given.any(budget => is_part_of(part, budget)))
 }
+
+spec fn traced(parts: [UnownedCharge], name: Text, reason: Absence) -> Money {
+  parts.filter(part => part.traced_to == name and part.reason == reason).sum(part => part.amount)
+}
+
+spec fn ChargeOutcome.portion_of(self, charge: Charge, owner: Owner) -> Money {
+  match owner {
+    :department(name) => @left_with(charge, name)
+    :nobody(name, reason) => traced(@unowned, name, reason)
+  }
+}
+
+spec fn is_against(charge: Charge, budget: Budget) -> Bool {
+  charge.department == budget.department and charge.date.year_month() == budget.month
+}
+
+// How much the corrections leave `owner` with, of the charges that were billed against the budget.
+spec fn cost_of(
+  charges: [Charge],
+  corrections: Corrections,
+  budget: Budget,
+  owner: Owner,
+) -> Money {
+  charges.sum(charge => cost_in(charge, charge_outcome(corrections, charge.id), budget, owner))
+}
+
+spec fn cost_in(charge: Charge, outcome: ChargeOutcome, budget: Budget, owner: Owner) -> Money {
+  if is_against(charge, budget) { outcome.portion_of(charge, owner) } else { 0 }
+}
+
+spec fn is_tally(
+  costs: Portions,
+  charges: [Charge],
+  corrections: Corrections,
+  budget: Budget,
+) -> Bool {
+  every owner: Owner {
+    owners.portion_of(costs, owner) == cost_of(charges, corrections, budget, owner)
+  }
+}
+
+spec fn BudgetOutcome.covers(self, budget: Budget, costs: Portions) -> Bool {
+  budgets.needed(costs) > budget.amount or every name: Text {
+    @left_with(budget, name) >= owners.portion_of(costs, :department(name))
+  }
+}
+
+// The `any` only names the tally, since any two differ just in their order and their zeros.
+spec fn keeps_cover(charges: [Charge], corrections: Corrections, budget: Budget) -> Bool {
+  opaque
+
+  any costs: Portions {
+    is_tally(costs, charges, corrections, budget)
+      and budget_outcome(corrections, budget).covers(budget, costs)
+  }
+}

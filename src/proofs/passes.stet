@@ -57,8 +57,8 @@ spec fn ChargeOutcome.carries_out(
   portions: Portions,
   first_open: YearMonth,
 ) -> Bool {
-  has_owners = every name: Text {
-    @left_with(charge, name) == owners.portion_of(portions, :department(name))
+  has_owners = every owner: Owner {
+    @portion_of(charge, owner) == owners.portion_of(portions, owner)
   }
 
   @is_for(charge, first_open) and has_owners and every part in @unowned {
