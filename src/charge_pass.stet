@@ -6,7 +6,10 @@ fn correct_charges(books: Books, organization: Organization, edit costs: Costs) 
   proved require is_organization_of(books, organization) and are_distinct_charges(books.charges)
   proved require every _, spent in costs { spent.is_empty() }
   claim every entry in result.entries { is_sound_entry(books, entry) }
-  claim every charge in books.charges { follows_sender(books, charge, result.entries) }
+  claim every charge in books.charges {
+    follows_mover(books, charge, charge_outcome(result, charge.id))
+  }
+
   claim every charge in books.charges {
     is_settled(books, charge, charge_outcome(result, charge.id))
   }
@@ -20,7 +23,7 @@ fn correct_charges(books: Books, organization: Organization, edit costs: Costs) 
   for done, charge in books.charges {
     invariant every entry in corrections.entries { is_sound_entry(books, entry) }
     invariant every earlier in books.charges[..done] {
-      follows_sender(books, earlier, corrections.entries)
+      follows_mover(books, earlier, charge_outcome(corrections, earlier.id))
     }
 
     invariant every earlier in books.charges[..done] {
@@ -36,6 +39,7 @@ fn correct_charges(books: Books, organization: Organization, edit costs: Costs) 
     prove charge_outcome(corrections, charge.id).is_empty()
     corrections.add_charge(charge, allocation, books.first_open_month)
     prove is_settled(books, charge, charge_outcome(corrections, charge.id))
+    prove follows_mover(books, charge, charge_outcome(corrections, charge.id))
     prove fits_month(books, allocation.portions, charge.date.year_month())
     add_cost(edit costs, charge, allocation.portions)
     proof costs_grow(books.charges, done, was, corrections, costs_were, costs, allocation.portions)
@@ -61,6 +65,13 @@ fn Corrections.add_charge(
   claim if charge_outcome(old self, charge.id).is_empty()
       and allocation.portions.values().sum() == charge.amount {
     charge_outcome(self, charge.id).carries_out(charge, allocation.portions, first_open)
+  }
+
+  claim every name: Text {
+    if charge_outcome(old self, charge.id).is_empty()
+        and owners.is_all_for(allocation.portions, name, charge.amount) {
+      charge_outcome(self, charge.id).gives_whole(charge, name, allocation.basis)
+    }
   }
 
   claim every id: Text {

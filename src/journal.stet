@@ -29,6 +29,8 @@ pub fn lines_for(source: Str, portions: Portions) -> List<Line> {
     portions.get(:department(result[at].department)) == result[at].amount
   }
 
+  claim every at in 1..result.size { result[at].department != source and result[at].amount != 0 }
+
   // No owner is left out.
   claim every name: Text {
     if name != source and portions.get(:department(name)) is some(amount) and amount != 0 {

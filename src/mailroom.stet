@@ -101,9 +101,12 @@ pub fn correct(books: Books) -> Corrections fails BadBooks | chart.BadChange | m
     every transfer in result.budget_transfers { receivers_existed(books, transfer) }
   }
 
-  // A charge that was billed away from its known sender is moved to them whole.
+  // A charge goes whole to its known sender's department, or with no known sender, to its
+  // project's. If that's the one that was billed, it's left alone.
   claim if succeeds {
-    every charge in books.charges { follows_sender(books, charge, result.entries) }
+    every charge in books.charges {
+      follows_mover(books, charge, charge_outcome(result, charge.id))
+    }
   }
 
   // Each charge is corrected at most once, and all of it ends up either with departments that

@@ -52,6 +52,15 @@ pub spec fn moved_to(all_moves: Moves, mover: Name?, department: Str, day: Date)
   }
 }
 
+// Says that `mover` isn't listed, has no move yet or has left.
+pub spec fn is_unknown(all_moves: Moves, mover: Name?, day: Date) -> Bool {
+  name = mover else return true
+  moves = all_moves.get(name) else return true
+  every move in moves {
+    move.on > day or move.to is none or any other in moves { move.on < other.on <= day }
+  }
+}
+
 // Returns the last department that `mover` can be traced to by `day`, which may have split or
 // closed since. Returns none for someone who has no move yet, or has left.
 pub fn locate(chart: Chart, all_moves: Moves, mover: Name?, day: Date) -> Position? {
@@ -60,6 +69,8 @@ pub fn locate(chart: Chart, all_moves: Moves, mover: Name?, day: Date) -> Positi
       result is some(position) and position.department == department
     }
   }
+
+  claim if is_unknown(all_moves, mover, day) { result is none }
 
   moves = try all_moves.get(try mover)
   latest = try latest_move(moves, day)

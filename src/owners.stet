@@ -95,9 +95,9 @@ pub fn allocate(organization: Organization, charge: Charge) -> Allocation {
     }
   }
 
-  // With no sender, so does a known project.
+  // With no known sender, so does a known project.
   claim every name: Text {
-    if charge.sender is none
+    if moves.is_unknown(organization.staff, charge.sender, charge.date)
         and moves.moved_to(organization.projects, charge.project, name, charge.date)
         and organization.chart.exists(name, charge.date) {
       result.basis == :project and is_all_for(result.portions, name, charge.amount)

@@ -23,29 +23,6 @@ spec fn receivers_existed(books: Books, transfer: Transfer) -> Bool {
   }
 }
 
-spec fn follows_sender(books: Books, charge: Charge, entries: [Entry]) -> Bool {
-  every name: Text {
-    if belongs_with_sender(books, charge, name) {
-      any entry in entries { moves_whole(entry, charge, name) }
-    }
-  }
-}
-
-// Says that the charge's sender was in `department`, and that some other one was billed.
-spec fn belongs_with_sender(books: Books, charge: Charge, department: Text) -> Bool {
-  moves.moved_to(books.staff, charge.sender, department, charge.date)
-    and existed(books, department, charge.date)
-    and department != charge.department
-    and charge.amount != 0
-}
-
-spec fn moves_whole(entry: Entry, charge: Charge, department: Text) -> Bool {
-  entry.charge == charge.id
-    and entry.lines.size == 2
-    and entry.lines[0].department == charge.department
-    and entry.lines[1] == Line { department, amount: charge.amount }
-}
-
 // All that the corrections say about one charge.
 spec data ChargeOutcome { entries: List<Entry>, unowned: List<UnownedCharge> }
 
@@ -93,6 +70,39 @@ spec fn is_settled(books: Books, charge: Charge, outcome: ChargeOutcome) -> Bool
       and money.has_sign_of(part.amount, charge.amount)
       and not existed(books, part.traced_to, charge.date)
   }
+}
+
+spec fn follows_mover(books: Books, charge: Charge, outcome: ChargeOutcome) -> Bool {
+  opaque
+
+  follows_sender = every name: Text {
+    if was_in(books, books.staff, charge.sender, name, charge.date) {
+      outcome.gives_whole(charge, name, :sender)
+    }
+  }
+
+  follows_project = every name: Text {
+    if was_in(books, books.projects, charge.project, name, charge.date) {
+      outcome.gives_whole(charge, name, :project)
+    }
+  }
+
+  follows_sender
+    and (follows_project or not moves.is_unknown(books.staff, charge.sender, charge.date))
+}
+
+spec fn was_in(books: Books, all_moves: Moves, mover: Name?, department: Text, day: Date) -> Bool {
+  moves.moved_to(all_moves, mover, department, day) and existed(books, department, day)
+}
+
+spec fn ChargeOutcome.gives_whole(self, charge: Charge, department: Text, basis: Basis) -> Bool {
+  if department == charge.department or charge.amount == 0 { return @is_empty() }
+  [entry] = @entries else return false
+  @unowned.size == 0
+    and entry.basis == basis
+    and entry.lines.size == 2
+    and entry.lines[0].department == charge.department
+    and entry.lines[1] == Line { department, amount: charge.amount }
 }
 
 spec fn is_only_about_charges(corrections: Corrections, charges: [Charge]) -> Bool {
