@@ -1,7 +1,7 @@
 // The organization chart over time: which departments exist on each day, and what becomes of them.
 pub module
 
-part shares
+part shares, proofs/handovers
 
 import json { Json }
 import time { Date }
@@ -80,6 +80,34 @@ pub spec fn has_ended(change: Change, name: Text, day: Date) -> Bool {
   }
 }
 
+// A department ends on a day, and all of it goes to one successor.
+pub data Handover { on: Date, to: Text }
+
+// A split into just one other department counts as a merger.
+pub spec fn is_handover(change: Change, name: Text, handover: Handover) -> Bool {
+  name != handover.to and match change {
+    :split(split) => split.on == handover.on
+      and split.from == name
+      and split.into.size == 1
+      and split.into.has(handover.to)
+    :merge(merge) => merge.on == handover.on
+      and merge.into == handover.to
+      and any from in merge.from { from == name }
+    :close(_) => false
+  }
+}
+
+// Says that none or more mergers, one after another, lead from `from` on `since` to `to` by `day`.
+pub spec fn is_carried(changes: [Change], from: Text, since: Date, to: Text, day: Date) -> Bool {
+  decreases max(day.day_number() - since.day_number(), 0)
+
+  from == to or any next: Handover {
+    since < next.on <= day
+      and changes.any(change => is_handover(change, from, next))
+      and is_carried(changes, next.to, next.on, to, day)
+  }
+}
+
 // The changes may come in any order. Those of one day all happen at once, so a successor has to be
 // a department that's still there afterward.
 pub fn Chart.new(departments: Map<Name, Department>, changes: [Change]) -> Chart fails BadChange {
@@ -89,14 +117,26 @@ pub fn Chart.new(departments: Map<Name, Department>, changes: [Change]) -> Chart
     }
   }
 
+  claim if succeeds { result.knows_handovers(changes) }
+
   var chart = Chart { histories: Map() }
   for name, department in departments {
     chart.histories[name] = History { opened: department.opened }
   }
 
-  for change in changes { chart.record(change) }
-  for _, edit history in chart.histories { history.steps.sort_by(step => step.on) }
+  for done, change in changes {
+    invariant every name: Text, day: Date {
+      chart.exists(name, day) == existed(departments, changes[..done], name, day)
+    }
+
+    invariant every at in 0..done { chart.has_recorded(changes[at]) }
+
+    chart.record(change)
+  }
+
+  chart.sort_steps()
   for name, history in chart.histories { chart.check_steps(name, history) }
+  prove every _, history in chart.histories { history.is_in_order() }
 
   // A merger that absorbs nobody has left no step to check.
   for change in changes {
@@ -111,6 +151,11 @@ fn Chart.record(edit self, change: Change) {
     every name: Text, day: Date {
       @exists(name, day) == ((old self).exists(name, day) and not has_ended(change, name, day))
     }
+  }
+
+  claim if succeeds { @has_recorded(change) }
+  claim every name: Text, handover: Handover {
+    if (old self).has_step(name, handover) { @has_step(name, handover) }
   }
 
   match change {
@@ -134,6 +179,15 @@ fn Chart.record(edit self, change: Change) {
         @exists(name, day) == ((old self).exists(name, day) and not is_merged)
       }
 
+      invariant every name: Text, handover: Handover {
+        if (old self).has_step(name, handover) { @has_step(name, handover) }
+      }
+
+      invariant every i in 0..at {
+        merge.from[i] == merge.into
+          or @has_step(merge.from[i], Handover { on: merge.on, to: merge.into })
+      }
+
       if source == merge.into { continue }
       successors: List<Share> = [Share { department: merge.into, percent: 100 }]
       @add_step(source, Step { on: merge.on, successors }, ends: true)
@@ -143,13 +197,34 @@ fn Chart.record(edit self, change: Change) {
 }
 
 fn Chart.add_step(edit self, name: Str, take step: Step, ends: Bool) {
+  claim every other: Text, handover: Handover {
+    if (old self).has_step(other, handover) { @has_step(other, handover) }
+  }
+
+  claim every handover: Handover {
+    if succeeds and ends and (old step).makes(handover) { @has_step(name, handover) }
+  }
+
   edit history = @histories.get(name)
     else fail BadChange { department: name, on: step.on, flaw: :absent(:not_listed) }
   if ends and not (history.ended is some(ended) and ended < step.on) { history.ended = step.on }
   history.steps.push(step)
 }
 
+fn Chart.sort_steps(edit self) {
+  claim every name: Text, day: Date { @exists(name, day) == (old self).exists(name, day) }
+  claim every name: Text, handover: Handover {
+    if (old self).has_step(name, handover) { @has_step(name, handover) }
+  }
+
+  claim every _, history in @histories { history.is_sorted() }
+
+  for _, edit history in @histories { history.steps.sort_by(step => step.on) }
+}
+
 fn Chart.check_steps(self, name: Str, history: History) {
+  claim if succeeds and history.is_sorted() { history.is_in_order() }
+
   for at, step in history.steps {
     on = step.on
     if history.opened is some(opened) and on < opened {

@@ -5,6 +5,10 @@ part of chart
 // reach. With no `since`, that's all of them.
 pub data Position { department: Text, since: Date? = none }
 
+pub spec fn Position.leads_to(self, changes: [Change], to: Text, day: Date) -> Bool {
+  @since is some(since) and is_carried(changes, @department, since, to, day)
+}
+
 // Returns what each department holds of the amount on `day`. A department that has closed keeps
 // what it held, so the caller has to ask which of them exist.
 pub fn Chart.share_out(self, start: Position, amount: Money, day: Date) -> Map<Text, Money> {
@@ -57,9 +61,28 @@ fn pass_on(department: Str, amount: Money, successors: [Share], edit held: Map<T
 // on, and goes along to a sole successor. The trail ends just before any other split, or a closure.
 pub fn Chart.follow(self, start: Position, day: Date) -> Position {
   claim if @exists(start.department, day) { result == start }
+  claim every changes: List<Change>, to: Text {
+    if @knows_handovers(changes) and start.leads_to(changes, to, day) and @exists(to, day) {
+      result.department == to
+    }
+  }
 
   var position = start
   while not @exists(position.department, day) {
+    invariant every changes: List<Change>, to: Text {
+      if @knows_handovers(changes) and start.leads_to(changes, to, day) and @exists(to, day) {
+        position.leads_to(changes, to, day)
+      }
+    }
+
+    prove every changes: List<Change>, to: Text {
+      if @knows_handovers(changes) and position.leads_to(changes, to, day) and @exists(to, day) {
+        @steps_toward(changes, position, to, day)
+      }
+    } by {
+      trail_goes_on(self, changes, position, to, day)
+    }
+
     step = @next_step(position.department, position.since) else break
     if step.on > day { break }
     if not @exists(position.department, step.on) {
@@ -68,6 +91,16 @@ pub fn Chart.follow(self, start: Position, day: Date) -> Position {
     }
 
     position.since = step.on
+  }
+
+  prove every changes: List<Change>, to: Text {
+    if @knows_handovers(changes)
+        and position.leads_to(changes, to, day)
+        and @exists(position.department, day) {
+      position.department == to
+    }
+  } by {
+    trail_goes_on(self, changes, position, to, day)
   }
 
   position

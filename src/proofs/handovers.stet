@@ -1,0 +1,102 @@
+// Ties the steps in a chart to the mergers that it was made from.
+part of chart
+
+spec fn Step.makes(self, handover: Handover) -> Bool {
+  @on == handover.on and @successors.size == 1 and @successors[0].department == handover.to
+}
+
+spec fn History.has_step(self, handover: Handover) -> Bool {
+  @ended is some(ended) and ended <= handover.on and any step in @steps { step.makes(handover) }
+}
+
+spec fn Chart.has_step(self, name: Text, handover: Handover) -> Bool {
+  @histories.get(name) is some(history) and history.has_step(handover)
+}
+
+spec fn Chart.has_recorded(self, change: Change) -> Bool {
+  every name: Text, handover: Handover {
+    if is_handover(change, name, handover) { @has_step(name, handover) }
+  }
+}
+
+spec fn History.is_sorted(self) -> Bool {
+  every j in 0..@steps.size {
+    every i in 0..j { @steps[i].on <= @steps[j].on }
+  }
+}
+
+// Says that there's at most one step a day, and none before the opening or after the end.
+spec fn History.is_in_order(self) -> Bool {
+  is_within = every step in @steps {
+    not (@opened is some(opened) and step.on < opened)
+      and not (@ended is some(ended) and ended < step.on)
+  }
+
+  is_within and every j in 0..@steps.size {
+    every i in 0..j { @steps[i].on < @steps[j].on }
+  }
+}
+
+pub spec fn Chart.knows_handovers(self, changes: [Change]) -> Bool {
+  opaque
+
+  changes.all(change => @has_recorded(change))
+    and every _, history in @histories { history.is_in_order() }
+}
+
+// Until a department hands over, its next step is a spin-off or else that handover.
+proof fn next_step_leads_on(
+  chart: Chart,
+  changes: [Change],
+  name: Text,
+  since: Date,
+  handover: Handover,
+) {
+  require chart.knows_handovers(changes) and since < handover.on
+  require changes.any(change => is_handover(change, name, handover))
+  claim every day: Date {
+    if handover.on <= day { not chart.exists(name, day) }
+  }
+
+  claim chart.next_step(name, since) is some(step)
+    and since < step.on <= handover.on
+    and if chart.exists(name, step.on) { step.on < handover.on } else { step.makes(handover) }
+
+  prove chart.has_step(name, handover)
+  prove chart.histories[name].is_in_order()
+}
+
+spec fn Chart.steps_toward(
+  self,
+  changes: [Change],
+  position: Position,
+  to: Text,
+  day: Date,
+) -> Bool {
+  name = position.department
+  step = @next_step(name, position.since) else return false
+  if step.on > day { return false }
+  if @exists(name, step.on) { return is_carried(changes, name, step.on, to, day) }
+  step.successors.size == 1 and is_carried(changes, step.successors[0].department, step.on, to, day)
+}
+
+// Someone whom the mergers have yet to carry to `to` is in a department that has ended, and the
+// next step keeps them on their way.
+proof fn trail_goes_on(chart: Chart, changes: [Change], position: Position, to: Text, day: Date) {
+  require chart.knows_handovers(changes) and position.leads_to(changes, to, day)
+  claim position.department == to
+    or (not chart.exists(position.department, day)
+      and chart.steps_toward(changes, position, to, day))
+
+  name = position.department
+  since = position.since else return
+  prove every next: Handover {
+    if since < next.on <= day
+        and changes.any(change => is_handover(change, name, next))
+        and is_carried(changes, next.to, next.on, to, day) {
+      not chart.exists(name, day) and chart.steps_toward(changes, position, to, day)
+    }
+  } by {
+    next_step_leads_on(chart, changes, name, since, next)
+  }
+}
