@@ -3,7 +3,7 @@ pub module
 
 import json { Json }
 import time { Date }
-import ./chart { Absence, Chart, Name, Position }
+import ./chart { Absence, Change, Chart, Name, Position }
 
 // From `on`, the person or project is in `to`. None means that they've left, or that it's over.
 pub data Move is Json { on: Date, to: Name? }
@@ -40,14 +40,22 @@ pub fn validate(chart: Chart, all_moves: Moves) fails BadMove {
   }
 }
 
-// Says that the moves alone put `mover` in `department` on `day`: one of them leads there, and
-// none has overtaken it.
-pub spec fn moved_to(all_moves: Moves, mover: Name?, department: Str, day: Date) -> Bool {
+// Says that `mover` is in `department` on `day`: their latest move leads there, at once or by way
+// of later mergers.
+pub spec fn moved_to(
+  changes: [Change],
+  all_moves: Moves,
+  mover: Name?,
+  department: Text,
+  day: Date,
+) -> Bool {
   name = mover else return false
   moves = all_moves.get(name) else return false
   any move in moves {
     move.on <= day and every other in moves {
-      if move.on <= other.on <= day { other.to is some(to) and to == department }
+      if move.on <= other.on <= day {
+        other.to is some(to) and chart.is_carried(changes, to, other.on, department, day)
+      }
     }
   }
 }
@@ -64,8 +72,10 @@ pub spec fn is_unknown(all_moves: Moves, mover: Name?, day: Date) -> Bool {
 // Returns the last department that `mover` can be traced to by `day`, which may have split or
 // closed since. Returns none for someone who has no move yet, or has left.
 pub fn locate(chart: Chart, all_moves: Moves, mover: Name?, day: Date) -> Position? {
-  claim every department: Text {
-    if moved_to(all_moves, mover, department, day) and chart.exists(department, day) {
+  claim every changes: List<Change>, department: Text {
+    if chart.knows_handovers(changes)
+        and moved_to(changes, all_moves, mover, department, day)
+        and chart.exists(department, day) {
       result is some(position) and position.department == department
     }
   }

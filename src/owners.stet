@@ -3,7 +3,7 @@ pub module
 
 import json { Json }
 import time { Date }
-import ./chart { Absence, Chart, Name, Position }
+import ./chart { Absence, Change, Chart, Name, Position }
 import ./money { Money }
 import ./moves { Moves }
 
@@ -88,17 +88,19 @@ pub fn allocate(organization: Organization, charge: Charge) -> Allocation {
   }
 
   // A known sender takes the whole charge, whatever its project and the shares say.
-  claim every name: Text {
-    if moves.moved_to(organization.staff, charge.sender, name, charge.date)
+  claim every changes: List<Change>, name: Text {
+    if organization.chart.knows_handovers(changes)
+        and moves.moved_to(changes, organization.staff, charge.sender, name, charge.date)
         and organization.chart.exists(name, charge.date) {
       result.basis == :sender and is_all_for(result.portions, name, charge.amount)
     }
   }
 
   // With no known sender, so does a known project.
-  claim every name: Text {
-    if moves.is_unknown(organization.staff, charge.sender, charge.date)
-        and moves.moved_to(organization.projects, charge.project, name, charge.date)
+  claim every changes: List<Change>, name: Text {
+    if organization.chart.knows_handovers(changes)
+        and moves.is_unknown(organization.staff, charge.sender, charge.date)
+        and moves.moved_to(changes, organization.projects, charge.project, name, charge.date)
         and organization.chart.exists(name, charge.date) {
       result.basis == :project and is_all_for(result.portions, name, charge.amount)
     }

@@ -92,7 +92,8 @@ spec fn follows_mover(books: Books, charge: Charge, outcome: ChargeOutcome) -> B
 }
 
 spec fn was_in(books: Books, all_moves: Moves, mover: Name?, department: Text, day: Date) -> Bool {
-  moves.moved_to(all_moves, mover, department, day) and existed(books, department, day)
+  moves.moved_to(books.changes, all_moves, mover, department, day)
+    and existed(books, department, day)
 }
 
 spec fn ChargeOutcome.gives_whole(self, charge: Charge, department: Text, basis: Basis) -> Bool {
