@@ -117,6 +117,40 @@ test "what's left of a closed department's budget is listed" {
   ]
 }
 
+// The amounts are worked out by hand, since the model could share a mistake with the code.
+test "a merger on a leap day, in books that cross a year's end" {
+  books = json.decode_strict<Books>("""
+    \{
+      "first_open_month": "2028-01",
+      "departments": \{"Sales": \{}, "Audit": \{}, "Legal": \{}},
+      "changes": [
+        \{"type": "merge", "on": "2028-02-29", "from": ["Sales", "Legal", "Audit"], "into": "Legal"}
+      ],
+      "staff": \{"ann": [\{"on": "2027-12-31", "to": "Audit"}]},
+      "charges": [
+        \{"id": "1", "date": "2027-12-31", "department": "Sales", "amount": 1, "sender": "ann"},
+        \{"id": "2", "date": "2028-02-28", "department": "Sales", "amount": 2, "sender": "ann"},
+        \{"id": "3", "date": "2028-02-29", "department": "Sales", "amount": 8, "sender": "ann"},
+        \{"id": "4", "date": "2028-02-29", "department": "Legal", "amount": 5, "sender": "ann"}
+      ],
+      "budgets": [\{"department": "Sales", "month": "2028-02", "amount": 300}]
+    }
+    """)
+  corrections = correct(books)
+  expect corrections.entries.map(
+    entry => "{entry.charge} in {entry.posted_in}: {shown(entry.lines)}"
+  )
+    == [
+      "1 in 2028-01: Sales -1.00, Audit 1.00",
+      "2 in 2028-02: Sales -2.00, Audit 2.00",
+      "3 in 2028-02: Sales -8.00, Legal 8.00",
+    ]
+
+  // Legal gets 8.00 for its costs, and one day in 29 of the unspent 290.00.
+  expect corrections.budget_transfers.map(transfer => shown(transfer.lines))
+    == ["Sales -20.00, Audit 2.00, Legal 18.00"]
+}
+
 test "a repeated budget is refused" {
   books = Books { ..books_of([], []), budgets: [budget("Sales", "02"), budget("Sales", "02")] }
   expect correct(books) fails BadBooks.repeated_budget("Sales", _)

@@ -32,6 +32,18 @@ test "books that contradict themselves are refused" with scenarios {
     expect refusal(`"to": "North"`, `"to": "Nort"`)
       == "the move of expo on 2026-01-01 can't be made: Nort isn't among the departments"
     expect refusal(`"c2"`, `"c1"`) == "charge c1 is listed twice"
+    expect refusal(
+      `"changes": [`,
+      `"changes": [{"type": "close", "on": "2026-01-01", "department": "Sales"},`,
+    ) == "the change on 2026-01-01 can't be made: Sales has more than one change that day"
+    expect refusal(`"to": "South"`, `"to": "South"}, {"on": "2026-01-01", "to": null`)
+      == "the move of ann on 2026-01-01 can't be made: another move that day disagrees"
+    expect refusal(
+      `"budgets": [`,
+      `"budgets": [{"department": "Sales", "month": "2026-01", "amount": 1},`,
+    ) == "Sales has two budgets for 2026-01"
+    expect refusal("10.01", "92233720368547758.07")
+      == "the charges add up to more than 92233720368547758.07"
   })
 }
 
