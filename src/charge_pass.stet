@@ -26,12 +26,15 @@ fn correct_charges(books: Books, organization: Organization, edit costs: Costs) 
       follows_mover(books, earlier, charge_outcome(corrections, earlier.id))
     }
 
+    // No two charges share an id, so a later one can't add to an earlier one's outcome.
     invariant every earlier in books.charges[..done] {
       is_settled(books, earlier, charge_outcome(corrections, earlier.id))
     }
 
     invariant is_only_about_charges(corrections, books.charges[..done])
     invariant every key, spent in costs { fits_month(books, spent, key.1) }
+
+    // The costs so far are those that the output so far implies.
     invariant are_costs(costs, books.charges[..done], corrections)
 
     spec (was, costs_were) = (corrections, costs)

@@ -34,19 +34,13 @@ pub type Portions = Map<Owner, Money>
 
 pub spec fn portion_of(portions: Portions, owner: Owner) -> Money { portions.get(owner) else 0 }
 
-// The same, added up from some of the entries.
+// An owner's portion among some of the entries, for a loop that has seen only those.
 pub spec fn sum_for(entries: [MapEntry<Owner, Money>], owner: Owner) -> Money {
   entries.filter(entry => entry.key == owner).sum(entry => entry.value)
 }
 
 pub proof fn sum_is_portion(portions: Portions, owner: Owner) {
   claim sum_for(portions.entry_list(), owner) == portion_of(portions, owner)
-
-  entries = portions.entry_list()
-  prove every n in 0..=entries.size {
-    sum_for(entries[..n], owner)
-      == if any i in 0..n { entries[i].key == owner } { portion_of(portions, owner) } else { 0 }
-  }
 }
 
 pub fn add(edit totals: Portions, more: Portions) {
@@ -87,7 +81,8 @@ pub fn allocate(organization: Organization, charge: Charge) -> Allocation {
     }
   }
 
-  // A known sender takes the whole charge, whatever its project and the shares say.
+  // A known sender takes the whole charge, whatever its project and the shares say. `changes` are
+  // those that the chart was made from.
   claim every changes: List<Change>, name: Text {
     if organization.chart.knows_handovers(changes)
         and moves.moved_to(changes, organization.staff, charge.sender, name, charge.date)

@@ -75,6 +75,7 @@ pub fn Chart.follow(self, start: Position, day: Date) -> Position {
       }
     }
 
+    // So neither `break` is reached while a merger has yet to carry them on.
     prove every changes: List<Change>, to: Text {
       if @knows_handovers(changes) and position.leads_to(changes, to, day) and @exists(to, day) {
         @steps_toward(changes, position, to, day)

@@ -85,12 +85,4 @@ proof fn cover_is_kept(
   require final.entries == charged.entries and final.unowned_charges == charged.unowned_charges
   require is_covered(costs, budget, budget_outcome(final, budget))
   claim keeps_cover(charges, final, budget)
-
-  prove every owner: Owner {
-    cost_of(charges, charged, budget, owner) == cost_of(charges, final, budget, owner)
-  } by {
-    cost_is_same(charges, charged, final, budget, owner)
-  }
-
-  prove is_tally(costs[(budget.department, budget.month)], charges, final, budget)
 }
