@@ -62,28 +62,42 @@ fn main() {
 It holds everything in memory. The command takes about 2 seconds and 1.1 GB for a million charges.
 
 ## What's proved
-Of everything that `correct` returns:
+These hold of everything that `correct` returns. They're stated on it, in terms of the books as given
+and of its output ([src/rules.stet](src/rules.stet)).
 
-- Every entry and every budget transfer adds up to zero, and none is posted in a closed month.
-- An entry gives costs only to departments that existed on the charge's date, and a transfer gives
-  budget only to those that existed during its month.
-- If a sender's latest move names a department that existed on the charge's date, and another was
-  billed, there's an entry that moves the whole charge there (unless it's for 0.00).
-
-Of the steps that it's made of:
-
-- A charge's portions, owned or not, add up to the charge, and none has the opposite sign. A budget's
-  add up to the budget, and none is negative.
-- The lines move just the portions that other departments own, and the unowned lists add up to the
-  portions that nobody does.
-- A charge with no sender goes whole to the department that its project's latest move names, if that
-  existed.
-- If a budget is enough for every owner's costs, each owner gets enough for its own.
+- **Balance.** Every entry and every budget transfer adds up to zero.
+- **Months.** None is posted in a closed month. A closed month is corrected in the first open one, and
+  an open month in itself.
+- **Once.** A charge has at most one entry, and a budget at most one transfer. Nothing is posted or
+  listed for a charge or a budget that wasn't given.
+- **Every cent.** Once the lines are posted, all of a charge is either with departments that existed on
+  its date, or listed as having no owner. So is all of a budget, with departments that existed on some
+  day of its month. No part of a charge has the opposite sign, and no part of a budget is negative.
+- **Senders.** If a sender's latest move leads to a department that existed on the charge's date,
+  directly or through any chain of mergers, the whole charge goes there. If that's the one that was
+  billed, or the charge is for 0.00, it's left alone.
+- **Projects.** A charge follows its project in the same way if it has no sender, or one who isn't in
+  `staff`, has no move yet or has left.
+- **Cover.** Take the charges that were billed against a budget, and add up what the output leaves each
+  owner with. If the budget was enough for those totals, each department is left with enough of it for
+  its own. What has no owner counts too, by `traced_to` and `reason`, and a negative total counts as
+  zero.
 
 ## What's only tested
-- That `correct` passes each charge and budget through all of those steps, and matches each budget
-  with the right costs.
-- That the percentages, the rounding and the division by days give the right amounts, and that a
-  sender or a project is followed through later mergers. Entries and budget transfers are compared
-  to the cent with a slow model, on random books.
-- Which books are refused, that it always finishes without a crash, and the command's JSON.
+The first four are compared to the cent with a slow model, on random books
+([src/model.tests](src/model.tests)). Those have mergers of several departments, overspent budgets,
+changes and openings during a month, a year's end and a leap day.
+
+- Who gets how much by the shares: the percentages, the rounding, and that a charge which nothing
+  touches stays where it is.
+- What happens when a sender's department has split up or closed: the project comes next, and then the
+  shares.
+- How an overspent budget is divided, and how the unspent rest of one is, by shares and by days.
+- That only what has no owner is listed, and with the right `traced_to` and `reason`. It's proved just
+  that the department it's traced to didn't exist on the charge's date, or on some day of the budget's
+  month.
+- Which books are refused, and that valid ones aren't. That's compared with a plain statement of the
+  rules on random books, except for bad shares and too large a total, which have examples.
+- That it always finishes without a crash. Overflow and the like are checked at run time, where the
+  compiler hasn't ruled them out.
+- The command: reading and writing JSON, its messages and its exit codes.
