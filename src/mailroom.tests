@@ -117,6 +117,24 @@ test "what's left of a closed department's budget is listed" {
   ]
 }
 
+test "an ownerless refund offsets only the ownerless charges with its own reason" {
+  charges = [
+    charge("before it opened", "02-01", "West", 100),
+    charge("sent", "02-15", "West", 60, "ann"),
+    charge("after it closed", "02-25", "West", -60),
+  ]
+  var books = Books {
+    ..books_of([close("02-20", "West")], charges),
+    budgets: [budget("West", "02")],
+  }
+
+  books.departments["West"] = Department { opened: day("02-10") }
+
+  // The budget of 100 is set against costs of 160, so Legal gets only 60 parts in 160 of it.
+  expect correct(books).budget_transfers.map(transfer => shown(transfer.lines))
+    == ["West -37.50, Legal 37.50"]
+}
+
 // The amounts are worked out by hand, since the model could share a mistake with the code.
 test "a merger on a leap day, in books that cross a year's end" {
   books = json.decode_strict<Books>("""

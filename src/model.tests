@@ -295,17 +295,10 @@ fn expect_fair_budget(books: Books, corrections: Corrections, budget: Budget) {
     expect cents == 0 or (cents > 0 and days.any(date => existed(books, name, date)))
   }
 
-  var costs = Map<(Text, Bool), Int>()
-  for charge in books.charges {
-    if charge.department != source or charge.date.year_month() != month { continue }
-    for name, cents in holders(books, charge).1 {
-      costs.get_or_insert((name, existed(books, name, charge.date)), 0) += cents
-    }
-  }
-
-  if costs.values().sum(cents => max(cents, 0)) > budget.amount.units { return }
-  for (name, is_owner), cents in costs {
-    if is_owner { expect (owned.get(name) else 0) >= cents }
+  needs = needs_of(books, budget)
+  if needs.sum(need => need.1) > budget.amount.units { return }
+  for ((name, reason), cents) in needs {
+    if reason is none { expect (owned.get(name) else 0) >= cents }
   }
 }
 
@@ -315,6 +308,16 @@ test "a budget goes only to departments that existed, and covers the costs that 
   books = books_from(seed)
   corrections = mailroom.correct(books)
   for budget in books.budgets { expect_fair_budget(books, corrections, budget) }
+}
+
+// D opens and ends in one month, with a charge from before and a refund from after.
+test "a budget whose ownerless costs have one name and two reasons" {
+  books = books_from(655420)
+  corrections = mailroom.correct(books)
+  for budget in books.budgets {
+    expect_fair_budget(books, corrections, budget)
+    expect_budget_as_modeled(books, corrections, budget)
+  }
 }
 
 test "the order of the input changes nothing but the order of the output" (seed: u64) {
