@@ -24,7 +24,7 @@ test "the spent part goes with the costs" {
 test "an overspent budget is divided in proportion to the costs" {
   expect april([sales_split()], [("North", 50), ("South", 150)]) == "North 25.00, South 75.00"
   expect april([], [("South", 70), ("North", 70), ("Legal", 70)])
-    == "Legal 33.34, North 33.33, Sales 0.00, South 33.33"
+    == "Legal 33.34, North 33.33, South 33.33"
 }
 
 test "a refund never makes a budget negative" {

@@ -4,6 +4,7 @@ pub module
 part shares, proofs/handovers
 
 import json { Json }
+import sorted { SortedMap }
 import time { Date }
 import ./money { Money }
 

@@ -9,52 +9,66 @@ pub spec fn Position.leads_to(self, changes: [Change], to: Text, day: Date) -> B
   @since is some(since) and is_carried(changes, @department, since, to, day)
 }
 
+// An amount on its way through the changes. A part is `waiting` under the day of its department's
+// next change, and is `held` once there are no more.
+type Flow { waiting: SortedMap<(Date, Text), Money>, held: Map<Text, Money> }
+  claim @waiting.is_valid()
+
+spec fn Flow.total(self) -> Money {
+  @waiting.entries().sum(entry => entry.value) + @held.values().sum()
+}
+
+spec fn Flow.has_sign_of(self, whole: Money) -> Bool {
+  @waiting.entries().all(entry => money.has_sign_of(entry.value, whole))
+    and every _, part in @held { money.has_sign_of(part, whole) }
+}
+
 // Returns what each department holds of the amount on `day`. A department that has closed keeps
-// what it held, so the caller has to ask which of them exist.
+// what it held, so the caller has to ask which of them exist. Those that hold nothing are left out.
 pub fn Chart.share_out(self, start: Position, amount: Money, day: Date) -> Map<Text, Money> {
   claim result.values().sum() == amount
   claim every _, part in result { money.has_sign_of(part, amount) }
 
-  var held = Map<Text, Money>()
-  held[start.department] = amount
-  for on in @change_days(start, day) {
-    invariant held.values().sum() == amount
-    invariant every _, each_part in held { money.has_sign_of(each_part, amount) }
+  var flow = Flow { waiting: SortedMap.new(), held: Map() }
+  @hand_to(edit flow, start.department, start.since, amount, day)
 
-    // A new map, so that what a department gets today isn't caught by its own change today.
-    var next = Map<Text, Money>()
-    for department, part in held {
-      invariant next.values().sum() + _rest.entry_list().sum(entry => entry.value) == amount
-      invariant every _, each_part in next { money.has_sign_of(each_part, amount) }
+  // Earliest first, so that all of a department's parts are added up before it divides them.
+  while flow.waiting.pop_first() is some(due) {
+    invariant flow.total() == amount and flow.has_sign_of(amount)
 
-      pass_on(department, part, @successors(department, on), edit next)
+    (on, department) = due.key
+    successors = @successors(department, on)
+    if successors.is_empty() {
+      flow.held.get_or_insert(department, 0) += due.value
+      continue
     }
 
-    held = next
+    parts = due.value.split_by_weights(successors.map(share => share.percent.units))
+      else panic("a split's shares add up to 100")
+    for at, part in parts {
+      invariant flow.total() + parts[at..].sum() == amount and flow.has_sign_of(amount)
+
+      @hand_to(edit flow, successors[at].department, on, part, day)
+    }
   }
 
-  held
+  flow.held
 }
 
-fn pass_on(department: Str, amount: Money, successors: [Share], edit held: Map<Text, Money>) {
-  claim held.values().sum() == (old held).values().sum() + amount
-  claim if amount >= 0 and (old held).values().all(part => part >= 0) {
-    every _, part in held { part >= 0 }
+// What a department gets on the day `since` isn't caught by its own change that day.
+fn Chart.hand_to(self, edit flow: Flow, department: Str, since: Date?, part: Money, day: Date) {
+  claim flow.total() == (old flow).total() + part
+  claim every whole: Money {
+    if (old flow).has_sign_of(whole) and money.has_sign_of(part, whole) { flow.has_sign_of(whole) }
   }
 
-  claim if amount <= 0 and (old held).values().all(part => part <= 0) {
-    every _, part in held { part <= 0 }
+  if part == 0 { return }
+  if @next_step(department, since) is some(step) and step.on <= day {
+    key = (step.on, Text(department))
+    _ = flow.waiting.put(key, (flow.waiting.get(key) else 0) + part)
+  } else {
+    flow.held.get_or_insert(department, 0) += part
   }
-
-  if successors.is_empty() {
-    held.get_or_insert(department, 0) += amount
-    return
-  }
-
-  parts = amount.split_by_weights(successors.map(share => share.percent.units))
-    else panic("a split's shares add up to 100")
-  prove every part in parts { money.has_sign_of(part, amount) }
-  for at, part in parts { held.get_or_insert(successors[at].department, 0) += part }
 }
 
 // Follows a person or a project, which can't be divided. It stays with a department that carries
@@ -109,19 +123,18 @@ pub fn Chart.follow(self, start: Position, day: Date) -> Position {
 
 // Returns, in order, the days up to `last` on which a change reaches `start` or its successors.
 pub fn Chart.change_days(self, start: Position, last: Date) -> List<Date> {
-  var reached = Set.of([start.department]), since = start.since, days = List<Date>()
-  loop {
-    next = reached.filter_map(department => @next_step(department, since)?.on).min() else break
-    if next > last { break }
-    for department in reached.keys() {
-      for share in @successors(department, next) { reached.add(share.department) }
+  var trails: List<Position> = [start], reached = Set<(Date, Text)>()
+  while trails.pop() is some(position) {
+    step = @next_step(position.department, position.since) else continue
+    key = (step.on, position.department)
+    if step.on > last or reached.has(key) { continue }
+    reached.add(key)
+    for share in step.successors {
+      trails.push(Position { department: share.department, since: step.on })
     }
-
-    days.push(next)
-    since = next
   }
 
-  days
+  Set.of(reached.map(key => key.0)).keys().sorted()
 }
 
 fn Chart.next_step(self, department: Str, since: Date?) -> read Step? {
