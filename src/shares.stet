@@ -95,6 +95,7 @@ pub fn Chart.follow(self, start: Position, day: Date) -> Position {
         @steps_toward(changes, position, to, day)
       }
     } by {
+      // Their department has ended, so its next step is a spin-off or that merger.
       trail_goes_on(self, changes, position, to, day)
     }
 
