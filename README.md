@@ -44,7 +44,9 @@ the shares. [NOTES.md](NOTES.md) has the finer rules, and the open questions.
 
 ## The library
 `mailroom.correct`, in [src/mailroom.stet](src/mailroom.stet), takes `Books` and returns
-`Corrections`. Both are plain records with the fields above. From a file in src/:
+`Corrections`. Both are plain records with the fields above. To use it in another project, run
+`stet add DIR/src scope/mailroom` there, where DIR is this folder, and `import scope/mailroom`. From a
+file in this project's src/:
 
 ```stet
 import io
@@ -59,7 +61,9 @@ fn main() {
 }
 ```
 
-It holds everything in memory. The command takes about 2 seconds and 1.1 GB for a million charges.
+It holds everything in memory. The command takes about 2 seconds and 1.1 GB for a million charges
+that each go to a few departments. Both grow with the number of lines, so 200,000 charges that are
+each shared out over 200 departments take about 8 seconds and 4 GB.
 
 ## What's proved
 These hold of everything that `correct` returns. They're stated on it, in terms of the books as given
@@ -100,4 +104,5 @@ changes and openings during a month, a year's end and a leap day.
   rules on random books, except for bad shares and too large a total, which have examples.
 - That it always finishes without a crash. Overflow and the like are checked at run time, where the
   compiler hasn't ruled them out.
+- That changes on many different days don't slow it down ([test/speed.py](test/speed.py)).
 - The command: reading and writing JSON, its messages and its exit codes.
