@@ -7,15 +7,34 @@ The spec is a short brief. These are the readings that I chose, for the owner to
    and closed in April gets its February costs, though the entry is posted in May.
 2. **Does a sender outrank a deliberate cross-charge?** I took "follows that person" literally. If
    the staff moves place the sender, the charge goes there, even if it was billed to a department
-   that the reorganization didn't touch. To leave such a charge alone, give it no sender.
+   that the reorganization didn't touch, or before it took effect. If the sender's department has
+   closed, such a charge is listed as having no owner. To leave it alone, give it no sender.
 3. **How do budgets move?** I read "costs and their budgets" to mean that budget goes with the costs
    that it paid for, and only the unspent rest goes by the agreed shares. By shares alone, a
    department that inherits the heavy senders would look overspent through no fault of its own.
 4. **Where does a charge with no rightful owner sit?** It stays where it was billed, and is listed.
    The spec names no suspense account, so I made none up.
 5. **What if the mailroom has already started billing by the new map?** I assumed that nothing in
-   the input reflects the changes. That only matters for a spin-off, where the old name lives on: a
-   charge to it is divided even if it was billed after the announcement.
+   the input reflects the changes. So after a spin-off, where the old name lives on, a charge to it
+   is divided even if it was billed after the announcement. So is a charge that was billed to a new
+   department, if its sender's last move was to the old one that split up.
+6. **Should the agreed shares hold for the total, or for each charge?** Each charge is rounded by
+   itself, so equal charges always favor the same names. 10,000 letters at 0.73, split evenly in two,
+   come to 3,700 and 3,600. Split evenly among 200 departments, the first 73 by name pay for all of
+   them. Carrying odd cents forward would keep the totals fair, but then one charge's entry would
+   depend on the others.
+7. **What about someone who joined an old department after its backdated end?** Staff records from
+   before the announcement may have such moves, as for a March hire into a department that merged
+   away as of January. The books are refused until the move names a department that existed. The
+   alternative is to take it through the changes, as a charge is.
+8. **Should a refund follow the charge that it cancels?** Nothing links the two, so it goes by its
+   own date. If the sender moved in between, one department pays and another is refunded.
+9. **Should a sender who isn't in `staff` be reported?** Such a charge goes by its project or the
+   shares with no warning, since `staff` may list only those who moved. So "Ann" for "ann" goes
+   unnoticed.
+10. **Should an ownerless refund offset every ownerless charge against its budget?** It offsets only
+    those with the same `traced_to` and `reason`. So a budget that covered its net costs can count
+    as overspent, and a department then gets less of it than its costs.
 
 ## Rules that must always hold
 1. Every correcting entry adds up to zero.
@@ -38,8 +57,8 @@ The spec is a short brief. These are the readings that I chose, for the owner to
   billed one. So a charge from someone whose department closed has no owner.
 - A sender who has left, or isn't in `staff`, is treated as no sender. The same goes for a project.
 - Each charge is rounded by itself, at each split. Odd cents go to the shares that lost the most,
-  and ties go by name. So a refund mirrors its charge, but many small charges can drift from the
-  agreed percentages by up to a cent each.
+  and ties go by name. So a refund that goes the same way as its charge mirrors it. Each share of
+  each split can be off by up to a cent, and those add up when departments later merge.
 - An open month is corrected in itself. A charge or a part that doesn't move gets no line, and an
   amount of 0.00 is never listed.
 - An overspent budget is divided in proportion to the costs. Budget that paid for a charge with no
