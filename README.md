@@ -28,9 +28,10 @@ Give it charges and budgets as they stood **before** the changes. One that alrea
 spin-off would be divided again.
 
 The output has `entries`, `unowned_charges`, `budget_transfers` and `unowned_budgets`. The first line
-of an entry or a transfer takes the amount off the old department, and the others give it out. What
-has no owner stays where it is, and is listed with the department that it was `traced_to` and a
-`reason`: `ended`, `not_open_yet` or `not_listed`.
+of an entry or a transfer takes the amount off the old department, and the others give it out, in
+order of name. What has no owner stays where it is, and is listed with the department that it was
+`traced_to` and a `reason`: `not_listed`, `not_open_yet` or `ended`. The ownerless parts of one amount
+come by `traced_to`, and then in that order of reasons. The lists otherwise keep the books' order.
 
 ## How it decides
 A charge goes, as things stood on its own date:

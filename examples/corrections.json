@@ -73,12 +73,12 @@
           "amount": -100.00
         },
         {
-          "department": "South",
-          "amount": 88.00
-        },
-        {
           "department": "North",
           "amount": 12.00
+        },
+        {
+          "department": "South",
+          "amount": 88.00
         }
       ]
     },

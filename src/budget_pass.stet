@@ -82,7 +82,7 @@ fn unowned_budgets(budget: Budget, portions: Portions) -> List<UnownedBudget> {
       and portions.get(:nobody(part.traced_to, part.reason)) == part.amount
   }
 
-  portions.filter_map((owner, amount) => match owner {
+  parts = portions.filter_map((owner, amount) => match owner {
     :nobody(traced_to, reason) if amount != 0 => UnownedBudget {
       month: budget.month,
       given_to: budget.department,
@@ -92,4 +92,6 @@ fn unowned_budgets(budget: Budget, portions: Portions) -> List<UnownedBudget> {
     }
     else => none
   })
+
+  parts.sorted_by(part => (part.traced_to[..], Int(part.reason)))
 }

@@ -151,5 +151,5 @@ fn unowned_charges(charge: Charge, portions: Portions) -> List<UnownedCharge> {
     }
   }
 
-  parts
+  parts.sorted_by(part => (part.traced_to[..], Int(part.reason)))
 }

@@ -28,7 +28,7 @@ pub data Merge { on: Date, from: List<Name>, into: Name }
 
 pub data Close { on: Date, department: Name }
 
-// Why a department doesn't exist on some day.
+// Why a department doesn't exist on some day. The output lists one name's reasons in this order.
 pub table Absence | message: Str {
   not_listed      | "isn't among the departments"
   not_open_yet    | "hasn't opened yet"

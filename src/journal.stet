@@ -21,7 +21,8 @@ pub spec fn net(lines: [Line], name: Text) -> Money {
 }
 
 // Returns the lines that move each portion from `source` to its owner, or no lines if nothing
-// moves. The first is for `source`. A portion with no owner stays where it is.
+// moves. The first is for `source`, and the others are in order of name. A portion with no owner
+// stays where it is.
 pub fn lines_for(source: Str, portions: Portions) -> List<Line> {
   claim result.sum(line => line.amount) == 0
   claim if result.size > 0 { result.size >= 2 and result[0].department == source }
@@ -94,6 +95,7 @@ pub fn lines_for(source: Str, portions: Portions) -> List<Line> {
       + owners.unowned_total(portions)
 
   if received.is_empty() { return [] }
+  received.sort_by(line => line.department[..])
   given_up = Line { department: source, amount: -received.sum(line => line.amount) }
   prove every name: Text {
     net([given_up] + received, name)

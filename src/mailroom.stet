@@ -54,7 +54,8 @@ pub data UnownedBudget is Json {
   reason: Absence,
 }
 
-// Each list is in the order of the books' charges or budgets.
+// Each list is in the order of the books' charges or budgets. The lines after a first one are in
+// order of name, and the ownerless parts of one amount in order of `traced_to` and then `reason`.
 pub data Corrections is Json {
   entries: List<Entry> = [],
   unowned_charges: List<UnownedCharge> = [],

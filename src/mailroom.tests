@@ -117,6 +117,24 @@ test "what's left of a closed department's budget is listed" {
   ]
 }
 
+test "lines and ownerless parts come by name, whichever change reaches them first" {
+  changes = [
+    split("02-01", "Sales", [("Legal", 40), ("Print", 30), ("South", 30)]),
+    split("02-02", "Legal", [("Audit", 50), ("North", 50)]),
+    close("03-01", "Print"),
+    close("03-02", "Audit"),
+  ]
+  corrections = correct(Books {
+    ..books_of(changes, [charge("1", "03-02", "Sales", 10)]),
+    budgets: [budget("Sales", "04")],
+  })
+
+  expect shown(corrections.entries[0].lines) == "Sales -5.00, North 2.00, South 3.00"
+  expect shown(corrections.budget_transfers[0].lines) == "Sales -50.00, North 20.00, South 30.00"
+  expect corrections.unowned_charges.map(part => part.traced_to) == ["Audit", "Print"]
+  expect corrections.unowned_budgets.map(part => part.traced_to) == ["Audit", "Print"]
+}
+
 test "an ownerless refund offsets only the ownerless charges with its own reason" {
   charges = [
     charge("before it opened", "02-01", "West", 100),

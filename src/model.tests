@@ -119,16 +119,22 @@ fn expect_posted(postings: [List<Line>], source: Str, holdings: Holdings) {
   expect postings.size == min(received.size, 1)
   for lines in postings {
     expect lines[0] == Line { department: source, amount: Money.units(-received.sum(to => to.1)) }
-    expect lines[1..].map(line => (line.department, line.amount.units)).sorted()
-      == received.sorted()
+    expect lines[1..].map(line => (line.department, line.amount.units)) == received.sorted()
   }
 }
 
 fn expect_listed(parts: [(Text, Absence, Money)], holdings: Holdings) {
-  expect parts.size == holdings.count((holder, cents) => holder.1 is not none and cents != 0)
-  for (name, reason), cents in holdings {
-    if reason is some(why) and cents != 0 { expect parts.has((name, why, Money.units(cents))) }
+  reasons: List<Absence> = [:not_listed, :not_open_yet, :ended]
+  var listed = List<(Text, Absence, Money)>()
+  for name in Set.of(holdings.map((holder, _) => holder.0)).keys().sorted() {
+    for reason in reasons {
+      if holdings.get((name, reason)) is some(cents) and cents != 0 {
+        listed.push((name, reason, Money.units(cents)))
+      }
+    }
   }
+
+  expect parts == listed
 }
 
 fn expect_charge_as_modeled(books: Books, corrections: Corrections, charge: Charge) {
