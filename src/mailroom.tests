@@ -153,6 +153,47 @@ test "an ownerless refund offsets only the ownerless charges with its own reason
     == ["West -37.50, Legal 37.50"]
 }
 
+// Sales has a budget for February, and is billed for senders in these departments, of which only
+// North is left by then. Returns the budget's lines, and then its ownerless parts.
+fn february_budget(amount: budgets.Allowance, costs: [(Str, Money)]) -> List<Text> {
+  var books = Books {
+    first_open_month: month("05"),
+    departments: Map.of(["Sales", "North"], name => (Name(name), Department {})),
+    staff: moves_of(costs.map(((name, _)) => (name, "01-01", some(name)))),
+    budgets: [Budget { department: "Sales", month: month("02"), amount }],
+  }
+
+  for name in ["Print", "Depot", "Kiosk"] {
+    books.departments[name] = Department {}
+    books.changes.push(close("01-02", name))
+  }
+
+  for at, (name, cost) in costs {
+    books.charges.push(charge("c{at}", "02-10", "Sales", cost, Name(name)))
+  }
+
+  corrections = correct(books)
+  corrections.budget_transfers.map(transfer => shown(transfer.lines))
+    + corrections.unowned_budgets.map(part => "nobody {part.amount} ({part.traced_to})")
+}
+
+test "an ownerless refund offsets an ownerless charge that's traced elsewhere" {
+  expect february_budget(100, [("North", 100), ("Print", 50), ("Depot", -50)])
+    == ["Sales -100.00, North 100.00"]
+}
+
+test "the net ownerless cost is divided among the positive totals" {
+  expect february_budget(60, [("North", 100), ("Depot", 10), ("Print", 30), ("Kiosk", -20)])
+    == ["Sales -50.00, North 50.00", "nobody 2.50 (Depot)", "nobody 7.50 (Print)"]
+  expect february_budget(1, [("Print", 1), ("Depot", 1), ("Kiosk", -1.99)])
+    == ["nobody 0.01 (Depot)"]
+}
+
+test "the net ownerless cost is never below zero" {
+  expect february_budget(80, [("North", 100), ("Print", 10), ("Depot", -40)])
+    == ["Sales -80.00, North 80.00"]
+}
+
 // The amounts are worked out by hand, since the model could share a mistake with the code.
 test "a merger on a leap day, in books that cross a year's end" {
   books = json.decode_strict<Books>("""
