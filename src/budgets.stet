@@ -13,14 +13,15 @@ pub type Allowance = Money where it >= 0
 // What a department was given to spend on mail in one month.
 pub data Budget is Json { department: Name, month: YearMonth, amount: Allowance }
 
-// An owner whose refunds outweigh its charges counts as having no costs.
+// All that has no owner counts as one net cost. Neither that nor a department's is below zero.
 pub spec fn needed(costs: Portions) -> Money {
-  costs.entry_list().filter(cost => cost.value > 0).sum(cost => cost.value)
+  owned = costs.entry_list().filter(cost => cost.key is :department(_) and cost.value > 0)
+  owned.sum(cost => cost.value) + max(owners.unowned_total(costs), 0)
 }
 
 spec fn covers(portions: Portions, costs: Portions) -> Bool {
   every owner, cost in costs {
-    if cost > 0 { (portions.get(owner) else 0) >= cost }
+    if owner is :department(_) and cost > 0 { (portions.get(owner) else 0) >= cost }
   }
 }
 
@@ -45,7 +46,7 @@ pub fn allocate(chart: Chart, budget: Budget, costs: Portions) -> Portions {
     }
   }
 
-  // If the budget was enough for every owner's costs, each owner gets enough for its own.
+  // If the budget was enough for the costs, each department gets enough for its own.
   claim if needed(costs) <= budget.amount { covers(result, costs) }
 
   var portions = cover(costs, budget.amount)

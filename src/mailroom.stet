@@ -127,8 +127,8 @@ pub fn correct(books: Books) -> Corrections fails BadBooks | chart.BadChange | m
 
   claim if succeeds { is_only_about_budgets(result, books.budgets) }
 
-  // If a budget was enough for the costs billed against it, each department is left with enough of
-  // it for the costs that it's left with.
+  // If a budget was enough for the costs billed against it, with the ownerless ones netted, each
+  // department is left with enough of it for the costs that it's left with.
   claim if succeeds {
     every budget in books.budgets { keeps_cover(books.charges, result, budget) }
   }

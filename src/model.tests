@@ -8,7 +8,7 @@ import ./mailroom { Books, Corrections }
 import ./money { Money }
 import ./moves { Moves }
 import ./owners { Basis, Charge }
-import ./random_books { books_from, calendar, meddled_books_from }
+import ./random_books { books_from, calendar, meddled_books_from, ownerless_books_from }
 
 // What the changes of one day turn a department into, in hundredths of a percent and by name.
 // Returns none if they leave it alone.
@@ -159,7 +159,8 @@ test "every charge is corrected as the model says" (seed: u64) {
   for charge in books.charges { expect_charge_as_modeled(books, corrections, charge) }
 }
 
-// Returns who has which costs against the budget, by name and with owners first.
+// Returns who has which costs against the budget, by name and with owners first. The ownerless
+// ones share their net cost.
 fn needs_of(books: Books, budget: Budget) -> List<((Text, Absence?), Int)> {
   var costs: Holdings = Map()
   for charge in books.charges {
@@ -168,9 +169,18 @@ fn needs_of(books: Books, budget: Budget) -> List<((Text, Absence?), Int)> {
     }
   }
 
-  costs
+  var needs = costs
     .filter_map((holder, cents) => if cents > 0 { (holder, cents) } else { none })
     .sorted_by(((holder, _)) => (holder.0[..], holder.1.map(reason => Int(reason)) else -1))
+  net = max(costs.filter((holder, _) => holder.1 is not none).values().sum(), 0)
+  if net == 0 { return needs.filter(need => need.0.1 is none) }
+
+  weights = needs.map(((holder, cents)) => if holder.1 is none { 0 } else { cents })
+  for at, part in divide(net, weights) {
+    if weights[at] > 0 { needs[at].1 = part }
+  }
+
+  needs
 }
 
 // Walks through the budget's days. Each run of them begins when a holder of the budget changes.
@@ -301,10 +311,18 @@ fn expect_fair_budget(books: Books, corrections: Corrections, budget: Budget) {
     expect cents == 0 or (cents > 0 and days.any(date => existed(books, name, date)))
   }
 
-  needs = needs_of(books, budget)
-  if needs.sum(need => need.1) > budget.amount.units { return }
-  for ((name, reason), cents) in needs {
-    if reason is none { expect (owned.get(name) else 0) >= cents }
+  // What has no owner is all under none.
+  var costs = Map<Text?, Int>()
+  for charge in books.charges {
+    if charge.department != source or charge.date.year_month() != month { continue }
+    for name, cents in holders(books, charge).1 {
+      costs.get_or_insert(if existed(books, name, charge.date) { name } else { none }, 0) += cents
+    }
+  }
+
+  if costs.values().sum(cents => max(cents, 0)) > budget.amount.units { return }
+  for owner, cents in costs {
+    if owner is some(name) { expect (owned.get(name) else 0) >= cents }
   }
 }
 
@@ -314,6 +332,15 @@ test "a budget goes only to departments that existed, and covers the costs that 
   books = books_from(seed)
   corrections = mailroom.correct(books)
   for budget in books.budgets { expect_fair_budget(books, corrections, budget) }
+}
+
+test "a budget covers its costs with the ownerless ones netted, wherever they're traced" (
+  seed: u64,
+) {
+  books = ownerless_books_from(seed)
+  corrections = mailroom.correct(books)
+  expect_fair_budget(books, corrections, books.budgets[0])
+  expect_budget_as_modeled(books, corrections, books.budgets[0])
 }
 
 // D opens and ends in one month, with a charge from before and a refund from after.

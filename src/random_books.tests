@@ -136,6 +136,38 @@ pub fn books_from(seed: u64) -> Books {
   books
 }
 
+// Much of one month's mail has no owner, and refunds are nearly as common as charges. Each
+// department has one sender, who has its name. A is billed, and may both open and close that month.
+pub fn ownerless_books_from(seed: u64) -> Books {
+  var rng = random.new(seed)
+  days = calendar.filter(date => "{date.year_month()}" == "2028-02")
+  month = days[0].year_month()
+  var books = Books { first_open_month: month, departments: Map() }
+  for name in names {
+    opened = if name == "A" { pick(edit rng, days) } else { calendar[0] }
+    books.departments[name] = Department { opened }
+    books.staff[name] = [Move { on: opened, to: name }]
+    on = pick(edit rng, days)
+    if on > opened and rng.below(4) > 0 {
+      books.changes.push(:close(Close { on, department: name }))
+    }
+  }
+
+  most = pick(edit rng, [5, 5000])
+  for id in 0..12 {
+    books.charges.push(Charge {
+      id: "{id}",
+      date: pick(edit rng, days),
+      department: "A",
+      amount: Money.units(rng.below(2 * most) - most + 1),
+      sender: maybe(edit rng, names),
+    })
+  }
+
+  books.budgets.push(Budget { department: "A", month, amount: Money.units(rng.below(3 * most)) })
+  books
+}
+
 // Adds one thing with no regard for the rest, so the books may or may not still be valid.
 pub fn meddled_books_from(seed: u64) -> Books {
   var books = books_from(seed), rng = random.new(~seed)
