@@ -32,9 +32,6 @@ The spec is a short brief. These are the readings that I chose, for the owner to
 9. **Should a sender who isn't in `staff` be reported?** Such a charge goes by its project or the
    shares with no warning, since `staff` may list only those who moved. So "Ann" for "ann" goes
    unnoticed.
-10. **Should an ownerless refund offset every ownerless charge against its budget?** It offsets only
-    those with the same `traced_to` and `reason`. So a budget that covered its net costs can count
-    as overspent, and a department then gets less of it than its costs.
 
 ## Rules that must always hold
 1. Every correcting entry adds up to zero.
@@ -44,8 +41,8 @@ The spec is a short brief. These are the readings that I chose, for the owner to
    month.
 5. No cent is lost or made up. All of a charge or a budget is either given an owner or listed as
    having none.
-6. If a budget covered its costs, whoever takes over a cost gets the budget to cover it. An owner
-   whose refunds outweigh its charges counts as having no costs.
+6. If a budget covered its costs, with the ownerless ones netted, whoever takes over a cost gets the
+   budget to cover it. A department whose refunds outweigh its charges counts as having no costs.
 
 ## Other rules
 - A change or a move counts from its own day. The changes of one day happen at once, so a department
@@ -61,8 +58,11 @@ The spec is a short brief. These are the readings that I chose, for the owner to
   each split can be off by up to a cent, and those add up when departments later merge.
 - An open month is corrected in itself. A charge or a part that doesn't move gets no line, and an
   amount of 0.00 is never listed.
-- An overspent budget is divided in proportion to the costs. Budget that paid for a charge with no
-  owner has no owner either.
+- An overspent budget is divided in proportion to the costs. Odd cents go to those that lost the most
+  by rounding down, and ties go by name.
+- All the ownerless charges and refunds against one budget count as one net cost, never below zero.
+  That's divided among the `traced_to` and `reason` pairs with positive totals, in proportion, and is
+  rounded as an overspent budget is. Budget that paid for it has no owner either.
 - A change during a month divides the unspent budget by calendar days. A department that opens during
   a month has that budget for the days from then on. The part for each run of days between changes is
   rounded first, with a tied cent going to the earlier run, and then goes by the shares.

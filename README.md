@@ -84,9 +84,8 @@ and of its output ([src/rules.stet](src/rules.stet)).
 - **Projects.** A charge follows its project in the same way if it has no sender, or one who isn't in
   `staff`, has no move yet or has left.
 - **Cover.** Take the charges that were billed against a budget, and add up what the output leaves each
-  owner with. If the budget was enough for those totals, each department is left with enough of it for
-  its own. What has no owner counts too, by `traced_to` and `reason`, and a negative total counts as
-  zero.
+  department with. All that has no owner makes one more total, and a negative total counts as zero. If
+  the budget was enough for those totals, each department is left with enough of it for its own.
 
 ## What's only tested
 The first four are compared to the cent with a slow model, on random books
@@ -97,7 +96,8 @@ changes and openings during a month, a year's end and a leap day.
   touches stays where it is.
 - What happens when a sender's department has split up or closed: the project comes next, and then the
   shares.
-- How an overspent budget is divided, and how the unspent rest of one is, by shares and by days.
+- How an overspent budget is divided, how much is listed for each ownerless cost, and how the unspent
+  rest is divided, by shares and by days.
 - That only what has no owner is listed, and with the right `traced_to` and `reason`. It's proved just
   that the department it's traced to didn't exist on the charge's date, or on some day of the budget's
   month.

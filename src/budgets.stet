@@ -64,8 +64,7 @@ pub fn allocate(chart: Chart, budget: Budget, costs: Portions) -> Portions {
   portions
 }
 
-// Gives each owner as much as its costs, or if `available` is too little, a part in proportion to
-// them. An owner whose refunds outweigh its charges needs nothing.
+// Gives each owner as much as it needs, or if `available` is too little, a part in proportion.
 fn cover(costs: Portions, available: Allowance) -> Portions {
   claim every owner: Owner {
     if result.has(owner) { costs.has(owner) }
@@ -75,18 +74,12 @@ fn cover(costs: Portions, available: Allowance) -> Portions {
   claim every _, part in result { part >= 0 }
   claim if needed(costs) <= available { covers(result, costs) }
 
-  // Sorted, so that the order of the charges doesn't decide who gets a tied cent.
-  needs = costs.entry_list().filter(cost => cost.value > 0).sorted_by(cost => cost.key.sort_key())
-  prove needs.sum(need => need.value) == needed(costs)
-  prove every owner, cost in costs {
-    if cost > 0 { needs.has(MapEntry { key: owner, value: cost }) }
-  }
-
+  needs = needs_of(costs)
   amounts = if needs.sum(need => need.value) <= available {
     needs.map(need => need.value)
   } else {
     available.split_by_weights(needs.map(need => need.value.units))
-      else panic("the needs are positive")
+      else panic("no need is negative, and they add up to more than what's available")
   }
 
   var portions = Map<Owner, Money>()
@@ -98,6 +91,37 @@ fn cover(costs: Portions, available: Allowance) -> Portions {
   }
 
   portions
+}
+
+// A department needs its own costs, unless its refunds outweigh them.
+fn needs_of(costs: Portions) -> List<MapEntry<Owner, Money>> {
+  claim result.sum(need => need.value) == needed(costs)
+  claim every need in result { need.value >= 0 and costs.has(need.key) }
+  claim every owner, cost in costs {
+    if owner is :department(_) and cost > 0 { result.has(MapEntry { key: owner, value: cost }) }
+  }
+
+  owned = costs.entry_list().filter(cost => cost.key is :department(_) and cost.value > 0)
+
+  // Sorted, so that the order of the charges doesn't decide who gets a tied cent.
+  (owned + ownerless_needs(costs)).sorted_by(need => need.key.sort_key())
+}
+
+// Nets the ownerless costs, and divides the result in proportion among those that are positive.
+fn ownerless_needs(costs: Portions) -> List<MapEntry<Owner, Money>> {
+  claim result.sum(need => need.value) == max(owners.unowned_total(costs), 0)
+  claim every need in result { need.value >= 0 and costs.has(need.key) }
+
+  ownerless = costs.entry_list().filter(cost => cost.key is :nobody(_, _))
+  net = ownerless.sum(cost => cost.value)
+  if net <= 0 { return [] }
+
+  positive = ownerless.filter(cost => cost.value > 0).sorted_by(cost => cost.key.sort_key())
+  parts = net.split_by_weights(positive.map(cost => cost.value.units))
+    else panic("a positive sum has a positive term")
+  var needs = List<MapEntry<Owner, Money>>()
+  for at, part in parts { needs.push(MapEntry { key: positive[at].key, value: part }) }
+  needs
 }
 
 // A run of days on which the same shares apply.

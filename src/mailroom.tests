@@ -135,7 +135,7 @@ test "lines and ownerless parts come by name, whichever change reaches them firs
   expect corrections.unowned_budgets.map(part => part.traced_to) == ["Audit", "Print"]
 }
 
-test "an ownerless refund offsets only the ownerless charges with its own reason" {
+test "an ownerless refund offsets an ownerless charge with another reason" {
   charges = [
     charge("before it opened", "02-01", "West", 100),
     charge("sent", "02-15", "West", 60, "ann"),
@@ -148,9 +148,12 @@ test "an ownerless refund offsets only the ownerless charges with its own reason
 
   books.departments["West"] = Department { opened: day("02-10") }
 
-  // The budget of 100 is set against costs of 160, so Legal gets only 60 parts in 160 of it.
-  expect correct(books).budget_transfers.map(transfer => shown(transfer.lines))
-    == ["West -37.50, Legal 37.50"]
+  // The ownerless costs come to 40, so the budget of 100 is just enough.
+  corrections = correct(books)
+  expect corrections.budget_transfers.map(transfer => shown(transfer.lines))
+    == ["West -60.00, Legal 60.00"]
+  expect corrections.unowned_budgets.map(part => "{part.amount} {part.reason.name}")
+    == ["40.00 not_open_yet"]
 }
 
 // Sales has a budget for February, and is billed for senders in these departments, of which only
