@@ -1,4 +1,6 @@
-import ./samples { charge, close, day, departments, month, moves_of, sales_split, shown, split }
+import ./samples {
+  charge, close, day, departments, merge, month, moves_of, sales_split, shown, split,
+}
 
 fn books_of(changes: List<Change>, charges: List<Charge>) -> Books {
   staff = moves_of([("ann", "01-01", "Legal")])
@@ -71,6 +73,51 @@ test "the largest amount is moved exactly, and a cent more is refused" {
     [],
     [Charge { ..largest, amount: Money.units(Int.min_value()) }],
   ) fails BadBooks.charges_too_large
+}
+
+test "someone who joins a department after its end is treated as if they'd been in it" {
+  books = Books {
+    first_open_month: month("05"),
+    departments: departments(),
+    changes: [merge("02-01", ["Legal"], "Audit"), sales_split(), close("02-01", "Print")],
+    staff: moves_of([("bo", "03-02", "Legal"), ("cy", "03-02", "Sales"), ("di", "02-01", "Print")]),
+    projects: moves_of([("expo", "02-10", "Legal")]),
+    charges: [
+      charge("merged", "03-10", "Legal", 12, "bo"),
+      charge("split", "03-10", "Legal", 10, "cy"),
+      Charge { ..charge("project", "03-10", "Sales", 20, "cy"), project: "expo" },
+      charge("closed", "03-10", "Sales", 5, "di"),
+      charge("not hired yet", "03-01", "Sales", 30, "bo"),
+    ],
+  }
+
+  corrections = correct(books)
+  expect corrections.entries.map(
+    entry => "{entry.charge} by {entry.basis.name}: {shown(entry.lines)}"
+  )
+    == [
+      "merged by sender: Legal -12.00, Audit 12.00",
+      "split by shares: Legal -10.00, North 6.00, South 4.00",
+      "project by project: Sales -20.00, Audit 20.00",
+      "not hired yet by shares: Sales -30.00, North 18.00, South 12.00",
+    ]
+  expect corrections.unowned_charges.map(
+    part => "{part.charge}: {part.amount} {part.traced_to} {part.reason.name}"
+  ) == ["closed: 5.00 Print ended"]
+}
+
+test "a late hire misses the spin-offs before the end, and meets the changes after it" {
+  changes = [
+    split("01-10", "Sales", [("Sales", 50), ("Print", 50)]),
+    sales_split(),
+    merge("02-15", ["South"], "Legal"),
+  ]
+  books = Books {
+    ..books_of(changes, [charge("1", "03-10", "Sales", 10, "bo")]),
+    staff: moves_of([("bo", "03-02", "Sales")]),
+  }
+
+  expect shown(correct(books).entries[0].lines) == "Sales -10.00, Legal 4.00, North 6.00"
 }
 
 fn budget(department: Str, number: Str) -> Budget {
