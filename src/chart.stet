@@ -98,12 +98,22 @@ pub spec fn is_handover(change: Change, name: Text, handover: Handover) -> Bool 
   }
 }
 
-// Says that none or more mergers, one after another, lead from `from` on `since` to `to` by `day`.
-pub spec fn is_carried(changes: [Change], from: Text, since: Date, to: Text, day: Date) -> Bool {
-  decreases max(day.day_number() - since.day_number(), 0)
+// Says that `on` is after `since`. With no `since`, every day is.
+pub spec fn is_after(on: Date, since: Date?) -> Bool {
+  not (since is some(passed) and on <= passed)
+}
+
+// Says that none or more mergers after `since`, one after another, lead from `from` to `to` by
+// `day`.
+pub spec fn is_carried(changes: [Change], from: Text, since: Date?, to: Text, day: Date) -> Bool {
+  decreases (
+    if since is none { 1 } else { 0 },
+    max(day.day_number() - (since else day).day_number(), 0),
+  )
 
   from == to or any next: Handover {
-    since < next.on <= day
+    is_after(next.on, since)
+      and next.on <= day
       and changes.any(change => is_handover(change, from, next))
       and is_carried(changes, next.to, next.on, to, day)
   }

@@ -104,7 +104,7 @@ pub fn correct(books: Books) -> Corrections fails BadBooks | chart.BadChange | m
 
   // A charge goes whole to its known sender's department, or with no known sender, to its
   // project's. If that's the one that was billed, it's left alone. Both are followed through
-  // mergers.
+  // mergers, even from a department that had ended before they joined it.
   claim if succeeds {
     every charge in books.charges {
       follows_mover(books, charge, charge_outcome(result, charge.id))

@@ -8,7 +8,9 @@ import ./mailroom { Books, Corrections }
 import ./money { Money }
 import ./moves { Moves }
 import ./owners { Basis, Charge }
-import ./random_books { books_from, calendar, meddled_books_from, ownerless_books_from }
+import ./random_books {
+  books_from, books_without_late_moves, calendar, meddled_books_from, ownerless_books_from,
+}
 
 // What the changes of one day turn a department into, in hundredths of a percent and by name.
 // Returns none if they leave it alone.
@@ -40,17 +42,29 @@ fn absence(books: Books, name: Str, date: Date) -> Absence? {
 
 fn existed(books: Books, name: Str, date: Date) -> Bool { absence(books, name, date) is none }
 
-// Returns the mover's last known department, and the day on which the trail was lost there, if any.
-fn whereabouts(books: Books, all_moves: Moves, mover: Name?, date: Date) -> (Text, Date?)? {
-  moves = try all_moves.get(try mover)
-  var place: (Text, Date?)? = none
-  for on in calendar.filter(on => on <= date) {
-    if place is some((name, none)) and ends(books, name, on) {
-      place = if fate(books, name, on) is some([heir]) { (heir.0, none) } else { (name, on) }
-    }
+// A mover's last known department, and the day on which the trail was lost there, if any.
+type Place = (Text, Date?)
 
+fn place_after(books: Books, place: Place, on: Date) -> Place {
+  (name, lost_on) = place
+  if lost_on is not none or not ends(books, name, on) { return place }
+  if fate(books, name, on) is some([heir]) { (heir.0, none) } else { (name, on) }
+}
+
+// Someone who joins a department that has ended catches up with those who were in it then.
+fn place_on_joining(books: Books, name: Str, date: Date) -> Place {
+  var place: Place = (name, none)
+  for on in calendar.filter(on => on <= date) { place = place_after(books, place, on) }
+  place
+}
+
+fn whereabouts(books: Books, all_moves: Moves, mover: Name?, date: Date) -> Place? {
+  moves = try all_moves.get(try mover)
+  var place: Place? = none
+  for on in calendar.filter(on => on <= date) {
+    place = place.map(before => place_after(books, before, on))
     for move in moves.filter(move => move.on == on) {
-      place = if move.to is some(to) { (Text(to), none) } else { none }
+      place = move.to.map(to => place_on_joining(books, to, on))
     }
   }
 
@@ -272,6 +286,21 @@ test "the random books reach every kind of outcome" {
   expect Set.of(unowned.map(part => part.reason)).size == 3
 }
 
+test "the random books have late moves to departments that merged, split and closed" {
+  var heir_counts = Set<Int>()
+  for seed in 0..20 {
+    books = books_from(u64(seed))
+    for move in books.staff.values().flat_map(moves => moves) {
+      to = move.to else continue
+      for on in calendar.filter(on => on <= move.on and ends(books, to, on)) {
+        if fate(books, to, on) is some(heirs) { heir_counts.add(heirs.size) }
+      }
+    }
+  }
+
+  expect heir_counts.has_all(Set.of([0, 1, 2]))
+}
+
 test "the random books have every kind of merger, and changes on the calendar's odd days" {
   changes = List.filled_by(20, seed => books_from(u64(seed))).flat_map(books => books.changes)
   merges = changes.filter_map(change => if change is :merge(merge) { merge } else { none })
@@ -345,7 +374,7 @@ test "a budget covers its costs with the ownerless ones netted, wherever they're
 
 // D opens and ends in one month, with a charge from before and a refund from after.
 test "a budget whose ownerless costs have one name and two reasons" {
-  books = books_from(655420)
+  books = books_without_late_moves(655420)
   corrections = mailroom.correct(books)
   for budget in books.budgets {
     expect_fair_budget(books, corrections, budget)
@@ -391,7 +420,10 @@ fn are_changes_valid(books: Books) -> Bool {
 
 fn are_moves_valid(books: Books, all_moves: Moves) -> Bool {
   all_moves.all((_, moves) => moves.all(move => {
-    if move.to is some(to) and not existed(books, to, move.on) { return false }
+    if move.to is some(to) and absence(books, to, move.on) is some(:not_listed | :not_open_yet) {
+      return false
+    }
+
     moves.all(other => other.on != move.on or other.to == move.to)
   }))
 }

@@ -41,7 +41,7 @@ pub fn validate(chart: Chart, all_moves: Moves) fails BadMove {
 }
 
 // Says that `mover` is in `department` on `day`: their latest move leads there, at once or by way
-// of later mergers.
+// of mergers, which may have come before the move.
 pub spec fn moved_to(
   changes: [Change],
   all_moves: Moves,
@@ -54,7 +54,7 @@ pub spec fn moved_to(
   any move in moves {
     move.on <= day and every other in moves {
       if move.on <= other.on <= day {
-        other.to is some(to) and chart.is_carried(changes, to, other.on, department, day)
+        other.to is some(to) and chart.is_carried(changes, to, none, department, day)
       }
     }
   }

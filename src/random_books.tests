@@ -90,7 +90,23 @@ fn add_moves(edit rng: random.Rng, edit all_moves: Moves, on: Date, existing: [N
   }
 }
 
+// Some of the moves are to departments that have already ended.
 pub fn books_from(seed: u64) -> Books {
+  var books = books_without_late_moves(seed), rng = random.new(seed +% 1)
+  add_late_moves(edit rng, edit books.staff, books.departments)
+  add_late_moves(edit rng, edit books.projects, books.departments)
+  books
+}
+
+fn add_late_moves(edit rng: random.Rng, edit all_moves: Moves, listed: Map<Name, Department>) {
+  for _, edit moves in all_moves {
+    (on, to) = (pick(edit rng, calendar), pick(edit rng, names))
+    has_opened = not (listed[to].opened is some(opened) and on < opened)
+    if has_opened and moves.all(move => move.on != on) { moves.push(Move { on, to }) }
+  }
+}
+
+pub fn books_without_late_moves(seed: u64) -> Books {
   var rng = random.new(seed)
   months = Set.of(calendar.map(date => date.year_month())).keys()
   var books = Books { first_open_month: pick(edit rng, months), departments: Map() }

@@ -6,7 +6,7 @@ part of chart
 pub data Position { department: Text, since: Date? = none }
 
 pub spec fn Position.leads_to(self, changes: [Change], to: Text, day: Date) -> Bool {
-  @since is some(since) and is_carried(changes, @department, since, to, day)
+  is_carried(changes, @department, @since, to, day)
 }
 
 // An amount on its way through the changes. A part is `waiting` under the day of its department's

@@ -49,17 +49,18 @@ proof fn next_step_leads_on(
   chart: Chart,
   changes: [Change],
   name: Text,
-  since: Date,
+  since: Date?,
   handover: Handover,
 ) {
-  require chart.knows_handovers(changes) and since < handover.on
+  require chart.knows_handovers(changes) and is_after(handover.on, since)
   require changes.any(change => is_handover(change, name, handover))
   claim every day: Date {
     if handover.on <= day { not chart.exists(name, day) }
   }
 
   claim chart.next_step(name, since) is some(step)
-    and since < step.on <= handover.on
+    and is_after(step.on, since)
+    and step.on <= handover.on
     and if chart.exists(name, step.on) { step.on < handover.on } else { step.makes(handover) }
 
   prove chart.has_step(name, handover)
@@ -89,9 +90,10 @@ proof fn trail_goes_on(chart: Chart, changes: [Change], position: Position, to: 
       and chart.steps_toward(changes, position, to, day))
 
   name = position.department
-  since = position.since else return
+  since = position.since
   prove every next: Handover {
-    if since < next.on <= day
+    if is_after(next.on, since)
+        and next.on <= day
         and changes.any(change => is_handover(change, name, next))
         and is_carried(changes, next.to, next.on, to, day) {
       not chart.exists(name, day) and chart.steps_toward(changes, position, to, day)
