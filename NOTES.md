@@ -23,10 +23,6 @@ The spec is a short brief. These are the readings that I chose, for the owner to
    come to 3,700 and 3,600. Split evenly among 200 departments, the first 73 by name pay for all of
    them. Carrying odd cents forward would keep the totals fair, but then one charge's entry would
    depend on the others.
-7. **What about someone who joined an old department after its backdated end?** Staff records from
-   before the announcement may have such moves, as for a March hire into a department that merged
-   away as of January. The books are refused until the move names a department that existed. The
-   alternative is to take it through the changes, as a charge is.
 8. **Should a refund follow the charge that it cancels?** Nothing links the two, so it goes by its
    own date. If the sender moved in between, one department pays and another is refunded.
 9. **Should a sender who isn't in `staff` be reported?** Such a charge goes by its project or the
@@ -37,6 +33,7 @@ The spec is a short brief. These are the readings that I chose, for the owner to
 1. Every correcting entry adds up to zero.
 2. Nothing is posted in a closed month. A closed month is corrected in the first open one.
 3. A charge with a known sender goes whole to that person's department, before any percentage split.
+   It follows them through mergers, even if they joined a department that had ended.
 4. Nothing is assigned to a department that didn't exist on the charge's date, or in the budget's
    month.
 5. No cent is lost or made up. All of a charge or a budget is either given an owner or listed as
@@ -49,6 +46,8 @@ The spec is a short brief. These are the readings that I chose, for the owner to
   has at most one, and a successor has to exist afterward. Absorbing others doesn't count as a change
   of the absorbing department, even if the merger lists it among them.
 - A person or a project with no new move goes along with a merger, and stays put in a spin-off.
+- A move may be to a department that has ended by that day. From the move's day on, the person or
+  project is treated as if it had been in that department when it ended.
 - If its department splits up or closes, it can't be placed. When neither the sender nor the project
   can be, the shares start from the sender's last department, or else the project's, or else the
   billed one. So a charge from someone whose department closed has no owner.
@@ -68,7 +67,7 @@ The spec is a short brief. These are the readings that I chose, for the owner to
   rounded first, with a tied cent going to the earlier run, and then goes by the shares.
 - A charge or a budget for an unknown department isn't refused, but listed unless a sender or a
   project places it. A change or a move that names one is refused, as is a move to a department that
-  doesn't exist that day.
+  hasn't opened by that day.
 - These are refused too: a repeated charge id, two budgets for one department and month, two moves
   on one day that disagree, a negative budget, an unknown JSON field, and charges whose sizes add up
   to more than 92,233,720,368,547,758.07.

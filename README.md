@@ -20,7 +20,7 @@ themselves, with 2 for a wrong option or an unreadable file, and with 3 if outpu
 | `first_open_month` | Every earlier month is closed. |
 | `departments` | Old and new ones, by name. A new one has the day that it `opened`. |
 | `changes` | Each has a `type`, and takes effect `on` a day. A `split` goes `from` one department `into` percentages that add up to 100. A `merge` goes `from` a list `into` one. A `close` names a `department`. A department ends unless it's among its own successors. |
-| `staff`, `projects` | Each one's moves: from the day `on`, it's in the department `to`. A move with no `to`, or a null one, means that the person has left or the project is over. |
+| `staff`, `projects` | Each one's moves: from the day `on`, it's in the department `to`, or if that has ended, wherever its end took those who were in it. A move with no `to`, or a null one, means that the person has left or the project is over. |
 | `charges` | Each has an `id`, a `date`, the `department` that was billed and an `amount`, and may have a `sender` and a `project`. A refund is negative. |
 | `budgets` | Each has a `department`, a `month` and an `amount`. |
 
@@ -79,8 +79,8 @@ and of its output ([src/rules.stet](src/rules.stet)).
   its date, or listed as having no owner. So is all of a budget, with departments that existed on some
   day of its month. No part of a charge has the opposite sign, and no part of a budget is negative.
 - **Senders.** If a sender's latest move leads to a department that existed on the charge's date,
-  directly or through any chain of mergers, the whole charge goes there. If that's the one that was
-  billed, or the charge is for 0.00, it's left alone.
+  directly or through any chain of mergers, the whole charge goes there. The mergers may have come
+  before the move. If that's the department that was billed, or the charge is for 0.00, it's left alone.
 - **Projects.** A charge follows its project in the same way if it has no sender, or one who isn't in
   `staff`, has no move yet or has left.
 - **Cover.** Take the charges that were billed against a budget, and add up what the output leaves each

@@ -27,8 +27,10 @@ test "books that contradict themselves are refused" with scenarios {
   with_tool(() => {
     expect refusal(`"North": 60`, `"North": 59`)
       == "the change on 2026-01-01 can't be made: Sales is split into shares that don't add up to 100"
-    expect refusal(`"to": "South"`, `"to": "Sales"`)
-      == "the move of ann on 2026-01-01 can't be made: Sales has ended by then"
+    expect refusal(`"2026-01-01", "to": "South"`, `"2025-12-02", "to": "South"`)
+      == "the move of ann on 2025-12-02 can't be made: South hasn't opened yet"
+    expect refusal(`"North": 60`, `"Print": 60`)
+      == "the change on 2026-01-01 can't be made: Print has ended by then"
     expect refusal(`"to": "North"`, `"to": "Nort"`)
       == "the move of expo on 2026-01-01 can't be made: Nort isn't among the departments"
     expect refusal(`"c2"`, `"c1"`) == "charge c1 is listed twice"

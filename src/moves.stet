@@ -25,11 +25,14 @@ pub BadMove is Shown {
   }
 }
 
+// A move may be to a department that has ended, since its end may have been backdated.
 pub fn validate(chart: Chart, all_moves: Moves) fails BadMove {
   for mover, moves in all_moves {
     var destinations = Map<Date, Name?>()
     for move in moves {
-      if move.to is some(department) and chart.absence(department, move.on) is some(absence) {
+      if move.to is some(department)
+          and chart.absence(department, move.on) is some(absence)
+          and absence != :ended {
         fail BadMove { mover, on: move.on, flaw: :absent(department, absence) }
       }
 
@@ -84,7 +87,10 @@ pub fn locate(chart: Chart, all_moves: Moves, mover: Name?, day: Date) -> Positi
 
   moves = try all_moves.get(try mover)
   latest = try latest_move(moves, day)
-  chart.follow(Position { department: try latest.to, since: latest.on }, day)
+
+  // With no `since`, the department's end reaches even those who joined after it. Its earlier
+  // changes are all spin-offs, which move nobody.
+  chart.follow(Position { department: try latest.to }, day)
 }
 
 fn latest_move(moves: [Move], day: Date) -> Move? {

@@ -31,17 +31,19 @@ test "the trail ends at a split or a closure" {
   expect place_of_ann([each(sales_split(), close("02-01", "Sales"))], ann, "03-01") == "Sales"
 }
 
-test "a move has to lead to one department, which exists that day" {
+test "a move has to lead to one department, which has opened by that day" {
   chart = chart_of([sales_split()])
   expect validate(chart, moves_of([("ann", "01-31", "North")])) fails BadMove {
     flaw: :absent("North", :not_open_yet),
     ..,
   }
 
-  expect validate(chart, moves_of([("ann", "02-01", "Sales")])) fails BadMove {
-    flaw: :absent("Sales", :ended),
+  expect validate(chart, moves_of([("ann", "02-01", "Nowhere")])) fails BadMove {
+    flaw: :absent("Nowhere", :not_listed),
     ..,
   }
+
+  validate(chart, moves_of([("ann", "02-01", "Sales")]))
 
   expect validate(chart, moves_of([
     ("ann", "02-01", "North"),
