@@ -1,3 +1,4 @@
+import ./chart { Percent }
 import ./samples {
   charge, close, day, departments, merge, month, moves_of, sales_split, shown, split,
 }
@@ -50,6 +51,88 @@ test "the part of a charge with no owner is listed, and stays where it was bille
       reason: :ended,
     },
   ]
+}
+
+fn halves(on: Str, from: Str, first: Str, second: Str) -> Change {
+  split(on, from, [(first, 50), (second, 50)])
+}
+
+// Returns what each department receives when Sales is billed for that many letters at 0.73.
+fn totals_for_letters(take books: Books, count: Size) -> Map<Text, Money> {
+  books.charges = List.filled_by(count, at => charge("{at}", "02-10", "Sales", 0.73))
+  var totals = Map<Text, Money>()
+  for entry in correct(books).entries {
+    for line in entry.lines[1..] { totals.get_or_insert(line.department, 0) += line.amount }
+  }
+
+  totals
+}
+
+test "an even split halves a month's letters" {
+  totals = totals_for_letters(books_of([halves("02-01", "Sales", "North", "South")], []), 10_000)
+  expect totals["North"] == 3650 and totals["South"] == 3650
+}
+
+test "200 equal departments all pay the same" {
+  names = List.filled_by(200, at => "center {at}")
+  var books = books_of([split("02-01", "Sales", names.map(name => (name[..], Percent(0.5))))], [])
+  for name in names { books.departments[name] = Department {} }
+  expect totals_for_letters(books, 200).values() == List.filled(200, Money(0.73))
+}
+
+test "a month's tally takes the charges by date and id, but not those that a sender places" {
+  charges = [
+    charge("a", "02-20", "Sales", 0.73),
+    charge("d", "02-12", "Sales", 0.73),
+    charge("b", "02-12", "Sales", 0.73),
+    charge("c", "02-12", "Sales", 0.73, "ann"),
+    charge("9", "03-02", "Sales", 0.73),
+    charge("10", "03-02", "Sales", 0.73),
+  ]
+  expect entries_of([halves("02-01", "Sales", "North", "South")], charges) == [
+    "a in 2026-05: Sales -0.73, North 0.37, South 0.36",
+    "d in 2026-05: Sales -0.73, North 0.36, South 0.37",
+    "b in 2026-05: Sales -0.73, North 0.37, South 0.36",
+    "c in 2026-05: Sales -0.73, Legal 0.73",
+    "9 in 2026-05: Sales -0.73, North 0.36, South 0.37",
+    "10 in 2026-05: Sales -0.73, North 0.37, South 0.36",
+  ]
+}
+
+test "odd cents go to those furthest short, and come back from those furthest over" {
+  amounts: List<Money> = [0.01, 0.01, 0.02, -0.01, 0.73, 0.01]
+  charges = List.filled_by(6, at => charge("c{at + 1}", "03-0{at + 2}", "Sales", amounts[at]))
+  changes = [split("02-01", "Sales", [("Audit", 50), ("North", 30), ("South", 20)])]
+  expect entries_of(changes, charges) == [
+    "c1 in 2026-05: Sales -0.01, Audit 0.01",
+    "c2 in 2026-05: Sales -0.01, North 0.01",
+    "c3 in 2026-05: Sales -0.02, Audit 0.01, South 0.01",
+    "c4 in 2026-05: Sales 0.01, Audit -0.01",
+    "c5 in 2026-05: Sales -0.73, Audit 0.37, North 0.22, South 0.14",
+    "c6 in 2026-05: Sales -0.01, Audit 0.01",
+  ]
+}
+
+test "a split has one tally wherever a charge was billed, and the unspent budget isn't in it" {
+  changes = [halves("02-01", "Sales", "North", "South"), halves("03-01", "South", "Audit", "Print")]
+  charges = [
+    charge("c1", "03-03", "Sales", 0.02),
+    charge("c2", "03-04", "South", 0.01),
+    charge("c3", "03-05", "South", 0.73),
+    charge("c4", "03-06", "South", 0.73),
+  ]
+  corrections = correct(Books {
+    ..books_of(changes, charges),
+    budgets: [Budget { department: "South", month: month("03"), amount: 2.48 }],
+  })
+
+  expect corrections.entries.map(entry => shown(entry.lines)) == [
+    "Sales -0.02, Audit 0.01, North 0.01",
+    "South -0.01, Print 0.01",
+    "South -0.73, Audit 0.37, Print 0.36",
+    "South -0.73, Audit 0.36, Print 0.37",
+  ]
+  expect shown(corrections.budget_transfers[0].lines) == "South -2.48, Audit 1.24, Print 1.24"
 }
 
 test "a repeated charge is refused" {
