@@ -9,7 +9,8 @@ import ./money { Money }
 import ./moves { Moves }
 import ./owners { Basis, Charge }
 import ./random_books {
-  books_from, books_without_late_moves, calendar, meddled_books_from, ownerless_books_from,
+  books_from, books_without_late_moves, calendar, crowded_books_from, meddled_books_from,
+  ownerless_books_from,
 }
 
 // What the changes of one day turn a department into, in hundredths of a percent and by name.
@@ -81,19 +82,54 @@ fn divide(cents: Int, weights: [Int]) -> List<Int> {
   parts
 }
 
+// The parts into which each department's change of one day has divided the earlier charges.
+type Divided = Map<(Text, Date), List<List<Int>>>
+
+// Rounds each part toward zero, and hands out the odd cents one at a time, in view of the `earlier`
+// parts. The weights add up to 10,000.
+fn divide_after(earlier: [List<Int>], cents: Int, weights: [Int]) -> List<Int> {
+  var parts = weights.map(weight => cents * weight / 10_000)
+  passed = earlier.sum(each_parts => each_parts.sum()) + cents
+  var waiting =
+    List.filled_by(weights.size, at => at).filter(at => cents * weights[at] % 10_000 != 0)
+  while parts.sum() != cents {
+    shortfalls = waiting.map(
+      at => passed * weights[at] - 10_000 * (earlier.sum(each_parts => each_parts[at]) + parts[at])
+    )
+    furthest = if cents > 0 { shortfalls.max() } else { shortfalls.min() }
+    first = shortfalls.find_where(shortfall => shortfall == furthest) else panic("one is waiting")
+    parts[waiting.remove(first)] += cents.sign()
+  }
+
+  parts
+}
+
 // Returns the cents that each department holds after the changes from `first` to `last`, whether or
 // not it exists.
-fn by_shares(books: Books, start: Str, cents: Int, first: Date?, last: Date) -> Map<Text, Int> {
+fn by_shares(
+  books: Books,
+  start: Str,
+  cents: Int,
+  first: Date?,
+  last: Date,
+  edit divided: Divided?,
+) -> Map<Text, Int> {
   var held = Map.of_pairs([(Text(start), cents)])
   for on in calendar {
     if on > last or (first is some(earliest) and on < earliest) { continue }
     var next = Map<Text, Int>()
     for name, own in held {
       var heirs = fate(books, name, on) else []
-      if heirs.is_empty() { heirs.push((name, 1)) }
-      for at, part in divide(own, heirs.map(heir => heir.1)) {
-        next.get_or_insert(heirs[at].0, 0) += part
+      if heirs.is_empty() { heirs.push((name, 10_000)) }
+      weights = heirs.map(heir => heir.1)
+      var parts = divide(own, weights)
+      if weights.size > 1 and edit divided is some(so_far) {
+        edit earlier = so_far.get_or_insert((name, on), [])
+        parts = divide_after(earlier, own, weights)
+        earlier.push(parts)
       }
+
+      for at, part in parts { next.get_or_insert(heirs[at].0, 0) += part }
     }
 
     held = next
@@ -102,8 +138,26 @@ fn by_shares(books: Books, start: Str, cents: Int, first: Date?, last: Date) -> 
   held
 }
 
-// Returns what decides the charge, and the cents that end up with each department.
+// With no tallies, each split rounds the amount by itself.
+fn by_shares_alone(books: Books, start: Str, cents: Int, last: Date) -> Map<Text, Int> {
+  var divided: Divided? = none
+  by_shares(books, start, cents, none, last, edit divided)
+}
+
+// Returns what decides the charge, and the cents that end up with each department. It goes through
+// the month's earlier charges first.
 fn holders(books: Books, charge: Charge) -> (Basis, Map<Text, Int>) {
+  var divided: Divided? = Map()
+  same_month = books.charges.filter(other => other.date.year_month() == charge.date.year_month())
+  for other in same_month.sorted_by(other => (other.date, other.id[..])) {
+    if other.id == charge.id { break }
+    _ = next_holders(books, other, edit divided)
+  }
+
+  next_holders(books, charge, edit divided)
+}
+
+fn next_holders(books: Books, charge: Charge, edit divided: Divided?) -> (Basis, Map<Text, Int>) {
   cents = charge.amount.units
   sender = whereabouts(books, books.staff, charge.sender, charge.date)
   project = whereabouts(books, books.projects, charge.project, charge.date)
@@ -111,7 +165,7 @@ fn holders(books: Books, charge: Charge) -> (Basis, Map<Text, Int>) {
   if project is some((name, none)) { return (:project, Map.of_pairs([(name, cents)])) }
 
   (start, lost_on) = sender else project else (Text(charge.department), none)
-  (:shares, by_shares(books, start, cents, lost_on, charge.date))
+  (:shares, by_shares(books, start, cents, lost_on, charge.date, edit divided))
 }
 
 // Cents by department, and by why it can't own them, if it can't.
@@ -207,7 +261,7 @@ fn runs_of(books: Books, budget: Budget) -> List<List<Date>> {
   var runs: List<List<Date>> = [[days[0]]]
   for at in 1..days.size {
     has_change = calendar.has(days[at])
-      and by_shares(books, budget.department, 0, none, days[at - 1])
+      and by_shares_alone(books, budget.department, 0, days[at - 1])
         .any((name, _) => fate(books, name, days[at]) is not none)
     if has_change { runs.push([]) }
     runs[runs.size - 1].push(days[at])
@@ -225,7 +279,7 @@ fn budget_holdings(books: Books, budget: Budget) -> Holdings {
   runs = runs_of(books, budget)
   for at, part in divide(budget.amount.units - spent, runs.map(days => days.size)) {
     date = runs[at][0]
-    add_holders(edit holdings, books, by_shares(books, budget.department, part, none, date), date)
+    add_holders(edit holdings, books, by_shares_alone(books, budget.department, part, date), date)
   }
 
   holdings
@@ -251,6 +305,13 @@ fn expect_budget_as_modeled(books: Books, corrections: Corrections, budget: Budg
 test "every budget is moved as the model says" (seed: u64) {
   books = books_from(seed)
   corrections = mailroom.correct(books)
+  for budget in books.budgets { expect_budget_as_modeled(books, corrections, budget) }
+}
+
+test "charges that meet at the splits, and their budgets, go as the model says" (seed: u64) {
+  books = crowded_books_from(seed)
+  corrections = mailroom.correct(books)
+  for charge in books.charges { expect_charge_as_modeled(books, corrections, charge) }
   for budget in books.budgets { expect_budget_as_modeled(books, corrections, budget) }
 }
 
@@ -383,7 +444,7 @@ test "a budget whose ownerless costs have one name and two reasons" {
 }
 
 test "the order of the input changes nothing but the order of the output" (seed: u64) {
-  var books = books_from(seed)
+  var books = if each(false, true) { crowded_books_from(seed) } else { books_from(seed) }
   forward = mailroom.correct(books)
   books.changes.reverse()
   books.charges.reverse()

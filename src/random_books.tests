@@ -22,7 +22,7 @@ fn dates(texts: [Str]) -> List<Date> {
   texts.map(text => Date.read(text) else panic("a test's dates are valid"))
 }
 
-fn pick<T: Copy>(edit rng: random.Rng, items: [T]) -> T { items[rng.below(items.size)] }
+pub fn pick<T: Copy>(edit rng: random.Rng, items: [T]) -> T { items[rng.below(items.size)] }
 
 fn maybe(edit rng: random.Rng, items: [Name]) -> Name? {
   if items.is_empty() or rng.below(3) == 0 { none } else { pick(edit rng, items) }
@@ -147,6 +147,23 @@ pub fn books_without_late_moves(seed: u64) -> Books {
       amount = Money.units(rng.below(pick(edit rng, [3, 6000])))
       books.budgets.push(Budget { department, month: each_month, amount })
     }
+  }
+
+  books
+}
+
+// Most charges go by the shares, and all are billed to two departments in February or March. So
+// many of them meet at each split.
+pub fn crowded_books_from(seed: u64) -> Books {
+  var books = books_from(seed), rng = random.new(seed +% 2)
+  days = calendar.filter(date => 2 <= date.month <= 3)
+  billed = [pick(edit rng, names), pick(edit rng, names)]
+  books.charges.truncate(30)
+  for edit charge in books.charges {
+    charge.date = pick(edit rng, days)
+    charge.department = pick(edit rng, billed)
+    charge.project = none
+    if rng.below(3) > 0 { charge.sender = none }
   }
 
   books
