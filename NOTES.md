@@ -18,11 +18,6 @@ The spec is a short brief. These are the readings that I chose, for the owner to
    the input reflects the changes. So after a spin-off, where the old name lives on, a charge to it
    is divided even if it was billed after the announcement. So is a charge that was billed to a new
    department, if its sender's last move was to the old one that split up.
-6. **Should the agreed shares hold for the total, or for each charge?** Each charge is rounded by
-   itself, so equal charges always favor the same names. 10,000 letters at 0.73, split evenly in two,
-   come to 3,700 and 3,600. Split evenly among 200 departments, the first 73 by name pay for all of
-   them. Carrying odd cents forward would keep the totals fair, but then one charge's entry would
-   depend on the others.
 8. **Should a refund follow the charge that it cancels?** Nothing links the two, so it goes by its
    own date. If the sender moved in between, one department pays and another is refunded.
 9. **Should a sender who isn't in `staff` be reported?** Such a charge goes by its project or the
@@ -40,6 +35,8 @@ The spec is a short brief. These are the readings that I chose, for the owner to
    having none.
 6. If a budget covered its costs, with the ownerless ones netted, whoever takes over a cost gets the
    budget to cover it. A department whose refunds outweigh its charges counts as having no costs.
+7. At each split, each part of a charge is its exact share rounded up or down, and two successors with
+   the same percentage get monthly totals within a cent of each other, however the books are ordered.
 
 ## Other rules
 - A change or a move counts from its own day. The changes of one day happen at once, so a department
@@ -52,9 +49,16 @@ The spec is a short brief. These are the readings that I chose, for the owner to
   can be, the shares start from the sender's last department, or else the project's, or else the
   billed one. So a charge from someone whose department closed has no owner.
 - A sender who has left, or isn't in `staff`, is treated as no sender. The same goes for a project.
-- Each charge is rounded by itself, at each split. Odd cents go to the shares that lost the most,
-  and ties go by name. So a refund that goes the same way as its charge mirrors it. Each share of
-  each split can be off by up to a cent, and those add up when departments later merge.
+- Each split keeps a tally for each calendar month of the charges' dates, starting afresh. Charges pass
+  through it by date, and then by id, compared as names are, so "10" comes before "9". A charge's parts
+  that reach the same split are added up first. Charges that a sender or a project places don't count.
+- Each successor gets its exact share, rounded toward zero. The odd cents go, one each, to successors
+  whose share was rounded. First come those furthest short of their exact share of the month's tally,
+  counting this amount and what they've just got of it, or for a refund, those furthest over. Ties go
+  by name. So a refund needn't mirror its charge to the cent, and adding or removing a charge can move
+  the odd cents of that month's later ones.
+- The unspent rest of a budget is in no tally. It's rounded by itself at each split, as an overspent
+  budget is.
 - An open month is corrected in itself. A charge or a part that doesn't move gets no line, and an
   amount of 0.00 is never listed.
 - An overspent budget is divided in proportion to the costs. Odd cents go to those that lost the most

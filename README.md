@@ -38,7 +38,8 @@ A charge goes, as things stood on its own date:
 
 1. whole to its sender's department, if the moves place the sender in one that exists,
 2. or else whole to its project's department, likewise,
-3. or else through each change in turn, by the agreed shares.
+3. or else through each change in turn, by the agreed shares. Each split keeps a monthly tally, so
+   that the odd cents even out.
 
 A month's budget goes first with that month's charges, wherever they went. The unspent rest goes by
 the shares. [NOTES.md](NOTES.md) has the finer rules, and the open questions.

@@ -4,7 +4,7 @@ pub module
 
 import json { Json }
 import time { Date, YearMonth }
-import ./chart { Absence, Chart, Name, Position }
+import ./chart { Absence, Chart, Name, Position, Tallies }
 import ./money { Money }
 import ./owners { Owner, Portions }
 
@@ -58,7 +58,12 @@ pub fn allocate(chart: Chart, budget: Budget, costs: Portions) -> Portions {
   for at, part in parts {
     invariant if needed(costs) <= budget.amount { covers(portions, costs) }
 
-    owners.add(edit portions, owners.by_shares(chart, start, part, stretches[at].first))
+    // With fresh tallies, each part is rounded by itself.
+    var tallies: Tallies = Map()
+    owners.add(
+      edit portions,
+      owners.by_shares(chart, start, part, stretches[at].first, edit tallies),
+    )
   }
 
   portions

@@ -19,6 +19,7 @@ fn correct_charges(books: Books, organization: Organization, edit costs: Costs) 
   claim every key, spent in costs { fits_month(books, spent, key.1) }
   claim are_costs(costs, books.charges, result)
 
+  allocations = owners.allocate_all(organization, books.charges)
   var corrections = Corrections {}
   for done, charge in books.charges {
     invariant every entry in corrections.entries { is_sound_entry(books, entry) }
@@ -38,7 +39,7 @@ fn correct_charges(books: Books, organization: Organization, edit costs: Costs) 
     invariant are_costs(costs, books.charges[..done], corrections)
 
     spec (was, costs_were) = (corrections, costs)
-    allocation = owners.allocate(organization, charge)
+    allocation = allocations[done]
     prove charge_outcome(corrections, charge.id).is_empty()
     corrections.add_charge(charge, allocation, books.first_open_month)
     prove is_settled(books, charge, charge_outcome(corrections, charge.id))

@@ -7,6 +7,7 @@ import json { Json }
 import sorted { SortedMap }
 import time { Date }
 import ./money { Money }
+import ./tally { Tally }
 
 pub type Name = Text where not it.is_empty(), "can't be blank"
 

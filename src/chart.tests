@@ -81,7 +81,9 @@ test "absorbing others isn't a change of the absorbing department, even if it's 
 }
 
 fn held(changes: [Change], amount: Money, on: Str) -> List<Text> {
-  holders = chart_of(changes).share_out(Position { department: "Sales" }, amount, day(on))
+  var tallies: Tallies = Map()
+  holders =
+    chart_of(changes).share_out(Position { department: "Sales" }, amount, day(on), edit tallies)
   holders.map((department, part) => "{department} {part}").sorted()
 }
 
@@ -90,7 +92,7 @@ test "shares apply from the day of the split" {
   expect held([sales_split()], 10, "02-01") == ["North 6.00", "South 4.00"]
 }
 
-test "a tied cent goes to the first name, and a refund mirrors its charge" {
+test "with fresh tallies, the first name gets the tied cent of a charge or a refund" {
   halves = split("02-01", "Sales", [("South", 50), ("North", 50)])
   expect held([halves], 0.55, "02-01") == ["North 0.28", "South 0.27"]
   expect held([halves], -0.55, "02-01") == ["North -0.28", "South -0.27"]

@@ -1,9 +1,11 @@
 // Decides whose each charge rightfully is.
 pub module
 
+part proofs/turns
+
 import json { Json }
-import time { Date }
-import ./chart { Absence, Change, Chart, Name, Position }
+import time { Date, YearMonth }
+import ./chart { Absence, Change, Chart, Name, Position, Tallies }
 import ./money { Money }
 import ./moves { Moves }
 
@@ -67,54 +69,141 @@ pub type Basis = sender | project | shares
 
 pub data Allocation { basis: Basis, portions: Portions }
 
-pub fn allocate(organization: Organization, charge: Charge) -> Allocation {
+pub spec fn is_allocation_of(
+  organization: Organization,
+  charge: Charge,
+  allocation: Allocation,
+) -> Bool {
+  opaque
+
+  (chart, portions) = (organization.chart, allocation.portions)
+
   // No cent is lost or made up, and none goes to a department that didn't exist that day.
-  claim result.portions.values().sum() == charge.amount
-  claim every _, part in result.portions { money.has_sign_of(part, charge.amount) }
-  claim every name: Text {
-    if result.portions.has(:department(name)) { organization.chart.exists(name, charge.date) }
+  is_whole = portions.values().sum() == charge.amount
+    and every _, part in portions { money.has_sign_of(part, charge.amount) }
+  have_existed = every name: Text {
+    if portions.has(:department(name)) { chart.exists(name, charge.date) }
   }
 
-  claim every name: Text, absence: Absence {
-    if result.portions.has(:nobody(name, absence)) {
-      not organization.chart.exists(name, charge.date)
+  were_absent = every name: Text, absence: Absence {
+    if portions.has(:nobody(name, absence)) { not chart.exists(name, charge.date) }
+  }
+
+  is_whole
+    and have_existed
+    and were_absent
+    and every changes: List<Change>, basis: Basis, name: Text {
+      if is_placed_by(organization, changes, charge, basis, name) {
+        allocation.basis == basis and is_all_for(portions, name, charge.amount)
+      }
     }
-  }
+}
 
-  // A known sender takes the whole charge, whatever its project and the shares say. `changes` are
-  // those that the chart was made from.
-  claim every changes: List<Change>, name: Text {
-    if organization.chart.knows_handovers(changes)
-        and moves.moved_to(changes, organization.staff, charge.sender, name, charge.date)
-        and organization.chart.exists(name, charge.date) {
-      result.basis == :sender and is_all_for(result.portions, name, charge.amount)
-    }
-  }
-
-  // With no known sender, so does a known project.
-  claim every changes: List<Change>, name: Text {
-    if organization.chart.knows_handovers(changes)
-        and moves.is_unknown(organization.staff, charge.sender, charge.date)
+// A known sender takes the whole charge, whatever its project and the shares say. With no known
+// sender, so does a known project. `changes` are those that the chart was made from.
+pub spec fn is_placed_by(
+  organization: Organization,
+  changes: [Change],
+  charge: Charge,
+  basis: Basis,
+  name: Text,
+) -> Bool {
+  organization.chart.knows_handovers(changes)
+    and organization.chart.exists(name, charge.date)
+    and match basis {
+      :sender => moves.moved_to(changes, organization.staff, charge.sender, name, charge.date)
+      :project => moves.is_unknown(organization.staff, charge.sender, charge.date)
         and moves.moved_to(changes, organization.projects, charge.project, name, charge.date)
-        and organization.chart.exists(name, charge.date) {
-      result.basis == :project and is_all_for(result.portions, name, charge.amount)
+      :shares => false
+    }
+}
+
+// A charge that has to wait for the earlier ones, since it may reach the same splits.
+data Turn { date: Date, id: Str, at: Int, trail: Trail }
+
+// Returns each charge's allocation, in the order given. Charges pass through the splits by date and
+// then by id, and each month has its own tallies.
+pub fn allocate_all(organization: Organization, charges: [Charge]) -> List<Allocation> {
+  claim result.size == charges.size
+  claim every at in 0..charges.size { is_allocation_of(organization, charges[at], result[at]) }
+
+  var allocations = List<Allocation?>(), turns = List<Turn>(), months = Map<YearMonth, Tallies>()
+
+  // On large books it's much faster to sort only the charges whose order can matter.
+  for at, charge in charges {
+    invariant allocations.size == at and are_allocations_of(organization, charges, allocations)
+    invariant every turn in turns {
+      turn.at < at and is_trail_of(organization, charges[turn.at], turn.trail)
+    }
+
+    trail = trail_of(organization, charge)
+    if trail.basis == :shares and organization.chart.has_change(trail.start, charge.date) {
+      turns.push(Turn { date: charge.date, id: charge.id, at, trail })
+      allocations.push(none)
+    } else {
+      allocations.push(allocate(organization, charge, trail, edit months))
     }
   }
+
+  turns.sort_by(turn => (turn.date, turn.id))
+  for turn in turns {
+    invariant allocations.size == charges.size
+      and are_allocations_of(organization, charges, allocations)
+
+    allocations[turn.at] = allocate(organization, charges[turn.at], turn.trail, edit months)
+  }
+
+  var decided = List<Allocation>()
+  for done, allocation in take allocations {
+    invariant decided.size == done
+      and every at in 0..done { is_allocation_of(organization, charges[at], decided[at]) }
+
+    decided.push(take allocation else panic("every charge has had its turn"))
+  }
+
+  decided
+}
+
+// `start` is the charge's owner, or else where the shares start from.
+data Trail { basis: Basis, start: Position }
+
+fn trail_of(organization: Organization, charge: Charge) -> Trail {
+  claim is_trail_of(organization, charge, result)
 
   chart = organization.chart
   sender = moves.locate(chart, organization.staff, charge.sender, charge.date)
-  if sender is some(position) and chart.exists(position.department, charge.date) {
-    return all_for(position.department, charge.amount, :sender)
+  if sender is some(start) and chart.exists(start.department, charge.date) {
+    return Trail { basis: :sender, start }
   }
 
   project = moves.locate(chart, organization.projects, charge.project, charge.date)
-  if project is some(position) and chart.exists(position.department, charge.date) {
-    return all_for(position.department, charge.amount, :project)
+  if project is some(start) and chart.exists(start.department, charge.date) {
+    return Trail { basis: :project, start }
   }
 
   // A trail that ends at a split is still better evidence than the department that was billed.
-  start = sender else project else Position { department: charge.department }
-  Allocation { basis: :shares, portions: by_shares(chart, start, charge.amount, charge.date) }
+  Trail {
+    basis: :shares,
+    start: sender else project else Position { department: charge.department },
+  }
+}
+
+fn allocate(
+  organization: Organization,
+  charge: Charge,
+  trail: Trail,
+  edit months: Map<YearMonth, Tallies>,
+) -> Allocation {
+  proved require is_trail_of(organization, charge, trail)
+  claim is_allocation_of(organization, charge, result)
+
+  if trail.basis != :shares {
+    return all_for(trail.start.department, charge.amount, trail.basis)
+  }
+
+  edit tallies = months.get_or_insert(charge.date.year_month(), Map())
+  portions = by_shares(organization.chart, trail.start, charge.amount, charge.date, edit tallies)
+  Allocation { basis: :shares, portions }
 }
 
 pub spec fn is_all_for(portions: Portions, name: Text, amount: Money) -> Bool {
@@ -127,7 +216,13 @@ fn all_for(name: Str, amount: Money, basis: Basis) -> Allocation {
   Allocation { basis, portions }
 }
 
-pub fn by_shares(chart: Chart, start: Position, amount: Money, day: Date) -> Portions {
+pub fn by_shares(
+  chart: Chart,
+  start: Position,
+  amount: Money,
+  day: Date,
+  edit tallies: Tallies,
+) -> Portions {
   claim result.values().sum() == amount
   claim every _, part in result { money.has_sign_of(part, amount) }
   claim every name: Text {
@@ -139,7 +234,7 @@ pub fn by_shares(chart: Chart, start: Position, amount: Money, day: Date) -> Por
   }
 
   var portions = Map<Owner, Money>()
-  held = chart.share_out(start, amount, day)
+  held = chart.share_out(start, amount, day, edit tallies)
   for name, part in held {
     invariant portions.values().sum() + _rest.entry_list().sum(entry => entry.value) == amount
 

@@ -18,7 +18,7 @@ fn owners_of(billed: Charge, later_changes: List<Change> = []) -> Text {
     projects: moves_of([("expo", "02-01", "North")]),
   }
 
-  allocation = allocate(organization, billed)
+  allocation = allocate_all(organization, [billed])[0]
   "{allocation.basis.name}: {shown_portions(allocation.portions)}"
 }
 

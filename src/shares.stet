@@ -23,9 +23,18 @@ spec fn Flow.has_sign_of(self, whole: Money) -> Bool {
     and every _, part in @held { money.has_sign_of(part, whole) }
 }
 
+// The tally of each split that an amount has reached, by its day and department.
+pub type Tallies = Map<(Date, Text), Tally>
+
 // Returns what each department holds of the amount on `day`. A department that has closed keeps
 // what it held, so the caller has to ask which of them exist. Those that hold nothing are left out.
-pub fn Chart.share_out(self, start: Position, amount: Money, day: Date) -> Map<Text, Money> {
+pub fn Chart.share_out(
+  self,
+  start: Position,
+  amount: Money,
+  day: Date,
+  edit tallies: Tallies,
+) -> Map<Text, Money> {
   claim result.values().sum() == amount
   claim every _, part in result { money.has_sign_of(part, amount) }
 
@@ -43,8 +52,16 @@ pub fn Chart.share_out(self, start: Position, amount: Money, day: Date) -> Map<T
       continue
     }
 
-    parts = due.value.split_by_weights(successors.map(share => share.percent.units))
-      else panic("a split's shares add up to 100")
+    if successors is [successor] {
+      @hand_to(edit flow, successor.department, on, due.value, day)
+      continue
+    }
+
+    edit tally = tallies.get_or_insert_by(
+      due.key,
+      () => Tally.new(successors.map(share => share.percent.units)),
+    )
+    parts = tally.divide(due.value)
     for at, part in parts {
       invariant flow.total() + parts[at..].sum() == amount and flow.has_sign_of(amount)
 
@@ -136,6 +153,11 @@ pub fn Chart.change_days(self, start: Position, last: Date) -> List<Date> {
   }
 
   Set.of(reached.map(key => key.0)).keys().sorted()
+}
+
+// Says whether any change up to `last` reaches `start`.
+pub fn Chart.has_change(self, start: Position, last: Date) -> Bool {
+  @next_step(start.department, start.since) is some(step) and step.on <= last
 }
 
 fn Chart.next_step(self, department: Str, since: Date?) -> read Step? {
