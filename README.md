@@ -88,13 +88,20 @@ and of its output ([src/rules.stet](src/rules.stet)).
   department with. All that has no owner makes one more total, and a negative total counts as zero. If
   the budget was enough for those totals, each department is left with enough of it for its own.
 
+This is proved of a single split's tally ([src/tally.stet](src/tally.stet)), and not of the output:
+
+- **Fair shares.** Each part of an amount is its exact share, rounded up or down. Two successors with
+  the same percentage have totals within a cent of each other, whatever charges and refunds pass
+  through, in whatever order.
+
 ## What's only tested
-The first four are compared to the cent with a slow model, on random books
+The first five are compared to the cent with a slow model, on random books
 ([src/model.tests](src/model.tests)). Those have mergers of several departments, overspent budgets,
 changes and openings during a month, a year's end and a leap day.
 
-- Who gets how much by the shares: the percentages, the rounding, and that a charge which nothing
-  touches stays where it is.
+- Who gets how much by the shares: that a charge meets the right splits, with their percentages and
+  its own month's tallies, who gets each odd cent, and that a charge which nothing touches stays where
+  it is. [src/fairness.tests](src/fairness.tests) checks fair shares on the output too.
 - What happens when a sender's department has split up or closed: the project comes next, and then the
   shares.
 - How an overspent budget is divided, how much is listed for each ownerless cost, and how the unspent
@@ -102,6 +109,7 @@ changes and openings during a month, a year's end and a leap day.
 - That only what has no owner is listed, and with the right `traced_to` and `reason`. It's proved just
   that the department it's traced to didn't exist on the charge's date, or on some day of the budget's
   month.
+- The order of the output.
 - Which books are refused, and that valid ones aren't. That's compared with a plain statement of the
   rules on random books, except for bad shares and too large a total, which have examples.
 - That it always finishes without a crash. Overflow and the like are checked at run time, where the
