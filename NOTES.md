@@ -1,28 +1,7 @@
 # Notes
 
 ## Open questions
-The spec is a short brief. These are the readings that I chose, for the owner to confirm.
-
-1. **Which date is "that date"?** I took the charge's date. So a department that existed in February
-   and closed in April gets its February costs, though the entry is posted in May.
-2. **Does a sender outrank a deliberate cross-charge?** I took "follows that person" literally. If
-   the staff moves place the sender, the charge goes there, even if it was billed to a department
-   that the reorganization didn't touch, or before it took effect. If the sender's department has
-   closed, such a charge is listed as having no owner. To leave it alone, give it no sender.
-3. **How do budgets move?** I read "costs and their budgets" to mean that budget goes with the costs
-   that it paid for, and only the unspent rest goes by the agreed shares. By shares alone, a
-   department that inherits the heavy senders would look overspent through no fault of its own.
-4. **Where does a charge with no rightful owner sit?** It stays where it was billed, and is listed.
-   The spec names no suspense account, so I made none up.
-5. **What if the mailroom has already started billing by the new map?** I assumed that nothing in
-   the input reflects the changes. So after a spin-off, where the old name lives on, a charge to it
-   is divided even if it was billed after the announcement. So is a charge that was billed to a new
-   department, if its sender's last move was to the old one that split up.
-8. **Should a refund follow the charge that it cancels?** Nothing links the two, so it goes by its
-   own date. If the sender moved in between, one department pays and another is refunded.
-9. **Should a sender who isn't in `staff` be reported?** Such a charge goes by its project or the
-   shares with no warning, since `staff` may list only those who moved. So "Ann" for "ann" goes
-   unnoticed.
+None.
 
 ## Rules that must always hold
 1. Every correcting entry adds up to zero.
@@ -39,16 +18,29 @@ The spec is a short brief. These are the readings that I chose, for the owner to
    the same percentage get monthly totals within a cent of each other, however the books are ordered.
 
 ## Other rules
+- A department has to exist on the charge's date, and not when the entry is posted. So one that closed
+  in April gets its February costs in May.
+- A sender outranks a deliberate cross-charge. If the staff moves place the sender, the charge goes
+  there, even if it was billed to a department that the reorganization didn't touch, or before it took
+  effect. To leave it alone, give it no sender.
+- Nothing in the input is taken to reflect the changes. So after a spin-off, a charge to the old name
+  is divided even if it was billed after the announcement. So is a charge that was billed to a new
+  department, if its sender's last move was to the old one that split up.
+- A refund goes by its own date, as nothing links it to its charge. If the sender moved in between, one
+  department pays and another is refunded.
 - A change or a move counts from its own day. The changes of one day happen at once, so a department
   has at most one, and a successor has to exist afterward. Absorbing others doesn't count as a change
   of the absorbing department, even if the merger lists it among them.
 - A person or a project with no new move goes along with a merger, and stays put in a spin-off.
 - A move may be to a department that has ended by that day. From the move's day on, the person or
-  project is treated as if it had been in that department when it ended.
+  project is treated as if it had been in that department when it ended. Two moves on one day still
+  disagree if one names that department and the other its successor.
 - If its department splits up or closes, it can't be placed. When neither the sender nor the project
   can be, the shares start from the sender's last department, or else the project's, or else the
   billed one. So a charge from someone whose department closed has no owner.
-- A sender who has left, or isn't in `staff`, is treated as no sender. The same goes for a project.
+- A sender who has left, or isn't in `staff`, is treated as no sender, with no warning. So "Ann" for
+  "ann" goes unnoticed. The same goes for a project.
+- A charge with no rightful owner stays where it was billed, and is listed. There's no suspense account.
 - Each split keeps a tally for each calendar month of the charges' dates, starting afresh. Charges pass
   through it by date, and then by id, compared as names are, so "10" comes before "9". A charge's parts
   that reach the same split are added up first. Charges that a sender or a project places don't count.
@@ -61,6 +53,7 @@ The spec is a short brief. These are the readings that I chose, for the owner to
   budget is.
 - An open month is corrected in itself. A charge or a part that doesn't move gets no line, and an
   amount of 0.00 is never listed.
+- Budget goes with the costs that it paid for, and only the unspent rest goes by the agreed shares.
 - An overspent budget is divided in proportion to the costs. Odd cents go to those that lost the most
   by rounding down, and ties go by name.
 - All the ownerless charges and refunds against one budget count as one net cost, never below zero.
