@@ -191,7 +191,7 @@ spec fn cost_in(charge: Charge, outcome: ChargeOutcome, budget: Budget, owner: O
   if is_against(charge, budget) { outcome.portion_of(charge, owner) } else { 0 }
 }
 
-spec fn is_tally(
+spec fn are_totals(
   costs: Portions,
   charges: [Charge],
   corrections: Corrections,
@@ -208,12 +208,12 @@ spec fn BudgetOutcome.covers(self, budget: Budget, costs: Portions) -> Bool {
   }
 }
 
-// The `any` only names the tally, since any two differ just in their order and their zeros.
+// The `any` only names the totals, since any two differ just in their order and their zeros.
 spec fn keeps_cover(charges: [Charge], corrections: Corrections, budget: Budget) -> Bool {
   opaque
 
   any costs: Portions {
-    is_tally(costs, charges, corrections, budget)
+    are_totals(costs, charges, corrections, budget)
       and budget_outcome(corrections, budget).covers(budget, costs)
   }
 }

@@ -6,7 +6,7 @@ spec fn are_costs(costs: Costs, charges: [Charge], corrections: Corrections) -> 
 
   every budget: Budget {
     if costs.get((budget.department, budget.month)) is some(spent) {
-      is_tally(spent, charges, corrections, budget)
+      are_totals(spent, charges, corrections, budget)
     }
   }
 }
