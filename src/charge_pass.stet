@@ -112,20 +112,14 @@ fn entry_for(charge: Charge, allocation: Allocation, first_open: YearMonth) -> E
 
 fn unowned_charges(charge: Charge, portions: Portions) -> List<UnownedCharge> {
   claim result.sum(part => part.amount) == owners.unowned_total(portions)
-  claim every part in result {
-    part.charge == charge.id
-      and part.date == charge.date
-      and part.billed_to == charge.department
-      and part.amount != 0
-      and portions.get(:nobody(part.traced_to, part.reason)) == part.amount
-  }
-
+  claim every part in result { is_unowned_part(part, charge, portions) }
   claim every name: Text, reason: Absence {
     traced(result, name, reason) == owners.portion_of(portions, :nobody(name, reason))
   }
 
   var parts = List<UnownedCharge>()
   for owner, amount in portions {
+    invariant every part in parts { is_unowned_part(part, charge, portions) }
     invariant parts.sum(part => part.amount)
         + _rest.entry_list()
           .filter(portion => portion.key is :nobody(_, _))

@@ -51,6 +51,14 @@ spec fn fits_month(books: Books, portions: Portions, month: YearMonth) -> Bool {
   }
 }
 
+spec fn is_unowned_part(part: UnownedCharge, charge: Charge, portions: Portions) -> Bool {
+  part.charge == charge.id
+    and part.date == charge.date
+    and part.billed_to == charge.department
+    and part.amount != 0
+    and portions.get(:nobody(part.traced_to, part.reason)) == part.amount
+}
+
 // Says that the outcome gives each owner just its portion.
 spec fn ChargeOutcome.carries_out(
   self,
