@@ -13,10 +13,13 @@ fn Corrections.add_budgets(edit self, books: Books, chart: Chart, costs: Costs) 
 
   for done, budget in books.budgets {
     invariant every transfer in @budget_transfers { is_sound_transfer(books, transfer) }
+
+    // No two budgets share an account, so a later one can't add to an earlier one's outcome.
     invariant every earlier in books.budgets[..done] {
       is_placed(books, earlier, budget_outcome(self, earlier))
     }
 
+    // For the same reason, it can't take away an earlier one's cover.
     invariant every earlier in books.budgets[..done] {
       is_covered(costs, earlier, budget_outcome(self, earlier))
     }

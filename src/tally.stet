@@ -35,16 +35,8 @@ pub fn Tally.divide(edit self, amount: Money) -> List<Money> {
   claim every at in 0..result.size { @given[at] == (old @given)[at] + result[at] }
 
   parts = @parts_of(amount)
-  spec were = @given
   @passed += amount
-  for done, part in parts {
-    invariant @given.size == were.size and every at in 0..were.size {
-      @given[at] == were[at] + if at < done { parts[at] } else { 0 }
-    }
-
-    @given[done] += part
-  }
-
+  for at, part in parts { @given[at] += part }
   parts
 }
 
@@ -107,11 +99,6 @@ fn Tally.queue_for(self, amount: Money, parts: [Money]) -> List<Candidate> {
     }
 
     invariant every j in 0..queue.size, i in 0..j { queue[i].at != queue[j].at }
-    invariant every i in 0..at {
-      if is_rounded(amount, @weights[i]) {
-        any candidate in queue { candidate.at == i }
-      }
-    }
 
     if i128(amount.units) * weight % whole == 0 { continue }
     over = excess(@given[at] + parts[at], @passed + amount, weight)
