@@ -4,18 +4,23 @@
 None.
 
 ## Rules that must always hold
-1. Every correcting entry adds up to zero.
+1. Every entry, budget transfer and adjustment adds up to zero.
 2. Nothing is posted in a closed month. A closed month is corrected in the first open one.
 3. A charge with a known sender goes whole to that person's department, before any percentage split.
    It follows them through mergers, even if they joined a department that had ended.
-4. Nothing is assigned to a department that didn't exist on the charge's date, or in the budget's
-   month.
+4. Nothing is assigned to a department that didn't exist on the charge's date, or in the month of the
+   budget or the adjustment. Such a department only gets a line to undo what was posted, and once
+   everything is posted, only what's listed as ownerless stays with it.
 5. No cent is lost or made up. All of a charge or a budget is either given an owner or listed as
    having none.
 6. If a budget covered its costs, with the ownerless ones netted, whoever takes over a cost gets the
    budget to cover it. A department whose refunds outweigh its charges counts as having no costs.
 7. At each split, each part of a charge is its exact share rounded up or down, and two successors with
    the same percentage get monthly totals within a cent of each other, however the books are ordered.
+   A charge that was already posted may stay a cent from its part, and an adjustment makes that up.
+8. Once everything is posted, each department has exactly what one first run on today's books would
+   give it, of each budget and of each billed department's month of charges.
+9. If the output is added to `posted`, a second run has nothing to post.
 
 ## Other rules
 - A department has to exist on the charge's date, and not when the entry is posted. So one that closed
@@ -40,7 +45,10 @@ None.
   billed one. So a charge from someone whose department closed has no owner.
 - A sender who has left, or isn't in `staff`, is treated as no sender, with no warning. So "Ann" for
   "ann" goes unnoticed. The same goes for a project.
-- A charge with no rightful owner stays where it was billed, and is listed. There's no suspense account.
+- A charge with no rightful owner stays where it was billed, or goes back there, and is listed in every
+  run. There's no suspense account.
+- A charge's `owner` takes the parts that would be listed, and nothing else. The charge still counts in
+  the tallies. Budget follows that cost, but the unspent rest doesn't go to the `owner`.
 - Each split keeps a tally for each calendar month of the charges' dates, starting afresh. Charges pass
   through it by date, and then by id, compared as names are, so "10" comes before "9". A charge's parts
   that reach the same split are added up first. Charges that a sender or a project places don't count.
@@ -52,7 +60,16 @@ None.
 - The unspent rest of a budget is in no tally. It's rounded by itself at each split, as an overspent
   budget is.
 - An open month is corrected in itself. A charge or a part that doesn't move gets no line, and an
-  amount of 0.00 is never listed.
+  amount of 0.00 is never listed, except as a first line.
+- Every posted line counts, whatever its `posted_in`, its `basis` or its department, and as often as
+  it's given. The ownerless lists in `posted` have to be well formed, but are otherwise ignored.
+- A charge that has a posted entry can't be taken out of the books. To undo it, make its amount 0.00.
+  The same goes for a budget.
+- A charge gets no new entry if it has a posted one, goes by `shares` with no ownerless part, and each
+  department that's off is off by 0.01 and existed on its date. The billed department counts too. Such
+  a charge may leave a department with a cent that it has no share in, or with a cent below zero.
+- One adjustment for each billed department and month makes up those cents, and takes back any posted
+  adjustments that are no longer right, however large. Budget follows the adjusted totals.
 - Budget goes with the costs that it paid for, and only the unspent rest goes by the agreed shares.
 - An overspent budget is divided in proportion to the costs. Odd cents go to those that lost the most
   by rounding down, and ties go by name.
@@ -68,4 +85,11 @@ None.
 - These are refused too: a repeated charge id, two budgets for one department and month, two moves
   on one day that disagree, a negative budget, an unknown JSON field, and charges whose sizes add up
   to more than 92,233,720,368,547,758.07.
+- So are an `owner` that didn't exist on the charge's date, even if it isn't needed, and anything posted
+  that has no lines or doesn't add up to zero. A posted entry needs a charge with its id, date and
+  billed department, a transfer needs its budget, and an adjustment needs a charge that was billed to
+  its department that month.
+- Posted amounts are too large only if what's left to correct for one department, of one charge, budget
+  or month's adjustment, goes beyond what an amount can hold as the posted lines are taken off in turn.
+  So adding a run's own output to `posted` never gets the books refused.
 - Amounts are in one currency. They and percentages have two decimal places. Names match exactly.
