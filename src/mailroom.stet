@@ -63,7 +63,11 @@ pub data Corrections is Json {
   unowned_budgets: List<UnownedBudget> = [],
 }
 
-pub type BadBooks = repeated_charge(Text) | repeated_budget(Text, YearMonth) | charges_too_large
+pub type BadBooks =
+  | repeated_charge(Text)
+  | repeated_budget(Text, YearMonth)
+  | charges_too_large
+  | absent_owner(charge: Text, owner: Text, Absence)
 
 pub BadBooks is Shown {
   fn text(self) -> Text {
@@ -71,6 +75,8 @@ pub BadBooks is Shown {
       :repeated_charge(id) => "charge {id} is listed twice"
       :repeated_budget(department, month) => "{department} has two budgets for {month}"
       :charges_too_large => "the charges add up to more than {Money.units(Int.max_value())}"
+      :absent_owner(id, owner, absence) =>
+        "charge {id} can't have that owner: {owner} {absence.message}"
     }
   }
 }
@@ -135,6 +141,7 @@ pub fn correct(books: Books) -> Corrections fails BadBooks | chart.BadChange | m
 
   organization = organization_of(books)
   validate_charges(books.charges)
+  validate_owners(organization.chart, books.charges)
 
   var costs = empty_costs(books.budgets)
   var corrections = correct_charges(books, organization, edit costs)
@@ -166,6 +173,14 @@ fn validate_charges(charges: [Charge]) {
     ids.add(charge.id)
     size += i128(charge.amount.units).abs()
     if size > Int.max_value() { fail BadBooks.charges_too_large }
+  }
+}
+
+fn validate_owners(chart: Chart, charges: [Charge]) {
+  for charge in charges {
+    if charge.owner is some(owner) and chart.absence(owner, charge.date) is some(absence) {
+      fail BadBooks.absent_owner(charge.id, owner, absence)
+    }
   }
 }
 

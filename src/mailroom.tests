@@ -203,6 +203,51 @@ test "a late hire misses the spin-offs before the end, and meets the changes aft
   expect shown(correct(books).entries[0].lines) == "Sales -10.00, Legal 4.00, North 6.00"
 }
 
+fn owned(by: Name, billed: Charge) -> Charge { Charge { ..billed, owner: by } }
+
+test "an owner takes only what would be listed, and the budget for that cost" {
+  changes = [
+    split("01-01", "Sales", [("Sales", 70), ("Audit", 30)]),
+    close("02-01", "Audit"),
+    close("01-01", "Print"),
+  ]
+  charges = [
+    owned("North", charge("a", "02-03", "Print", 20)),
+    charge("b", "02-04", "Print", 5),
+    owned("North", charge("c", "02-05", "Print", 8, "ann")),
+    owned("North", charge("d", "02-06", "Sales", 10)),
+    owned("Sales", charge("e", "02-07", "Sales", 10)),
+    owned("Legal", charge("f", "01-07", "Sales", 10)),
+  ]
+  corrections = correct(Books { ..books_of(changes, charges), budgets: [budget("Print", "02")] })
+  expect corrections.entries.map(
+    entry => "{entry.charge} by {entry.basis.name}: {shown(entry.lines)}"
+  )
+    == [
+      "a by owner: Print -20.00, North 20.00",
+      "c by sender: Print -8.00, Legal 8.00",
+      "d by owner: Sales -3.00, North 3.00",
+      "f by shares: Sales -3.00, Audit 3.00",
+    ]
+  expect corrections.unowned_charges.map(part => part.charge) == ["b"]
+  expect shown(corrections.budget_transfers[0].lines) == "Print -28.00, Legal 8.00, North 20.00"
+  expect corrections.unowned_budgets.map(part => part.amount) == [72]
+}
+
+test "a charge with an owner counts in the tally, and may leave the owner nothing" {
+  changes = [halves("02-01", "Sales", "North", "South"), close("02-02", "South")]
+  charges = ["1", "2"].map(id => owned("Legal", charge(id, "02-10", "Sales", 0.01)))
+  expect correct(books_of(changes, charges)).entries
+      .map(entry => "{entry.basis.name}: {shown(entry.lines)}")
+    == ["shares: Sales -0.01, North 0.01", "owner: Sales -0.01, Legal 0.01"]
+}
+
+test "an owner has to exist on the charge's date, even if it isn't needed" {
+  owner: Name = each("Print", "North", "Nowhere")
+  late = owned(owner, charge("late7", "01-31", "Sales", 3, "ann"))
+  expect entries_of([close("01-31", "Print")], [late]) fails BadBooks.absent_owner("late7", _, _)
+}
+
 fn budget(department: Str, number: Str) -> Budget {
   Budget { department, month: month(number), amount: 100 }
 }

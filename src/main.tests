@@ -44,6 +44,8 @@ test "books that contradict themselves are refused" with scenarios {
       `"budgets": [`,
       `"budgets": [{"department": "Sales", "month": "2026-01", "amount": 1},`,
     ) == "Sales has two budgets for 2026-01"
+    expect refusal(`"sender": "ann"`, `"sender": "ann", "owner": "Print"`)
+      == "charge c1 can't have that owner: Print has ended by then"
     expect refusal("10.01", "92233720368547758.07")
       == "the charges add up to more than 92233720368547758.07"
   })

@@ -165,7 +165,14 @@ fn next_holders(books: Books, charge: Charge, edit divided: Divided?) -> (Basis,
   if project is some((name, none)) { return (:project, Map.of_pairs([(name, cents)])) }
 
   (start, lost_on) = sender else project else (Text(charge.department), none)
-  (:shares, by_shares(books, start, cents, lost_on, charge.date, edit divided))
+  var held = by_shares(books, start, cents, lost_on, charge.date, edit divided)
+  ownerless = held.filter((name, _) => not existed(books, name, charge.date)).values().sum()
+  owner = charge.owner else return (:shares, held)
+  if ownerless == 0 { return (:shares, held) }
+
+  held.retain((name, _) => existed(books, name, charge.date))
+  held.get_or_insert(owner, 0) += ownerless
+  (:owner, held)
 }
 
 // Cents by department, and by why it can't own them, if it can't.
@@ -341,7 +348,7 @@ test "the random books reach every kind of budget" {
 test "the random books reach every kind of outcome" {
   all = List.filled_by(20, seed => mailroom.correct(books_from(u64(seed))))
   entries = all.flat_map(corrections => corrections.entries)
-  expect Set.of(entries.map(entry => entry.basis)).size == 3
+  expect Set.of(entries.map(entry => entry.basis)).size == 4
   expect entries.any(entry => entry.lines.size > 3)
   unowned = all.flat_map(corrections => corrections.unowned_charges)
   expect Set.of(unowned.map(part => part.reason)).size == 3
@@ -494,6 +501,9 @@ fn is_valid(books: Books) -> Bool {
   are_changes_valid(books)
     and are_moves_valid(books, books.staff)
     and are_moves_valid(books, books.projects)
+    and books.charges.all(
+      charge => charge.owner.map(name => existed(books, name, charge.date)) else true
+    )
     and Set.of(books.charges.map(charge => charge.id)).size == books.charges.size
     and Set.of(books.budgets.map(budget => (budget.department, budget.month))).size
       == books.budgets.size

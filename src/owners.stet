@@ -9,7 +9,7 @@ import ./chart { Absence, Change, Chart, Name, Position, Tallies }
 import ./money { Money }
 import ./moves { Moves }
 
-// `department` is the one that was billed.
+// `department` is the one that was billed. `owner` takes any part that would otherwise have none.
 pub data Charge is Json {
   id: Name,
   date: Date,
@@ -17,6 +17,7 @@ pub data Charge is Json {
   amount: Money,
   sender: Name? = none,
   project: Name? = none,
+  owner: Name? = none,
 }
 
 pub data Organization { chart: Chart, staff: Moves, projects: Moves }
@@ -65,7 +66,7 @@ pub spec fn unowned_total(portions: Portions) -> Money {
 }
 
 // What decided a charge's owners.
-pub type Basis = sender | project | shares
+pub type Basis = sender | project | shares | owner
 
 pub data Allocation { basis: Basis, portions: Portions }
 
@@ -114,7 +115,7 @@ pub spec fn is_placed_by(
       :sender => moves.moved_to(changes, organization.staff, charge.sender, name, charge.date)
       :project => moves.is_unknown(organization.staff, charge.sender, charge.date)
         and moves.moved_to(changes, organization.projects, charge.project, name, charge.date)
-      :shares => false
+      :shares | :owner => false
     }
 }
 
@@ -203,7 +204,26 @@ fn allocate(
 
   edit tallies = months.get_or_insert(charge.date.year_month(), Map())
   portions = by_shares(organization.chart, trail.start, charge.amount, charge.date, edit tallies)
+  if charge.owner is some(name) and has_ownerless(portions) {
+    return Allocation { basis: :owner, portions: with_owner(portions, name) }
+  }
+
   Allocation { basis: :shares, portions }
+}
+
+pub fn has_ownerless(portions: Portions) -> Bool {
+  portions.any((owner, part) => owner is :nobody(_, _) and part != 0)
+}
+
+// Gives every ownerless portion to the department `name`.
+fn with_owner(portions: Portions, name: Text) -> Portions {
+  var owned = Map<Owner, Money>()
+  for owner, part in portions {
+    taker: Owner = if owner is :nobody(_, _) { :department(name) } else { owner }
+    owned.get_or_insert(taker, 0) += part
+  }
+
+  owned
 }
 
 pub spec fn is_all_for(portions: Portions, name: Text, amount: Money) -> Bool {

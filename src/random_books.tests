@@ -2,7 +2,7 @@
 import random
 import time { Date }
 import ./budgets { Budget }
-import ./chart { Change, Close, Department, Hundredths, Merge, Name, Percent, Split }
+import ./chart { Change, Chart, Close, Department, Hundredths, Merge, Name, Percent, Split }
 import ./mailroom { Books }
 import ./money { Money }
 import ./moves { Move, Moves }
@@ -90,12 +90,22 @@ fn add_moves(edit rng: random.Rng, edit all_moves: Moves, on: Date, existing: [N
   }
 }
 
-// Some of the moves are to departments that have already ended.
+// Some of the moves are to departments that have already ended, and some charges have an owner.
 pub fn books_from(seed: u64) -> Books {
   var books = books_without_late_moves(seed), rng = random.new(seed +% 1)
   add_late_moves(edit rng, edit books.staff, books.departments)
   add_late_moves(edit rng, edit books.projects, books.departments)
+  add_owners(edit rng, edit books)
   books
+}
+
+// Gives about a quarter of the charges an owner that existed on their date, and the others none.
+fn add_owners(edit rng: random.Rng, edit books: Books) {
+  chart = Chart.new(books.departments, books.changes) catch _ { panic("the changes are valid") }
+  for edit charge in books.charges {
+    name = pick(edit rng, names)
+    charge.owner = if rng.below(3) == 0 and chart.exists(name, charge.date) { name } else { none }
+  }
 }
 
 fn add_late_moves(edit rng: random.Rng, edit all_moves: Moves, listed: Map<Name, Department>) {
@@ -166,6 +176,7 @@ pub fn crowded_books_from(seed: u64) -> Books {
     if rng.below(3) > 0 { charge.sender = none }
   }
 
+  add_owners(edit rng, edit books)
   books
 }
 
@@ -207,7 +218,7 @@ pub fn meddled_books_from(seed: u64) -> Books {
   on = pick(edit rng, calendar)
   all_names = names + ["unlisted"]
   (name, other) = (pick(edit rng, all_names), pick(edit rng, all_names))
-  match rng.below(7) {
+  match rng.below(8) {
     0 => books.changes.push(:close(Close { on, department: name }))
     1 => books.changes.push(random_split(edit rng, on, name, [other, pick(edit rng, all_names)]))
     2 => {
@@ -222,6 +233,7 @@ pub fn meddled_books_from(seed: u64) -> Books {
       department: name,
       amount: 1,
     })
+    6 => books.charges[0].owner = name
     else => books.budgets.push(Budget { department: name, month: on.year_month(), amount: 1 })
   }
 
