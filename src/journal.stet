@@ -105,6 +105,12 @@ pub fn lines_for(source: Str, portions: Portions) -> List<Line> {
   [given_up] + received
 }
 
+pub fn is_balanced(lines: [Line]) -> Bool {
+  claim result == (lines.sum(line => line.amount) == 0)
+
+  lines.sum(line => i128(line.amount.units)) == 0
+}
+
 // Books close in order, so every month before `first_open` is closed, and no later one is.
 pub fn posting_month(month: YearMonth, first_open: YearMonth) -> YearMonth {
   claim result >= first_open

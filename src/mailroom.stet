@@ -1,7 +1,7 @@
 // The library's entry point. Pass `correct` the books, and post what it returns.
 pub module
 
-part charge_pass, budget_pass, rules, proofs/costs, proofs/passes
+part posted, charge_pass, budget_pass, rules, proofs/costs, proofs/passes
 
 import json { Json }
 import time { Date, YearMonth }
@@ -12,7 +12,8 @@ import ./money { Money }
 import ./moves { Moves }
 import ./owners { Allocation, Basis, Charge, Organization, Owner, Portions }
 
-// `changes` are those that the charges and budgets don't reflect yet.
+// `changes` are those that the charges and budgets don't reflect yet. They don't reflect `posted`
+// either, which holds the results of earlier runs.
 pub data Books is Json {
   first_open_month: YearMonth,
   departments: Map<Name, Department>,
@@ -21,6 +22,7 @@ pub data Books is Json {
   projects: Moves = Map(),
   charges: List<Charge> = [],
   budgets: List<Budget> = [],
+  posted: List<Corrections> = [],
 }
 
 // Corrects one charge. `date` is the charge's, and the first line is for the billed department.
@@ -29,7 +31,7 @@ pub data Entry is Json {
   date: Date,
   posted_in: YearMonth,
   basis: Basis,
-  lines: List<Line>,
+  lines: List<Line> = [],
 }
 
 // All or part of a charge, which stays with `billed_to` until somebody decides whose it is.
@@ -43,7 +45,7 @@ pub data UnownedCharge is Json {
 }
 
 // Moves one month's budget. The first line is for the department that was given it.
-pub data Transfer is Json { month: YearMonth, posted_in: YearMonth, lines: List<Line> }
+pub data Transfer is Json { month: YearMonth, posted_in: YearMonth, lines: List<Line> = [] }
 
 // All or part of a budget, which stays with `given_to`.
 pub data UnownedBudget is Json {
@@ -81,8 +83,9 @@ pub BadBooks is Shown {
   }
 }
 
-// Fails with a BadChange, a BadMove or BadBooks if the books contradict themselves.
-pub fn correct(books: Books) -> Corrections fails BadBooks | chart.BadChange | moves.BadMove {
+// Fails with a BadChange, a BadMove, a BadPosting or BadBooks if the books contradict themselves.
+pub fn correct(books: Books) -> Corrections
+    fails BadBooks | BadPosting | chart.BadChange | moves.BadMove {
   claim if succeeds {
     every entry in result.entries {
       entry.lines.sum(line => line.amount) == 0 and entry.posted_in >= books.first_open_month
@@ -142,6 +145,7 @@ pub fn correct(books: Books) -> Corrections fails BadBooks | chart.BadChange | m
   organization = organization_of(books)
   validate_charges(books.charges)
   validate_owners(organization.chart, books.charges)
+  validate_posted(books)
 
   var costs = empty_costs(books.budgets)
   var corrections = correct_charges(books, organization, edit costs)
@@ -185,7 +189,7 @@ fn validate_owners(chart: Chart, charges: [Charge]) {
 }
 
 // Who owns the charges against each budget, by department and month.
-type Costs = Map<(Text, YearMonth), Portions>
+type Costs = Map<Account, Portions>
 
 fn empty_costs(all_budgets: [Budget]) -> Costs {
   claim if succeeds {
@@ -194,7 +198,7 @@ fn empty_costs(all_budgets: [Budget]) -> Costs {
 
   claim if succeeds { are_distinct_budgets(all_budgets) }
 
-  var costs = Map<(Text, YearMonth), Portions>()
+  var costs = Map<Account, Portions>()
   for budget in all_budgets {
     key = (Text(budget.department), budget.month)
     if costs.has(key) {

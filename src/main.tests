@@ -46,6 +46,10 @@ test "books that contradict themselves are refused" with scenarios {
     ) == "Sales has two budgets for 2026-01"
     expect refusal(`"sender": "ann"`, `"sender": "ann", "owner": "Print"`)
       == "charge c1 can't have that owner: Print has ended by then"
+    expect refusal(
+      `"budgets": [`,
+      `"posted": [{"budget_transfers": [{"month": "2026-01", "posted_in": "2026-05"}]}], "budgets": [`,
+    ) == "a posted transfer for 2026-01 has no lines"
     expect refusal("10.01", "92233720368547758.07")
       == "the charges add up to more than 92233720368547758.07"
   })

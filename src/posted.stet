@@ -1,0 +1,75 @@
+// What earlier runs have posted. Every line counts, so a posting that doesn't fit is refused.
+part of mailroom
+
+// The department that was billed or given a budget, and the month.
+type Account = (Text, YearMonth)
+
+// Names something that was posted. One with no lines has no department.
+pub type Posting = entry(charge: Text) | transfer(YearMonth, Text?)
+
+pub table PostingFlaw | message: Str {
+  no_lines            | "has no lines"
+  unbalanced          | "doesn't add up to zero"
+  unknown_charge      | "has no such charge in the books"
+  other_date          | "doesn't have that charge's date"
+  other_department    | "doesn't start with the department that was billed"
+  unknown_budget      | "has no such budget in the books"
+}
+
+pub data BadPosting { posting: Posting, flaw: PostingFlaw }
+
+pub BadPosting is Shown {
+  fn text(self) -> Text {
+    subject = match @posting {
+      :entry(id) => "entry for charge {id}"
+      :transfer(month, department) => "transfer for {account_name(month, department)}"
+    }
+
+    "a posted {subject} {@flaw.message}"
+  }
+}
+
+fn account_name(month: YearMonth, department: Text?) -> Text {
+  if department is some(name) { "{name} in {month}" } else { "{month}" }
+}
+
+fn validate_posted(books: Books) {
+  if books.posted.is_empty() { return }
+  positions = Map.of_pairs(List.filled_by(books.charges.size, at => (books.charges[at].id[..], at)))
+  budgeted = Set.of(books.budgets.map(budget => (Text(budget.department), budget.month)))
+  for run in books.posted {
+    for entry in run.entries {
+      if flaw_of_entry(entry, books.charges, positions) is some(flaw) {
+        fail BadPosting { posting: :entry(entry.charge), flaw }
+      }
+    }
+
+    for transfer in run.budget_transfers {
+      if flaw_of_transfer(transfer, budgeted, :unknown_budget) is some(flaw) {
+        fail BadPosting { posting: :transfer(transfer.month, source_of(transfer)), flaw }
+      }
+    }
+  }
+}
+
+// `positions` says where each id is among the charges.
+fn flaw_of_entry(entry: Entry, charges: [Charge], positions: Map<Str, Int>) -> PostingFlaw? {
+  first = entry.lines.first() else return :no_lines
+  if not journal.is_balanced(entry.lines) { return :unbalanced }
+  at = positions.get(entry.charge) else return :unknown_charge
+  if entry.date != charges[at].date { return :other_date }
+  if first.department != charges[at].department { :other_department } else { none }
+}
+
+// The flaw is `if_unknown` if the transfer is for none of the accounts.
+fn flaw_of_transfer(
+  transfer: Transfer,
+  accounts: Set<Account>,
+  if_unknown: PostingFlaw,
+) -> PostingFlaw? {
+  source = source_of(transfer) else return :no_lines
+  if not journal.is_balanced(transfer.lines) { return :unbalanced }
+  if accounts.has((source, transfer.month)) { none } else { if_unknown }
+}
+
+fn source_of(transfer: Transfer) -> Text? { transfer.lines.first()?.department }
