@@ -1,14 +1,24 @@
 // The second half of `correct`, which makes the transfers and lists the budgets that have no owner.
 part of mailroom
 
-fn Corrections.add_budgets(edit self, books: Books, chart: Chart, costs: Costs) {
+fn Corrections.add_budgets(edit self, books: Books, chart: Chart, posted: Posted, costs: Costs) {
   proved require is_chart_of(books, chart) and are_distinct_budgets(books.budgets)
   proved require @budget_transfers.is_empty() and @unowned_budgets.is_empty()
   proved require every key, spent in costs { fits_month(books, spent, key.1) }
-  claim every transfer in @budget_transfers { is_sound_transfer(books, transfer) }
-  claim every budget in books.budgets { is_placed(books, budget, budget_outcome(self, budget)) }
-  claim every budget in books.budgets { is_covered(costs, budget, budget_outcome(self, budget)) }
-  claim is_only_about_budgets(self, books.budgets)
+  claim if succeeds {
+    every transfer in @budget_transfers { is_sound_transfer(books, transfer) }
+  }
+
+  claim if succeeds {
+    every budget in books.budgets { is_placed(books, budget, budget_outcome(self, budget)) }
+  }
+
+  claim if succeeds {
+    every budget in books.budgets { is_covered(costs, budget, budget_outcome(self, budget)) }
+  }
+
+  claim if succeeds { is_only_about_budgets(self, books.budgets) }
+
   claim @entries == old @entries and @unowned_charges == old @unowned_charges
 
   for done, budget in books.budgets {
@@ -26,16 +36,25 @@ fn Corrections.add_budgets(edit self, books: Books, chart: Chart, costs: Costs) 
 
     invariant is_only_about_budgets(self, books.budgets[..done])
 
-    portions = budgets.allocate(chart, budget, costs[(budget.department, budget.month)])
+    account = (Text(budget.department), budget.month)
+    portions = budgets.allocate(chart, budget, costs[account])
+    lines = journal.lines_after(budget.department, portions, posted.transfers.get(account) else [])
+      else fail BadPosting { posting: :transfer(budget.month, budget.department), flaw: :too_large }
     prove fits_month(books, portions, budget.month)
     prove budget_outcome(self, budget).is_empty()
-    @add_budget(budget, portions, books.first_open_month)
+    @add_budget(budget, portions, lines, books.first_open_month)
     prove is_placed(books, budget, budget_outcome(self, budget))
     prove is_covered(costs, budget, budget_outcome(self, budget))
   }
 }
 
-fn Corrections.add_budget(edit self, budget: Budget, portions: Portions, first_open: YearMonth) {
+fn Corrections.add_budget(
+  edit self,
+  budget: Budget,
+  portions: Portions,
+  take lines: List<Line>,
+  first_open: YearMonth,
+) {
   claim if budget_outcome(old self, budget).is_empty()
       and portions.values().sum() == budget.amount {
     budget_outcome(self, budget).carries_out(budget, portions, first_open)
@@ -46,7 +65,7 @@ fn Corrections.add_budget(edit self, budget: Budget, portions: Portions, first_o
   }
 
   spec was_empty = budget_outcome(self, budget).is_empty()
-  correction = transfer_for(budget, portions, first_open)
+  correction = transfer_for(budget.month, lines, first_open)
   if correction is some(transfer) { @budget_transfers.push(transfer) }
   unowned = unowned_budgets(budget, portions)
   spec listed = unowned
@@ -64,16 +83,11 @@ fn Corrections.add_budget(edit self, budget: Budget, portions: Portions, first_o
   }
 }
 
-fn transfer_for(budget: Budget, portions: Portions, first_open: YearMonth) -> Transfer? {
-  claim if result is some(transfer) { transfer.month == budget.month }
+fn transfer_for(month: YearMonth, take lines: List<Line>, first_open: YearMonth) -> Transfer? {
+  claim if result is some(transfer) { transfer.month == month }
 
-  lines = journal.lines_for(budget.department, portions)
   if lines.is_empty() { return none }
-  Transfer {
-    month: budget.month,
-    posted_in: journal.posting_month(budget.month, first_open),
-    lines,
-  }
+  Transfer { month, posted_in: journal.posting_month(month, first_open), lines }
 }
 
 fn unowned_budgets(budget: Budget, portions: Portions) -> List<UnownedBudget> {

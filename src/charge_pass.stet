@@ -2,22 +2,38 @@
 part of mailroom
 
 // Also adds each charge to the costs of the budget that it was billed against.
-fn correct_charges(books: Books, organization: Organization, edit costs: Costs) -> Corrections {
+fn correct_charges(
+  books: Books,
+  organization: Organization,
+  posted: Posted,
+  edit costs: Costs,
+) -> Corrections {
   proved require is_organization_of(books, organization) and are_distinct_charges(books.charges)
   proved require every _, spent in costs { spent.is_empty() }
-  claim every entry in result.entries { is_sound_entry(books, entry) }
-  claim every charge in books.charges {
-    follows_mover(books, charge, charge_outcome(result, charge.id))
+  claim if succeeds {
+    every entry in result.entries { is_sound_entry(books, entry) }
   }
 
-  claim every charge in books.charges {
-    is_settled(books, charge, charge_outcome(result, charge.id))
+  claim if succeeds {
+    every charge in books.charges {
+      follows_mover(books, charge, charge_outcome(result, charge.id))
+    }
   }
 
-  claim is_only_about_charges(result, books.charges)
-  claim result.budget_transfers.is_empty() and result.unowned_budgets.is_empty()
-  claim every key, spent in costs { fits_month(books, spent, key.1) }
-  claim are_costs(costs, books.charges, result)
+  claim if succeeds {
+    every charge in books.charges { is_settled(books, charge, charge_outcome(result, charge.id)) }
+  }
+
+  claim if succeeds { is_only_about_charges(result, books.charges) }
+  claim if succeeds {
+    result.budget_transfers.is_empty() and result.unowned_budgets.is_empty()
+  }
+
+  claim if succeeds {
+    every key, spent in costs { fits_month(books, spent, key.1) }
+  }
+
+  claim if succeeds { are_costs(costs, books.charges, result) }
 
   allocations = owners.allocate_all(organization, books.charges)
   var corrections = Corrections {}
@@ -41,7 +57,10 @@ fn correct_charges(books: Books, organization: Organization, edit costs: Costs) 
     spec (was, costs_were) = (corrections, costs)
     allocation = allocations[done]
     prove charge_outcome(corrections, charge.id).is_empty()
-    corrections.add_charge(charge, allocation, books.first_open_month)
+    earlier = posted.entries.get(charge.id) else []
+    lines = journal.lines_after(charge.department, allocation.portions, earlier)
+      else fail BadPosting { posting: :entry(charge.id), flaw: :too_large }
+    corrections.add_charge(charge, allocation, lines, books.first_open_month)
     prove is_settled(books, charge, charge_outcome(corrections, charge.id))
     prove follows_mover(books, charge, charge_outcome(corrections, charge.id))
     prove fits_month(books, allocation.portions, charge.date.year_month())
@@ -64,6 +83,7 @@ fn Corrections.add_charge(
   edit self,
   charge: Charge,
   allocation: Allocation,
+  take lines: List<Line>,
   first_open: YearMonth,
 ) {
   claim if charge_outcome(old self, charge.id).is_empty()
@@ -83,7 +103,7 @@ fn Corrections.add_charge(
   }
 
   spec was_empty = charge_outcome(self, charge.id).is_empty()
-  correction = entry_for(charge, allocation, first_open)
+  correction = entry_for(charge, allocation.basis, lines, first_open)
   if correction is some(entry) { @entries.push(entry) }
   unowned = unowned_charges(charge, allocation.portions)
   spec listed = unowned
@@ -101,13 +121,17 @@ fn Corrections.add_charge(
   }
 }
 
-fn entry_for(charge: Charge, allocation: Allocation, first_open: YearMonth) -> Entry? {
+fn entry_for(
+  charge: Charge,
+  basis: Basis,
+  take lines: List<Line>,
+  first_open: YearMonth,
+) -> Entry? {
   claim if result is some(entry) { entry.charge == charge.id and entry.date == charge.date }
 
-  lines = journal.lines_for(charge.department, allocation.portions)
   if lines.is_empty() { return none }
   posted_in = journal.posting_month(charge.date.year_month(), first_open)
-  Entry { charge: charge.id, date: charge.date, posted_in, basis: allocation.basis, lines }
+  Entry { charge: charge.id, date: charge.date, posted_in, basis, lines }
 }
 
 fn unowned_charges(charge: Charge, portions: Portions) -> List<UnownedCharge> {

@@ -105,6 +105,34 @@ pub fn lines_for(source: Str, portions: Portions) -> List<Line> {
   [given_up] + received
 }
 
+// Returns the lines that give each owner its portion, when `posted` has already moved some from
+// `source`. Returns none if the amounts are too large to add up.
+pub fn lines_after(source: Str, portions: Portions, posted: [Line]) -> List<Line>? {
+  due = lines_for(source, portions)
+  if posted.is_empty() { due } else { difference(source, due, posted) }
+}
+
+// Returns the lines that turn the effect of `posted` into that of `due`, or no lines if it's the
+// same. The first is for `source`, even at 0.00, and the others are nonzero and in order of name.
+// Returns none if the amounts are too large to add up.
+pub fn difference(source: Str, due: [Line], posted: [Line]) -> List<Line>? {
+  var left = Map<Text, Money>()
+  for line in due { left.get_or_insert(line.department, 0) += line.amount }
+  for line in posted {
+    edit amount = left.get_or_insert(line.department, 0)
+    amount = try amount.checked_sub(line.amount)
+  }
+
+  var others = List<Line>()
+  for department, amount in left {
+    if department != source and amount != 0 { others.push(Line { department, amount }) }
+  }
+
+  if others.is_empty() { return [] }
+  others.sort_by(line => line.department[..])
+  [Line { department: source, amount: left.get(source) else 0 }] + others
+}
+
 pub fn is_balanced(lines: [Line]) -> Bool {
   claim result == (lines.sum(line => line.amount) == 0)
 

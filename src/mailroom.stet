@@ -25,7 +25,8 @@ pub data Books is Json {
   posted: List<Corrections> = [],
 }
 
-// Corrects one charge. `date` is the charge's, and the first line is for the billed department.
+// Corrects one charge, as far as its posted entries haven't. `date` is the charge's, and the first
+// line is for the billed department, even at 0.00.
 pub data Entry is Json {
   charge: Text,
   date: Date,
@@ -145,12 +146,12 @@ pub fn correct(books: Books) -> Corrections
   organization = organization_of(books)
   validate_charges(books.charges)
   validate_owners(organization.chart, books.charges)
-  validate_posted(books)
+  posted = posted_of(books)
 
   var costs = empty_costs(books.budgets)
-  var corrections = correct_charges(books, organization, edit costs)
+  var corrections = correct_charges(books, organization, posted, edit costs)
   spec charged = corrections
-  corrections.add_budgets(books, organization.chart, costs)
+  corrections.add_budgets(books, organization.chart, posted, costs)
   prove every budget in books.budgets { keeps_cover(books.charges, corrections, budget) } by {
     cover_is_kept(books.charges, charged, corrections, costs, budget)
   }

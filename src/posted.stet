@@ -14,6 +14,7 @@ pub table PostingFlaw | message: Str {
   other_date          | "doesn't have that charge's date"
   other_department    | "doesn't start with the department that was billed"
   unknown_budget      | "has no such budget in the books"
+  too_large           | "has amounts that are too large to add up"
 }
 
 pub data BadPosting { posting: Posting, flaw: PostingFlaw }
@@ -31,6 +32,29 @@ pub BadPosting is Shown {
 
 fn account_name(month: YearMonth, department: Text?) -> Text {
   if department is some(name) { "{name} in {month}" } else { "{month}" }
+}
+
+// The posted lines of each charge, by its id, and of each budget.
+data Posted { entries: Map<Text, List<Line>>, transfers: Map<Account, List<Line>> }
+
+fn posted_of(books: Books) -> Posted {
+  validate_posted(books)
+  var posted = Posted { entries: Map(), transfers: Map() }
+  for run in books.posted {
+    for entry in run.entries {
+      posted.entries.get_or_insert(entry.charge, []).extend(entry.lines)
+    }
+
+    add_transfers(edit posted.transfers, run.budget_transfers)
+  }
+
+  posted
+}
+
+fn add_transfers(edit lines: Map<Account, List<Line>>, transfers: [Transfer]) {
+  for transfer in transfers {
+    lines.get_or_insert((transfer.lines[0].department, transfer.month), []).extend(transfer.lines)
+  }
 }
 
 fn validate_posted(books: Books) {

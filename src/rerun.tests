@@ -1,9 +1,9 @@
 // Runs again on books that have been posted.
 import ./budgets { Budget }
 import ./journal { Line }
-import ./mailroom { BadPosting, Books, Corrections, Entry, Posting, PostingFlaw, Transfer, correct }
+import ./mailroom { Books, Corrections, Entry, Transfer, correct }
 import ./money { Money }
-import ./samples { charge, close, day, departments, month, sales_split }
+import ./samples { charge, close, day, departments, merge, month, moves_of, sales_split, shown }
 
 const most: Money = Money.units(Int.max_value())
 
@@ -75,4 +75,105 @@ test "a posted transfer has to balance, and to have a budget" {
     == "a posted transfer for Sales in 2026-02 doesn't add up to zero"
   expect transfer_refusal("02", [("Print", -1), ("Sales", 1)])
     == "a posted transfer for Print in 2026-02 has no such budget in the books"
+}
+
+// Posts what a run on the books returns, and closes May.
+fn after_posting(take books: Books) -> Books {
+  books.posted.push(correct(books))
+  books.first_open_month = month("06")
+  books
+}
+
+fn to_post(books: Books) -> List<Text> {
+  run = correct(books)
+  run.entries.map(new => "{new.charge} by {new.basis.name} in {new.posted_in}: {shown(new.lines)}")
+    + run.budget_transfers.map(new => "budget {new.month} in {new.posted_in}: {shown(new.lines)}")
+}
+
+test "a late move and a late charge are all that a second run posts, and a third has nothing" {
+  var books = after_posting(first_books())
+  books.staff = moves_of([("ann", "02-01", "South")])
+  books.charges.push(charge("c4", "02-28", "Sales", 5))
+  expect to_post(books) == [
+    "c1 by sender in 2026-06: Sales 0.00, North -48.00, South 48.00",
+    "c4 by shares in 2026-06: Sales -5.00, North 3.00, South 2.00",
+    "budget 2026-02 in 2026-06: Sales 0.00, North -48.00, South 48.00",
+  ]
+
+  third = correct(after_posting(books))
+  expect third == Corrections {
+    unowned_charges: books.posted[0].unowned_charges,
+    unowned_budgets: books.posted[0].unowned_budgets,
+  }
+
+  expect third.unowned_charges.size == 1 and third.unowned_budgets.size == 1
+}
+
+test "what has lost its owner goes back, even from a department that's no longer listed" {
+  var books = after_posting(Books {
+    first_open_month: month("05"),
+    departments: departments(),
+    changes: [merge("01-01", ["Legal"], "Audit")],
+    charges: [
+      charge("a", "02-03", "Legal", 40),
+      charge("b", "02-04", "Legal", -6),
+      charge("c", "03-05", "Legal", 12),
+    ],
+    budgets: [Budget { department: "Legal", month: month("02"), amount: 50 }],
+  })
+
+  books.departments.retain((name, _) => name != "Audit")
+  books.changes = [close("01-01", "Legal")]
+  books.charges[2].owner = "Print"
+  expect to_post(books) == [
+    "a by shares in 2026-06: Legal 40.00, Audit -40.00",
+    "b by shares in 2026-06: Legal -6.00, Audit 6.00",
+    "c by owner in 2026-06: Legal 0.00, Audit -12.00, Print 12.00",
+    "budget 2026-02 in 2026-06: Legal 50.00, Audit -50.00",
+  ]
+  expect correct(books).unowned_charges.map(part => part.amount) == [40, -6]
+  expect correct(books).unowned_budgets.map(part => part.amount) == [50]
+}
+
+test "what's posted twice counts twice" {
+  var books = after_posting(first_books())
+  books.posted.push(Corrections {
+    entries: [books.posted[0].entries[1]],
+    budget_transfers: [books.posted[0].budget_transfers[1]],
+  })
+
+  expect to_post(books) == [
+    "c2 by shares in 2026-06: Sales 10.00, North -6.00, South -4.00",
+    "budget 2026-03 in 2026-06: Sales 50.00, North -30.00, South -20.00",
+  ]
+}
+
+test "a charge or a budget of 0.00 undoes what was posted for it" {
+  var books = after_posting(first_books())
+  books.charges[1].amount = 0
+  books.budgets[1].amount = 0
+  expect to_post(books) == [
+    "c2 by shares in 2026-06: Sales 10.00, North -6.00, South -4.00",
+    "budget 2026-03 in 2026-06: Sales 50.00, North -30.00, South -20.00",
+  ]
+}
+
+test "posted amounts that are too large to add up are refused" {
+  twice: List<(Str, Money)> = [("Sales", -most), ("North", most), ("Sales", -most), ("North", most)]
+  expect entry_refusal("c2", "02-20", twice)
+    == "a posted entry for charge c2 has amounts that are too large to add up"
+  expect transfer_refusal("02", twice)
+    == "a posted transfer for Sales in 2026-02 has amounts that are too large to add up"
+}
+
+test "the largest charge and budget can be posted, moved and posted again" {
+  var books = after_posting(Books {
+    ..first_books(),
+    charges: [charge("c1", "02-12", "Sales", most, "ann")],
+    budgets: [Budget { department: "Sales", month: month("02"), amount: most }],
+  })
+
+  books.staff = moves_of([("ann", "02-01", "Legal")])
+  expect to_post(books).size == 2
+  expect to_post(after_posting(books)) == []
 }
