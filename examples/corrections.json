@@ -105,5 +105,6 @@
       "traced_to": "Print",
       "reason": "ended"
     }
-  ]
+  ],
+  "adjustments": []
 }

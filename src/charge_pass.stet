@@ -1,12 +1,14 @@
 // The first half of `correct`, which makes the entries and lists the charges that have no owner.
 part of mailroom
 
-// Also adds each charge to the costs of the budget that it was billed against.
+// Also adds each charge to the costs of the budget that it was billed against, and the lines of
+// each entry that isn't worth making to `odd_cents`.
 fn correct_charges(
   books: Books,
   organization: Organization,
   posted: Posted,
   edit costs: Costs,
+  edit odd_cents: LinesByAccount,
 ) -> Corrections {
   proved require is_organization_of(books, organization) and are_distinct_charges(books.charges)
   proved require every _, spent in costs { spent.is_empty() }
@@ -58,8 +60,12 @@ fn correct_charges(
     allocation = allocations[done]
     prove charge_outcome(corrections, charge.id).is_empty()
     earlier = posted.entries.get(charge.id) else []
-    lines = journal.lines_after(charge.department, allocation.portions, earlier)
+    var lines = journal.lines_after(charge.department, allocation.portions, earlier)
       else fail BadPosting { posting: :entry(charge.id), flaw: :too_large }
+    if not earlier.is_empty() and is_close_enough(organization.chart, charge, allocation, lines) {
+      odd_cents.get_or_insert(account_of(charge), []).append(replace(edit lines, []))
+    }
+
     corrections.add_charge(charge, allocation, lines, books.first_open_month)
     prove is_settled(books, charge, charge_outcome(corrections, charge.id))
     prove follows_mover(books, charge, charge_outcome(corrections, charge.id))
@@ -74,9 +80,7 @@ fn correct_charges(
 fn add_cost(edit costs: Costs, charge: Charge, portions: Portions) {
   claim has_added(old costs, costs, charge, portions)
 
-  if edit costs.get((charge.department, charge.date.year_month())) is some(spent) {
-    owners.add(edit spent, portions)
-  }
+  if edit costs.get(account_of(charge)) is some(spent) { owners.add(edit spent, portions) }
 }
 
 fn Corrections.add_charge(

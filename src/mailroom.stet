@@ -1,7 +1,7 @@
 // The library's entry point. Pass `correct` the books, and post what it returns.
 pub module
 
-part posted, charge_pass, budget_pass, rules, proofs/costs, proofs/passes
+part posted, charge_pass, budget_pass, adjustments, rules, proofs/costs, proofs/passes
 
 import json { Json }
 import time { Date, YearMonth }
@@ -45,7 +45,8 @@ pub data UnownedCharge is Json {
   reason: Absence,
 }
 
-// Moves one month's budget. The first line is for the department that was given it.
+// Moves one month's budget, or as an adjustment, the odd cents of one month's charges. The first
+// line is for the department that was given the budget or billed, even at 0.00.
 pub data Transfer is Json { month: YearMonth, posted_in: YearMonth, lines: List<Line> = [] }
 
 // All or part of a budget, which stays with `given_to`.
@@ -57,13 +58,15 @@ pub data UnownedBudget is Json {
   reason: Absence,
 }
 
-// Each list is in the order of the books' charges or budgets. The lines after a first one are in
-// order of name, and the ownerless parts of one amount in order of `traced_to` and then `reason`.
+// Adjustments come by month and then by billed department, and the other lists in the order of the
+// books' charges or budgets. The lines after a first one are in order of name, and the ownerless
+// parts of one amount in order of `traced_to` and then `reason`.
 pub data Corrections is Json {
   entries: List<Entry> = [],
   unowned_charges: List<UnownedCharge> = [],
   budget_transfers: List<Transfer> = [],
   unowned_budgets: List<UnownedBudget> = [],
+  adjustments: List<Transfer> = [],
 }
 
 pub type BadBooks =
@@ -148,8 +151,9 @@ pub fn correct(books: Books) -> Corrections
   validate_owners(organization.chart, books.charges)
   posted = posted_of(books)
 
-  var costs = empty_costs(books.budgets)
-  var corrections = correct_charges(books, organization, posted, edit costs)
+  var costs = empty_costs(books.budgets), odd_cents: LinesByAccount = Map()
+  var corrections = correct_charges(books, organization, posted, edit costs, edit odd_cents)
+  corrections.adjustments = adjustments_for(odd_cents, posted.adjustments, books.first_open_month)
   spec charged = corrections
   corrections.add_budgets(books, organization.chart, posted, costs)
   prove every budget in books.budgets { keeps_cover(books.charges, corrections, budget) } by {

@@ -23,6 +23,15 @@ test "the example, from a file or standard input" with scenarios {
   })
 }
 
+test "the example's output, posted as it was printed, leaves nothing to post" with scenarios {
+  with_tool(() => {
+    input = example.replace(`"budgets": [`, `"posted": [` + example_output + `], "budgets": [`)
+    again = json.decode_strict<mailroom.Corrections>(run_command("", input: input).stdout)
+    first = json.decode_strict<mailroom.Corrections>(example_output)
+    expect again == mailroom.Corrections { ..first, entries: [], budget_transfers: [] }
+  })
+}
+
 test "books that contradict themselves are refused" with scenarios {
   with_tool(() => {
     expect refusal(`"North": 60`, `"North": 59`)

@@ -3,9 +3,12 @@ part of mailroom
 
 // The department that was billed or given a budget, and the month.
 type Account = (Text, YearMonth)
+type LinesByAccount = Map<Account, List<Line>>
+
+fn account_of(charge: Charge) -> Account { (charge.department, charge.date.year_month()) }
 
 // Names something that was posted. One with no lines has no department.
-pub type Posting = entry(charge: Text) | transfer(YearMonth, Text?)
+pub type Posting = entry(charge: Text) | transfer(YearMonth, Text?) | adjustment(YearMonth, Text?)
 
 pub table PostingFlaw | message: Str {
   no_lines            | "has no lines"
@@ -14,6 +17,7 @@ pub table PostingFlaw | message: Str {
   other_date          | "doesn't have that charge's date"
   other_department    | "doesn't start with the department that was billed"
   unknown_budget      | "has no such budget in the books"
+  nothing_billed      | "has no charge billed to that department that month"
   too_large           | "has amounts that are too large to add up"
 }
 
@@ -24,6 +28,7 @@ pub BadPosting is Shown {
     subject = match @posting {
       :entry(id) => "entry for charge {id}"
       :transfer(month, department) => "transfer for {account_name(month, department)}"
+      :adjustment(month, department) => "adjustment for {account_name(month, department)}"
     }
 
     "a posted {subject} {@flaw.message}"
@@ -34,24 +39,29 @@ fn account_name(month: YearMonth, department: Text?) -> Text {
   if department is some(name) { "{name} in {month}" } else { "{month}" }
 }
 
-// The posted lines of each charge, by its id, and of each budget.
-data Posted { entries: Map<Text, List<Line>>, transfers: Map<Account, List<Line>> }
+// The posted lines of each charge, by its id, of each budget, and of each month's adjustments.
+data Posted {
+  entries: Map<Text, List<Line>>,
+  transfers: LinesByAccount,
+  adjustments: LinesByAccount,
+}
 
 fn posted_of(books: Books) -> Posted {
   validate_posted(books)
-  var posted = Posted { entries: Map(), transfers: Map() }
+  var posted = Posted { entries: Map(), transfers: Map(), adjustments: Map() }
   for run in books.posted {
     for entry in run.entries {
       posted.entries.get_or_insert(entry.charge, []).extend(entry.lines)
     }
 
     add_transfers(edit posted.transfers, run.budget_transfers)
+    add_transfers(edit posted.adjustments, run.adjustments)
   }
 
   posted
 }
 
-fn add_transfers(edit lines: Map<Account, List<Line>>, transfers: [Transfer]) {
+fn add_transfers(edit lines: LinesByAccount, transfers: [Transfer]) {
   for transfer in transfers {
     lines.get_or_insert((transfer.lines[0].department, transfer.month), []).extend(transfer.lines)
   }
@@ -61,6 +71,7 @@ fn validate_posted(books: Books) {
   if books.posted.is_empty() { return }
   positions = Map.of_pairs(List.filled_by(books.charges.size, at => (books.charges[at].id[..], at)))
   budgeted = Set.of(books.budgets.map(budget => (Text(budget.department), budget.month)))
+  billed = Set.of(books.charges.map(account_of))
   for run in books.posted {
     for entry in run.entries {
       if flaw_of_entry(entry, books.charges, positions) is some(flaw) {
@@ -71,6 +82,12 @@ fn validate_posted(books: Books) {
     for transfer in run.budget_transfers {
       if flaw_of_transfer(transfer, budgeted, :unknown_budget) is some(flaw) {
         fail BadPosting { posting: :transfer(transfer.month, source_of(transfer)), flaw }
+      }
+    }
+
+    for adjustment in run.adjustments {
+      if flaw_of_transfer(adjustment, billed, :nothing_billed) is some(flaw) {
+        fail BadPosting { posting: :adjustment(adjustment.month, source_of(adjustment)), flaw }
       }
     }
   }

@@ -1,9 +1,13 @@
 // Runs again on books that have been posted.
 import ./budgets { Budget }
+import ./chart { Change }
 import ./journal { Line }
 import ./mailroom { Books, Corrections, Entry, Transfer, correct }
 import ./money { Money }
-import ./samples { charge, close, day, departments, merge, month, moves_of, sales_split, shown }
+import ./owners { Charge }
+import ./samples {
+  charge, close, day, departments, merge, month, moves_of, sales_split, shown, split,
+}
 
 const most: Money = Money.units(Int.max_value())
 
@@ -77,6 +81,19 @@ test "a posted transfer has to balance, and to have a budget" {
     == "a posted transfer for Print in 2026-02 has no such budget in the books"
 }
 
+fn adjustment_refusal(number: Str, amounts: [(Str, Money)]) -> Text {
+  refusal(Corrections { adjustments: [transfer(number, amounts)] })
+}
+
+test "a posted adjustment has to balance, and to have a charge" {
+  expect adjustment_refusal("03", [("Print", -1), ("Nowhere", 1)]) == ""
+  expect adjustment_refusal("02", []) == "a posted adjustment for 2026-02 has no lines"
+  expect adjustment_refusal("02", [("Sales", -1)])
+    == "a posted adjustment for Sales in 2026-02 doesn't add up to zero"
+  expect adjustment_refusal("03", [("Sales", -1), ("North", 1)])
+    == "a posted adjustment for Sales in 2026-03 has no charge billed to that department that month"
+}
+
 // Posts what a run on the books returns, and closes May.
 fn after_posting(take books: Books) -> Books {
   books.posted.push(correct(books))
@@ -88,6 +105,7 @@ fn to_post(books: Books) -> List<Text> {
   run = correct(books)
   run.entries.map(new => "{new.charge} by {new.basis.name} in {new.posted_in}: {shown(new.lines)}")
     + run.budget_transfers.map(new => "budget {new.month} in {new.posted_in}: {shown(new.lines)}")
+    + run.adjustments.map(new => "adjust {new.month} in {new.posted_in}: {shown(new.lines)}")
 }
 
 test "a late move and a late charge are all that a second run posts, and a third has nothing" {
@@ -164,6 +182,8 @@ test "posted amounts that are too large to add up are refused" {
     == "a posted entry for charge c2 has amounts that are too large to add up"
   expect transfer_refusal("02", twice)
     == "a posted transfer for Sales in 2026-02 has amounts that are too large to add up"
+  expect adjustment_refusal("02", twice)
+    == "a posted adjustment for Sales in 2026-02 has amounts that are too large to add up"
 }
 
 test "the largest charge and budget can be posted, moved and posted again" {
@@ -176,4 +196,112 @@ test "the largest charge and budget can be posted, moved and posted again" {
   books.staff = moves_of([("ann", "02-01", "Legal")])
   expect to_post(books).size == 2
   expect to_post(after_posting(books)) == []
+}
+
+// Seven letters are posted by even shares, and then the sender of each month's first is placed.
+fn letters() -> Books {
+  var books = after_posting(Books {
+    first_open_month: month("05"),
+    departments: departments(),
+    changes: [split("02-01", "Sales", [("North", 50), ("South", 50)])],
+    charges: [charge("a", "02-05", "Sales", 0.73, "ann")]
+      + ["b", "c", "d"].map(id => charge(id, "02-06", "Sales", 0.73))
+      + [charge("e", "03-05", "Sales", 0.73, "ann")]
+      + ["f", "g"].map(id => charge(id, "03-06", "Sales", 0.73)),
+    budgets: [Budget { department: "Sales", month: month("02"), amount: 10 }],
+  })
+
+  books.staff = moves_of([("ann", "02-01", "South")])
+  books
+}
+
+test "the odd cents that a late move shifts make one adjustment, or cancel out" {
+  expect to_post(letters()) == [
+    "a by sender in 2026-06: Sales 0.00, North -0.37, South 0.37",
+    "e by sender in 2026-06: Sales 0.00, North -0.37, South 0.37",
+    "budget 2026-02 in 2026-06: Sales 0.00, North -0.36, South 0.36",
+    "adjust 2026-02 in 2026-06: Sales 0.00, North 0.01, South -0.01",
+  ]
+  expect to_post(after_posting(letters())) == []
+}
+
+test "an adjustment is taken back once its charges get entries of their own" {
+  var books = after_posting(letters())
+  books.posted.push(Corrections { entries: [books.posted[1].entries[1]] })
+  books.changes = [sales_split()]
+  expect to_post(books) == [
+    "b by shares in 2026-06: Sales 0.00, North 0.08, South -0.08",
+    "c by shares in 2026-06: Sales 0.00, North 0.07, South -0.07",
+    "d by shares in 2026-06: Sales 0.00, North 0.07, South -0.07",
+    "e by sender in 2026-06: Sales 0.00, North 0.37, South -0.37",
+    "f by shares in 2026-06: Sales 0.00, North 0.08, South -0.08",
+    "g by shares in 2026-06: Sales 0.00, North 0.07, South -0.07",
+    "budget 2026-02 in 2026-06: Sales 0.00, North 0.92, South -0.92",
+    "adjust 2026-02 in 2026-06: Sales 0.00, North -0.01, South 0.01",
+  ]
+}
+
+// The charge was posted as a first run would, and then by `stray` too. Returns what corrects that.
+fn mended_by(billed: Charge, stray: [(Str, Money)], later: List<Change> = []) -> Text {
+  var books = after_posting(Books {
+    first_open_month: month("05"),
+    departments: departments(),
+    changes: [sales_split()] + later,
+    staff: moves_of([("ann", "02-01", "South")]),
+    projects: moves_of([("expo", "02-01", "South")]),
+    charges: [billed],
+  })
+
+  books.posted.push(Corrections { entries: [entry(billed.id, "03-01", stray)] })
+  run = correct(books)
+  (run.entries.map(_ => "entry") + run.adjustments.map(_ => "adjustment")).join(", ")
+}
+
+test "only a cent of a charge that's all shared out, with those that existed, is left as it is" {
+  plain = charge("1", "03-01", "Sales", 10)
+  a_cent: List<(Str, Money)> = [("Sales", 0), ("North", 0.01), ("Legal", -0.01)]
+  expect mended_by(plain, a_cent) == "adjustment"
+  expect mended_by(plain, a_cent + [("South", 0.01), ("Audit", -0.01)]) == "adjustment"
+  expect mended_by(plain, a_cent + [("South", 0.01), ("Legal", -0.01)]) == "entry"
+  expect mended_by(plain, a_cent + [("North", 0.01), ("Audit", -0.01)]) == "entry"
+  expect mended_by(plain, [("Sales", 0.01), ("North", -0.01)]) == "entry"
+  expect mended_by(plain, a_cent, [close("03-01", "Legal")]) == "entry"
+  expect mended_by(plain, a_cent, [close("03-02", "Legal")]) == "adjustment"
+  expect mended_by(plain, a_cent, [close("03-01", "South")]) == "entry"
+  expect mended_by(Charge { ..plain, sender: "ann" }, a_cent) == "entry"
+  expect mended_by(Charge { ..plain, project: "expo" }, a_cent) == "entry"
+  expect mended_by(Charge { ..plain, owner: "Audit" }, a_cent) == "adjustment"
+  expect mended_by(Charge { ..plain, owner: "Audit" }, a_cent, [close("03-01", "South")]) == "entry"
+}
+
+test "a cent that was never posted gets an entry" {
+  books = Books {
+    first_open_month: month("05"),
+    departments: departments(),
+    changes: [split("01-01", "Sales", [("Sales", 50), ("Legal", 50)])],
+    charges: [charge("1", "02-01", "Sales", 0.02)],
+  }
+
+  expect to_post(books) == ["1 by shares in 2026-05: Sales -0.01, Legal 0.01"]
+  nothing_moved = Corrections { entries: [entry("1", "02-01", [("Sales", 0)])] }
+  expect to_post(Books { ..books, posted: [nothing_moved] })
+    == ["adjust 2026-02 in 2026-05: Sales -0.01, Legal 0.01"]
+}
+
+test "adjustments come by month and then by name, and an open month's is posted in itself" {
+  accounts = [("06", "Audit"), ("02", "Legal"), ("02", "Audit")]
+  books = Books {
+    first_open_month: month("05"),
+    departments: departments(),
+    charges: accounts.map(((number, name)) => charge("{name} {number}", "{number}-01", name, 1)),
+    posted: accounts.map(((number, name)) => Corrections {
+      adjustments: [transfer(number, [(name, -5), ("Print", 5)])],
+    }),
+  }
+
+  expect to_post(books) == [
+    "adjust 2026-02 in 2026-05: Audit 5.00, Print -5.00",
+    "adjust 2026-02 in 2026-05: Legal 5.00, Print -5.00",
+    "adjust 2026-06 in 2026-06: Audit 5.00, Print -5.00",
+  ]
 }
