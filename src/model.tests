@@ -1,16 +1,16 @@
 // Compares the library with a slow model that lives through the calendar a day at a time. The model
 // reads the books directly, and calls none of the library's code.
-import time { Date }
+import time { Date, YearMonth }
 import ./budgets { Budget }
 import ./chart { Absence, Name }
 import ./journal { Line }
-import ./mailroom { Books, Corrections }
+import ./mailroom { Books, Corrections, Entry, Transfer }
 import ./money { Money }
 import ./moves { Moves }
 import ./owners { Basis, Charge }
 import ./random_books {
   books_from, books_without_late_moves, calendar, crowded_books_from, meddled_books_from,
-  ownerless_books_from,
+  ownerless_books_from, posted_books_from,
 }
 
 // What the changes of one day turn a department into, in hundredths of a percent and by name.
@@ -519,4 +519,120 @@ test "books are refused just if they contradict themselves" (seed: u64) {
   expect is_valid(books)
   for charge in books.charges { expect_charge_as_modeled(books, corrections, charge) }
   for budget in books.budgets { expect_budget_as_modeled(books, corrections, budget) }
+}
+
+// Cents by department.
+type Balances = Map<Text, Int>
+
+// Adds what a first run leaves each department with, where `source` keeps what has no owner.
+fn add_rightful(edit balances: Balances, source: Str, holdings: Holdings) {
+  for (name, reason), cents in holdings {
+    balances.get_or_insert(if reason is none { name[..] } else { source }, 0) += cents
+  }
+}
+
+// Returns the lines that take `source`'s amount from where `posted` left it to `rightful`.
+fn lines_toward(take rightful: Balances, source: Str, amount: Money, posted: [Line]) -> List<Line> {
+  for name, cents in after_posting(source, amount, posted) {
+    rightful.get_or_insert(name, 0) -= cents
+  }
+
+  if rightful.all((_, cents) => cents == 0) { return [] }
+  others = rightful.keys().filter(name => name != source and rightful[name] != 0).sorted()
+  ([Text(source)] + others).map(name => Line {
+    department: name,
+    amount: Money.units(rightful[name]),
+  })
+}
+
+fn charge_holdings(books: Books, charge: Charge) -> Holdings {
+  var holdings: Holdings = Map()
+  add_holders(edit holdings, books, holders(books, charge).1, charge.date)
+  holdings
+}
+
+fn open_month(books: Books, month: YearMonth) -> YearMonth {
+  if month < books.first_open_month { books.first_open_month } else { month }
+}
+
+fn modeled_entry(books: Books, charge: Charge) -> Entry? {
+  posted = books.posted.flat_map(run => run.entries.filter(entry => entry.charge == charge.id))
+  (basis, holdings) = (holders(books, charge).0, charge_holdings(books, charge))
+  var rightful: Balances = Map()
+  add_rightful(edit rightful, charge.department, holdings)
+  lines =
+    lines_toward(rightful, charge.department, charge.amount, posted.flat_map(entry => entry.lines))
+  off = lines.filter(line => line.amount != 0)
+  is_left = posted.size > 0
+    and basis == :shares
+    and holdings.all((holder, cents) => holder.1 is none or cents == 0)
+    and off.all(
+      line => line.amount.units.abs() == 1 and existed(books, line.department, charge.date)
+    )
+  if off.is_empty() or is_left { return none }
+  posted_in = open_month(books, charge.date.year_month())
+  Entry { charge: charge.id, date: charge.date, posted_in, basis, lines }
+}
+
+fn lines_out_of(transfers: [Transfer], source: Str, month: YearMonth) -> List<Line> {
+  transfers
+    .filter(transfer => transfer.month == month and transfer.lines[0].department == source)
+    .flat_map(transfer => transfer.lines)
+}
+
+fn modeled_transfer(books: Books, budget: Budget) -> Transfer? {
+  (source, month) = (budget.department, budget.month)
+  var rightful: Balances = Map()
+  add_rightful(edit rightful, source, budget_holdings(books, budget))
+  posted = lines_out_of(books.posted.flat_map(run => run.budget_transfers), source, month)
+  lines = lines_toward(rightful, source, budget.amount, posted)
+  if lines.is_empty() {
+    none
+  } else {
+    Transfer { month, posted_in: open_month(books, month), lines }
+  }
+}
+
+// `entries` are the posted and the new ones.
+fn modeled_adjustment(books: Books, entries: [Entry], source: Str, month: YearMonth) -> Transfer? {
+  var rightful: Balances = Map(), billed: Money = 0
+  var posted = lines_out_of(books.posted.flat_map(run => run.adjustments), source, month)
+  for charge in books.charges {
+    if charge.department != source or charge.date.year_month() != month { continue }
+    add_rightful(edit rightful, source, charge_holdings(books, charge))
+    billed += charge.amount
+    posted += entries.filter(entry => entry.charge == charge.id).flat_map(entry => entry.lines)
+  }
+
+  lines = lines_toward(rightful, source, billed, posted)
+  if lines.is_empty() {
+    none
+  } else {
+    Transfer { month, posted_in: open_month(books, month), lines }
+  }
+}
+
+test "a run after posting corrects the difference, as the model says" (seed: u64) {
+  books = posted_books_from(seed)
+  corrections = mailroom.correct(books)
+  expect corrections.entries == books.charges.filter_map(charge => modeled_entry(books, charge))
+  expect corrections.budget_transfers
+    == books.budgets.filter_map(budget => modeled_transfer(books, budget))
+
+  entries = books.posted.flat_map(run => run.entries) + corrections.entries
+  billed = Set.of(books.charges.map(charge => (charge.date.year_month(), Text(charge.department))))
+  expect corrections.adjustments == billed.keys()
+    .sorted()
+    .filter_map(((month, source)) => modeled_adjustment(books, entries, source, month))
+}
+
+test "the random books that were posted reach every kind of difference" {
+  all = List.filled_by(20, seed => posted_books_from(u64(seed)))
+  runs = all.map(books => mailroom.correct(books))
+  entries = runs.flat_map(run => run.entries)
+  expect Set.of(entries.filter(entry => entry.lines[0].amount == 0).map(entry => entry.basis)).size
+    == 4
+  expect entries.any(entry => entry.lines.all(line => line.amount.units.abs() <= 1))
+  expect runs.any(run => run.adjustments.size > 1)
+  expect all.any(books => books.posted.any(run => not run.adjustments.is_empty()))
 }

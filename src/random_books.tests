@@ -3,7 +3,8 @@ import random
 import time { Date }
 import ./budgets { Budget }
 import ./chart { Change, Chart, Close, Department, Hundredths, Merge, Name, Percent, Split }
-import ./mailroom { Books }
+import ./journal { Line }
+import ./mailroom { Books, Corrections }
 import ./money { Money }
 import ./moves { Move, Moves }
 import ./owners { Charge }
@@ -179,6 +180,57 @@ pub fn crowded_books_from(seed: u64) -> Books {
   add_owners(edit rng, edit books)
   books
 }
+
+// Up to three runs have been posted, each on what was known at the time, and not always faithfully.
+pub fn posted_books_from(seed: u64) -> Books {
+  var rng = random.new(seed +% 3)
+  var books = if rng.below(3) == 0 { books_from(seed) } else { crowded_books_from(seed) }
+  for _ in 0..1 + rng.below(3) {
+    var run = mailroom.correct(earlier_books(edit rng, books)) catch e { panic("{e}") }
+    if rng.below(3) == 0 { mispost(edit rng, edit run) }
+    books.posted.push(run)
+  }
+
+  books
+}
+
+// The books before a move, a charge or an owner arrived, or before the whole map was amended.
+fn earlier_books(edit rng: random.Rng, take books: Books) -> Books {
+  match rng.below(4) {
+    0 => _ = books.staff.swap_remove(pick(edit rng, movers))
+    1 => books = Books { ..books, staff: Map(), projects: Map() }
+    2 => {
+      posted = Set.of(books.posted.flat_map(run => run.entries.map(entry => entry.charge)))
+      is_adjusted = books.posted.any(run => not run.adjustments.is_empty())
+      books.charges.retain(charge => is_adjusted or posted.has(charge.id) or rng.below(5) > 0)
+    }
+    else => books = Books {
+      ..books_from(u64(rng.below(1000))),
+      charges: books.charges,
+      budgets: books.budgets,
+      posted: books.posted,
+    }
+  }
+
+  add_owners(edit rng, edit books)
+  books
+}
+
+// Loses some of the run and repeats some, and moves a few cents between any two departments.
+fn mispost(edit rng: random.Rng, edit run: Corrections) {
+  run.entries = run.entries.flat_map(entry => List.filled(times_posted(edit rng), entry))
+  run.budget_transfers =
+    run.budget_transfers.flat_map(transfer => List.filled(times_posted(edit rng), transfer))
+  run.adjustments =
+    run.adjustments.flat_map(adjustment => List.filled(times_posted(edit rng), adjustment))
+  for edit entry in run.entries {
+    amount = Money.units(rng.below(3))
+    entry.lines.push(Line { department: pick(edit rng, names + ["unlisted"]), amount })
+    entry.lines.push(Line { department: pick(edit rng, names), amount: -amount })
+  }
+}
+
+fn times_posted(edit rng: random.Rng) -> Size { pick(edit rng, [0, 1, 1, 1, 2]) }
 
 // Much of one month's mail has no owner, and refunds are nearly as common as charges. Each
 // department has one sender, who has its name. A is billed, and may both open and close that month.

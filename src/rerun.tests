@@ -5,6 +5,7 @@ import ./journal { Line }
 import ./mailroom { Books, Corrections, Entry, Transfer, correct }
 import ./money { Money }
 import ./owners { Charge }
+import ./random_books { posted_books_from }
 import ./samples {
   charge, close, day, departments, merge, month, moves_of, sales_split, shown, split,
 }
@@ -304,4 +305,36 @@ test "adjustments come by month and then by name, and an open month's is posted 
     "adjust 2026-02 in 2026-05: Legal 5.00, Print -5.00",
     "adjust 2026-06 in 2026-06: Audit 5.00, Print -5.00",
   ]
+}
+
+// What the runs move to each department: of each budget, or of each account's month of charges.
+fn moved_by(runs: [Corrections]) -> Map<(Text, Text), Money> {
+  var moved = Map<(Text, Text), Money>()
+  for run in runs {
+    postings = run.entries.map(new => ("charges of {new.date.year_month()}", new.lines))
+      + run.adjustments.map(new => ("charges of {new.month}", new.lines))
+      + run.budget_transfers.map(new => ("budget of {new.month}", new.lines))
+    for (what, lines) in postings {
+      for line in lines {
+        moved.get_or_insert(("{lines[0].department}'s {what}", line.department), 0) += line.amount
+      }
+    }
+  }
+
+  moved.filter((_, amount) => amount != 0)
+}
+
+test "once all is posted, the totals are a first run's, and nothing is left to post" (seed: u64) {
+  books = posted_books_from(seed)
+  first = correct(Books { ..books, posted: [] })
+  run = correct(books)
+  expect moved_by(books.posted + [run]) == moved_by([first])
+
+  lists = Corrections {
+    unowned_charges: first.unowned_charges,
+    unowned_budgets: first.unowned_budgets,
+  }
+
+  expect Corrections { ..run, entries: [], budget_transfers: [], adjustments: [] } == lists
+  expect correct(Books { ..books, posted: books.posted + [run] }) == lists
 }
