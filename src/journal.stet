@@ -105,9 +105,50 @@ pub fn lines_for(source: Str, portions: Portions) -> List<Line> {
   [given_up] + received
 }
 
+// Says that the lines add up to zero, that the first is for `source`, and that each of the others
+// has all that another department gets, which isn't zero.
+pub spec fn is_correction(lines: [Line], source: Text) -> Bool {
+  lines.sum(line => line.amount) == 0
+    and (lines.size == 0 or (lines.size >= 2 and lines[0].department == source))
+    and every at in 1..lines.size {
+      line = lines[at]
+      line.department != source and line.amount != 0 and line.amount == net(lines, line.department)
+    }
+}
+
+// Says that `posted` and `lines` together leave each department with just its own portion, and
+// `source` with the unowned ones besides.
+pub spec fn completes(lines: [Line], source: Text, portions: Portions, posted: [Line]) -> Bool {
+  every name: Text {
+    owned = owners.portion_of(portions, :department(name))
+    net(posted, name) + net(lines, name)
+      == if name == source {
+        owned + owners.unowned_total(portions) - portions.values().sum()
+      } else {
+        owned
+      }
+  }
+}
+
+// Says that what the lines add to a department is all in one of them.
+pub spec fn is_netted(lines: [Line]) -> Bool {
+  every name: Text {
+    net(lines, name) == 0
+      or any line in lines { line.department == name and line.amount == net(lines, name) }
+  }
+}
+
 // Returns the lines that give each owner its portion, when `posted` has already moved some from
 // `source`. Returns none if the amounts are too large to add up.
 pub fn lines_after(source: Str, portions: Portions, posted: [Line]) -> List<Line>? {
+  proved require posted.sum(line => line.amount) == 0
+  claim if result is some(lines) {
+    is_correction(lines, source) and completes(lines, source, portions, posted)
+  }
+
+  claim if result is some(lines) and posted.size > 0 { is_netted(lines) }
+  claim if posted.size == 0 { result is some(lines) and lines.size <= portions.size + 1 }
+
   due = lines_for(source, portions)
   if posted.is_empty() { due } else { difference(source, due, posted) }
 }
@@ -116,21 +157,59 @@ pub fn lines_after(source: Str, portions: Portions, posted: [Line]) -> List<Line
 // same. The first is for `source`, even at 0.00, and the others are nonzero and in order of name.
 // Returns none if the amounts are too large to add up.
 pub fn difference(source: Str, due: [Line], posted: [Line]) -> List<Line>? {
+  proved require due.sum(line => line.amount) == 0 and posted.sum(line => line.amount) == 0
+  claim if result is some(lines) { is_correction(lines, source) and is_netted(lines) }
+  claim if result is some(lines) {
+    every name: Text { net(lines, name) == net(due, name) - net(posted, name) }
+  }
+
   var left = Map<Text, Money>()
-  for line in due { left.get_or_insert(line.department, 0) += line.amount }
-  for line in posted {
+  for at, line in due {
+    invariant left.values().sum() == due[..at].sum(each_line => each_line.amount)
+    invariant every name: Text { (left.get(name) else 0) == net(due[..at], name) }
+
+    left.get_or_insert(line.department, 0) += line.amount
+  }
+
+  for at, line in posted {
+    invariant left.values().sum() == -posted[..at].sum(each_line => each_line.amount)
+    invariant every name: Text {
+      (left.get(name) else 0) == net(due, name) - net(posted[..at], name)
+    }
+
     edit amount = left.get_or_insert(line.department, 0)
     amount = try amount.checked_sub(line.amount)
   }
 
   var others = List<Line>()
   for department, amount in left {
+    invariant others.sum(line => line.amount) + _rest.entry_list().sum(entry => entry.value)
+      == if _rest.has(source) { 0 } else { -(left.get(source) else 0) }
+    invariant every name: Text {
+      net(others, name) == if name == source or _rest.has(name) { 0 } else { left.get(name) else 0 }
+    }
+
+    invariant every line in others {
+      line.department != source and line.amount != 0 and left.get(line.department) == line.amount
+    }
+
     if department != source and amount != 0 { others.push(Line { department, amount }) }
   }
 
   if others.is_empty() { return [] }
   others.sort_by(line => line.department[..])
-  [Line { department: source, amount: left.get(source) else 0 }] + others
+  first = Line { department: source, amount: left.get(source) else 0 }
+  prove every name: Text {
+    net(others, name) == if name == source { 0 } else { left.get(name) else 0 }
+  }
+
+  prove every name: Text {
+    net([first] + others, name) == net(others, name) + if name == source { first.amount } else { 0 }
+  }
+
+  prove every name: Text { net([first] + others, name) == (left.get(name) else 0) }
+  prove every line in [first] + others { line.amount == net([first] + others, line.department) }
+  [first] + others
 }
 
 pub fn is_balanced(lines: [Line]) -> Bool {

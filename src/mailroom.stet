@@ -186,6 +186,10 @@ fn validate_charges(charges: [Charge]) {
 }
 
 fn validate_owners(chart: Chart, charges: [Charge]) {
+  claim if succeeds {
+    every charge in charges { owners.has_valid_owner(chart, charge) }
+  }
+
   for charge in charges {
     if charge.owner is some(owner) and chart.absence(owner, charge.date) is some(absence) {
       fail BadBooks.absent_owner(charge.id, owner, absence)

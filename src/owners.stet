@@ -119,12 +119,17 @@ pub spec fn is_placed_by(
     }
 }
 
+pub spec fn has_valid_owner(chart: Chart, charge: Charge) -> Bool {
+  if charge.owner is some(name) { chart.exists(name, charge.date) }
+}
+
 // A charge that has to wait for the earlier ones, since it may reach the same splits.
 data Turn { date: Date, id: Str, at: Int, trail: Trail }
 
 // Returns each charge's allocation, in the order given. Charges pass through the splits by date and
 // then by id, and each month has its own tallies.
 pub fn allocate_all(organization: Organization, charges: [Charge]) -> List<Allocation> {
+  proved require every charge in charges { has_valid_owner(organization.chart, charge) }
   claim result.size == charges.size
   claim every at in 0..charges.size { is_allocation_of(organization, charges[at], result[at]) }
 
@@ -196,6 +201,7 @@ fn allocate(
   edit months: Map<YearMonth, Tallies>,
 ) -> Allocation {
   proved require is_trail_of(organization, charge, trail)
+  proved require has_valid_owner(organization.chart, charge)
   claim is_allocation_of(organization, charge, result)
 
   if trail.basis != :shares {
@@ -217,6 +223,19 @@ pub fn has_ownerless(portions: Portions) -> Bool {
 
 // Gives every ownerless portion to the department `name`.
 fn with_owner(portions: Portions, name: Text) -> Portions {
+  claim result.values().sum() == portions.values().sum()
+  claim every owner: Owner {
+    if result.has(owner) {
+      owner == :department(name) or (owner is :department(_) and portions.has(owner))
+    }
+  }
+
+  claim every whole: Money {
+    if every _, part in portions { money.has_sign_of(part, whole) } {
+      every _, part in result { money.has_sign_of(part, whole) }
+    }
+  }
+
   var owned = Map<Owner, Money>()
   for owner, part in portions {
     taker: Owner = if owner is :nobody(_, _) { :department(name) } else { owner }
