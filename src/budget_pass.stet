@@ -1,20 +1,15 @@
-// The second half of `correct`, which makes the transfers and lists the budgets that have no owner.
+// Makes the budget transfers, and lists the budgets that have no owner.
 part of mailroom
 
-fn Corrections.add_budgets(edit self, books: Books, chart: Chart, posted: Posted, costs: Costs) {
-  proved require is_chart_of(books, chart) and are_distinct_budgets(books.budgets)
+fn Corrections.add_budgets(edit self, books: Books, decision: Decision, posted: Posted) {
+  proved require is_decision_of(books, decision)
   proved require @budget_transfers.is_empty() and @unowned_budgets.is_empty()
-  proved require every key, spent in costs { fits_month(books, spent, key.1) }
   claim if succeeds {
     every transfer in @budget_transfers { is_sound_transfer(books, transfer) }
   }
 
   claim if succeeds {
     every budget in books.budgets { is_placed(books, budget, budget_outcome(self, budget)) }
-  }
-
-  claim if succeeds {
-    every budget in books.budgets { is_covered(costs, budget, budget_outcome(self, budget)) }
   }
 
   claim if succeeds { is_only_about_budgets(self, books.budgets) }
@@ -29,22 +24,15 @@ fn Corrections.add_budgets(edit self, books: Books, chart: Chart, posted: Posted
       is_placed(books, earlier, budget_outcome(self, earlier))
     }
 
-    // For the same reason, it can't take away an earlier one's cover.
-    invariant every earlier in books.budgets[..done] {
-      is_covered(costs, earlier, budget_outcome(self, earlier))
-    }
-
     invariant is_only_about_budgets(self, books.budgets[..done])
 
-    account = (Text(budget.department), budget.month)
-    portions = budgets.allocate(chart, budget, costs[account])
-    lines = journal.lines_after(budget.department, portions, posted.transfers.get(account) else [])
+    portions = decision.budgets[done]
+    earlier = posted.transfers.get(budget_account(budget)) else []
+    lines = journal.lines_after(budget.department, portions, earlier)
       else fail BadPosting { posting: :transfer(budget.month, budget.department), flaw: :too_large }
-    prove fits_month(books, portions, budget.month)
     prove budget_outcome(self, budget).is_empty()
     @add_budget(budget, portions, lines, books.first_open_month)
     prove is_placed(books, budget, budget_outcome(self, budget))
-    prove is_covered(costs, budget, budget_outcome(self, budget))
   }
 }
 

@@ -1,17 +1,14 @@
-// The first half of `correct`, which makes the entries and lists the charges that have no owner.
+// Makes the entries, and lists the charges that have no owner.
 part of mailroom
 
-// Also adds each charge to the costs of the budget that it was billed against, and the lines of
-// each entry that isn't worth making to `odd_cents`.
+// Adds the lines of each entry that isn't worth making to `odd_cents`.
 fn correct_charges(
   books: Books,
-  organization: Organization,
+  decision: Decision,
   posted: Posted,
-  edit costs: Costs,
   edit odd_cents: LinesByAccount,
 ) -> Corrections {
-  proved require is_organization_of(books, organization) and are_distinct_charges(books.charges)
-  proved require every _, spent in costs { spent.is_empty() }
+  proved require is_decision_of(books, decision)
   claim if succeeds {
     every entry in result.entries { is_sound_entry(books, entry) }
   }
@@ -31,13 +28,7 @@ fn correct_charges(
     result.budget_transfers.is_empty() and result.unowned_budgets.is_empty()
   }
 
-  claim if succeeds {
-    every key, spent in costs { fits_month(books, spent, key.1) }
-  }
-
-  claim if succeeds { are_costs(costs, books.charges, result) }
-
-  allocations = owners.allocate_all(organization, books.charges)
+  chart = decision.organization.chart
   var corrections = Corrections {}
   for done, charge in books.charges {
     invariant every entry in corrections.entries { is_sound_entry(books, entry) }
@@ -51,36 +42,22 @@ fn correct_charges(
     }
 
     invariant is_only_about_charges(corrections, books.charges[..done])
-    invariant every key, spent in costs { fits_month(books, spent, key.1) }
 
-    // The costs so far are those that the output so far implies.
-    invariant are_costs(costs, books.charges[..done], corrections)
-
-    spec (was, costs_were) = (corrections, costs)
-    allocation = allocations[done]
+    allocation = decision.charges[done]
     prove charge_outcome(corrections, charge.id).is_empty()
     earlier = posted.entries.get(charge.id) else []
     var lines = journal.lines_after(charge.department, allocation.portions, earlier)
       else fail BadPosting { posting: :entry(charge.id), flaw: :too_large }
-    if not earlier.is_empty() and is_close_enough(organization.chart, charge, allocation, lines) {
+    if not earlier.is_empty() and is_close_enough(chart, charge, allocation, lines) {
       odd_cents.get_or_insert(account_of(charge), []).append(replace(edit lines, []))
     }
 
     corrections.add_charge(charge, allocation, lines, books.first_open_month)
     prove is_settled(books, charge, charge_outcome(corrections, charge.id))
     prove follows_mover(books, charge, charge_outcome(corrections, charge.id))
-    prove fits_month(books, allocation.portions, charge.date.year_month())
-    add_cost(edit costs, charge, allocation.portions)
-    proof costs_grow(books.charges, done, was, corrections, costs_were, costs, allocation.portions)
   }
 
   corrections
-}
-
-fn add_cost(edit costs: Costs, charge: Charge, portions: Portions) {
-  claim has_added(old costs, costs, charge, portions)
-
-  if edit costs.get(account_of(charge)) is some(spent) { owners.add(edit spent, portions) }
 }
 
 fn Corrections.add_charge(

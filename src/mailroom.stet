@@ -1,7 +1,7 @@
 // The library's entry point. Pass `correct` the books, and post what it returns.
 pub module
 
-part posted, charge_pass, budget_pass, adjustments, rules, proofs/costs, proofs/passes
+part decision, posted, charge_pass, budget_pass, adjustments, rules, proofs/costs, proofs/passes
 
 import json { Json }
 import time { Date, YearMonth }
@@ -146,76 +146,11 @@ pub fn correct(books: Books) -> Corrections
     every budget in books.budgets { keeps_cover(books.charges, result, budget) }
   }
 
-  organization = organization_of(books)
-  validate_charges(books.charges)
-  validate_owners(organization.chart, books.charges)
+  decision = decide(books)
   posted = posted_of(books)
-
-  var costs = empty_costs(books.budgets), odd_cents: LinesByAccount = Map()
-  var corrections = correct_charges(books, organization, posted, edit costs, edit odd_cents)
+  var odd_cents: LinesByAccount = Map()
+  var corrections = correct_charges(books, decision, posted, edit odd_cents)
   corrections.adjustments = adjustments_for(odd_cents, posted.adjustments, books.first_open_month)
-  spec charged = corrections
-  corrections.add_budgets(books, organization.chart, posted, costs)
-  prove every budget in books.budgets { keeps_cover(books.charges, corrections, budget) } by {
-    cover_is_kept(books.charges, charged, corrections, costs, budget)
-  }
-
+  corrections.add_budgets(books, decision, posted)
   corrections
-}
-
-fn organization_of(books: Books) -> Organization {
-  claim if succeeds { is_organization_of(books, result) }
-
-  chart = Chart.new(books.departments, books.changes)
-  moves.validate(chart, books.staff)
-  moves.validate(chart, books.projects)
-  Organization { chart, staff: books.staff, projects: books.projects }
-}
-
-// A repeated charge would be corrected twice. The test of size means that no later sum overflows.
-fn validate_charges(charges: [Charge]) {
-  claim if succeeds { are_distinct_charges(charges) }
-
-  var ids = Set<Text>(), size: i128 = 0
-  for charge in charges {
-    if ids.has(charge.id) { fail BadBooks.repeated_charge(charge.id) }
-    ids.add(charge.id)
-    size += i128(charge.amount.units).abs()
-    if size > Int.max_value() { fail BadBooks.charges_too_large }
-  }
-}
-
-fn validate_owners(chart: Chart, charges: [Charge]) {
-  claim if succeeds {
-    every charge in charges { owners.has_valid_owner(chart, charge) }
-  }
-
-  for charge in charges {
-    if charge.owner is some(owner) and chart.absence(owner, charge.date) is some(absence) {
-      fail BadBooks.absent_owner(charge.id, owner, absence)
-    }
-  }
-}
-
-// Who owns the charges against each budget, by department and month.
-type Costs = Map<Account, Portions>
-
-fn empty_costs(all_budgets: [Budget]) -> Costs {
-  claim if succeeds {
-    every _, spent in result { spent.is_empty() }
-  }
-
-  claim if succeeds { are_distinct_budgets(all_budgets) }
-
-  var costs = Map<Account, Portions>()
-  for budget in all_budgets {
-    key = (Text(budget.department), budget.month)
-    if costs.has(key) {
-      fail BadBooks.repeated_budget(budget.department, budget.month)
-    }
-
-    costs[key] = Map()
-  }
-
-  costs
 }

@@ -6,6 +6,7 @@ type Account = (Text, YearMonth)
 type LinesByAccount = Map<Account, List<Line>>
 
 fn account_of(charge: Charge) -> Account { (charge.department, charge.date.year_month()) }
+fn budget_account(budget: Budget) -> Account { (budget.department, budget.month) }
 
 // Names something that was posted. One with no lines has no department.
 pub type Posting = entry(charge: Text) | transfer(YearMonth, Text?) | adjustment(YearMonth, Text?)
@@ -70,7 +71,7 @@ fn add_transfers(edit lines: LinesByAccount, transfers: [Transfer]) {
 fn validate_posted(books: Books) {
   if books.posted.is_empty() { return }
   positions = Map.of_pairs(List.filled_by(books.charges.size, at => (books.charges[at].id[..], at)))
-  budgeted = Set.of(books.budgets.map(budget => (Text(budget.department), budget.month)))
+  budgeted = Set.of(books.budgets.map(budget_account))
   billed = Set.of(books.charges.map(account_of))
   for run in books.posted {
     for entry in run.entries {

@@ -173,8 +173,8 @@ spec fn ChargeOutcome.portion_of(self, charge: Charge, owner: Owner) -> Money {
   }
 }
 
-spec fn is_against(charge: Charge, budget: Budget) -> Bool {
-  charge.department == budget.department and charge.date.year_month() == budget.month
+spec fn is_billed_to(charge: Charge, account: Account) -> Bool {
+  charge.department == account.0 and charge.date.year_month() == account.1
 }
 
 // How much the corrections leave `owner` with, of the charges that were billed against the budget.
@@ -188,7 +188,7 @@ spec fn cost_of(
 }
 
 spec fn cost_in(charge: Charge, outcome: ChargeOutcome, budget: Budget, owner: Owner) -> Money {
-  if is_against(charge, budget) { outcome.portion_of(charge, owner) } else { 0 }
+  if is_billed_to(charge, budget_account(budget)) { outcome.portion_of(charge, owner) } else { 0 }
 }
 
 spec fn are_totals(

@@ -1,12 +1,40 @@
-// Shows that the costs which `correct` adds up for each budget are those that its output implies.
+// Shows that each budget is divided by the costs that the charges' allocations add up to.
 part of mailroom
 
-spec fn are_costs(costs: Costs, charges: [Charge], corrections: Corrections) -> Bool {
+// How much `owner` should have of the charges billed to the account, among the first `count`.
+spec fn allotted(
+  charges: [Charge],
+  allocations: [Allocation],
+  count: Int,
+  account: Account,
+  owner: Owner,
+) -> Money {
+  decreases count
+
+  charge = charges.get(count - 1) else return 0
+  allocation = allocations.get(count - 1) else return 0
+  allotted(charges, allocations, count - 1, account, owner)
+    + if is_billed_to(charge, account) { owners.portion_of(allocation.portions, owner) } else { 0 }
+}
+
+spec fn are_allotted(
+  spent: Portions,
+  charges: [Charge],
+  allocations: [Allocation],
+  count: Int,
+  account: Account,
+) -> Bool {
+  every owner: Owner {
+    owners.portion_of(spent, owner) == allotted(charges, allocations, count, account, owner)
+  }
+}
+
+spec fn are_costs(costs: Costs, charges: [Charge], allocations: [Allocation], count: Int) -> Bool {
   opaque
 
-  every budget: Budget {
-    if costs.get((budget.department, budget.month)) is some(spent) {
-      are_totals(spent, charges, corrections, budget)
+  every account: Account {
+    if costs.get(account) is some(spent) {
+      are_allotted(spent, charges, allocations, count, account)
     }
   }
 }
@@ -15,74 +43,47 @@ spec fn are_costs(costs: Costs, charges: [Charge], corrections: Corrections) -> 
 spec fn has_added(were: Costs, costs: Costs, charge: Charge, portions: Portions) -> Bool {
   opaque
 
-  every budget: Budget, owner: Owner {
-    key = (Text(budget.department), budget.month)
-    added = if is_against(charge, budget) { owners.portion_of(portions, owner) } else { 0 }
-    if costs.get(key) is some(spent) {
-      were.get(key) is some(earlier)
+  every account: Account, owner: Owner {
+    added = if is_billed_to(charge, account) { owners.portion_of(portions, owner) } else { 0 }
+    if costs.get(account) is some(spent) {
+      were.get(account) is some(earlier)
         and owners.portion_of(spent, owner) == owners.portion_of(earlier, owner) + added
     }
   }
 }
 
-spec fn is_covered(costs: Costs, budget: Budget, outcome: BudgetOutcome) -> Bool {
-  opaque
-
-  costs.get((budget.department, budget.month)) is some(spent) and outcome.covers(budget, spent)
-}
-
-proof fn cost_is_same(
-  charges: [Charge],
-  a: Corrections,
-  b: Corrections,
-  budget: Budget,
-  owner: Owner,
-) {
-  require every charge in charges { charge_outcome(a, charge.id) == charge_outcome(b, charge.id) }
-  claim cost_of(charges, a, budget, owner) == cost_of(charges, b, budget, owner)
-}
-
 proof fn costs_grow(
   charges: [Charge],
+  allocations: [Allocation],
   done: Int,
-  was: Corrections,
-  now: Corrections,
-  costs_were: Costs,
+  were: Costs,
   costs: Costs,
-  portions: Portions,
 ) {
-  require 0 <= done < charges.size
-  require are_costs(costs_were, charges[..done], was)
-  require has_added(costs_were, costs, charges[done], portions)
-  require every charge in charges[..done] {
-    charge_outcome(was, charge.id) == charge_outcome(now, charge.id)
-  }
+  require 0 <= done < charges.size and allocations.size == charges.size
+  require are_costs(were, charges, allocations, done)
+  require has_added(were, costs, charges[done], allocations[done].portions)
+  claim are_costs(costs, charges, allocations, done + 1)
+}
 
-  require every owner: Owner {
-    charge_outcome(now, charges[done].id).portion_of(charges[done], owner)
-      == owners.portion_of(portions, owner)
-  }
-
-  claim are_costs(costs, charges[..done + 1], now)
-
-  prove every budget: Budget, owner: Owner {
-    cost_of(charges[..done + 1], now, budget, owner)
-      == cost_of(charges[..done], was, budget, owner)
-        + cost_in(charges[done], charge_outcome(now, charges[done].id), budget, owner)
-  } by {
-    cost_is_same(charges[..done], was, now, budget, owner)
+spec fn covers(portions: Portions, budget: Budget, spent: Portions) -> Bool {
+  budgets.needed(spent) > budget.amount or every name: Text {
+    owners.portion_of(portions, :department(name)) >= owners.portion_of(spent, :department(name))
   }
 }
 
-proof fn cover_is_kept(
+// Says that the portions are all of the budget, and cover its costs if it was enough for them.
+spec fn is_division_of(
+  chart: Chart,
   charges: [Charge],
-  charged: Corrections,
-  final: Corrections,
-  costs: Costs,
+  allocations: [Allocation],
   budget: Budget,
-) {
-  require are_costs(costs, charges, charged)
-  require final.entries == charged.entries and final.unowned_charges == charged.unowned_charges
-  require is_covered(costs, budget, budget_outcome(final, budget))
-  claim keeps_cover(charges, final, budget)
+  portions: Portions,
+) -> Bool {
+  opaque
+
+  is_whole = portions.values().sum() == budget.amount and every _, part in portions { part >= 0 }
+  is_whole and fits_month(chart, portions, budget.month) and any spent: Portions {
+    are_allotted(spent, charges, allocations, charges.size, budget_account(budget))
+      and covers(portions, budget, spent)
+  }
 }

@@ -41,14 +41,45 @@ spec fn is_sound_transfer(books: Books, transfer: Transfer) -> Bool {
 }
 
 // Says that the owners existed during the month, and that the other trails end where nobody was.
-spec fn fits_month(books: Books, portions: Portions, month: YearMonth) -> Bool {
+spec fn fits_month(chart: Chart, portions: Portions, month: YearMonth) -> Bool {
   have_existed = every name: Text {
-    if portions.has(:department(name)) { existed_in(books, name, month) }
+    if portions.has(:department(name)) {
+      any day: Date { day.year_month() == month and chart.exists(name, day) }
+    }
   }
 
   have_existed and every name: Text, absence: Absence {
-    if portions.has(:nobody(name, absence)) { was_absent_in(books, name, month) }
+    if portions.has(:nobody(name, absence)) {
+      any day: Date { day.year_month() == month and not chart.exists(name, day) }
+    }
   }
+}
+
+spec fn are_allocations(
+  organization: Organization,
+  charges: [Charge],
+  allocations: [Allocation],
+) -> Bool {
+  allocations.size == charges.size and every at in 0..charges.size {
+    owners.is_allocation_of(organization, charges[at], allocations[at])
+  }
+}
+
+spec fn is_decision_of(books: Books, decision: Decision) -> Bool {
+  is_organization_of(books, decision.organization)
+    and are_distinct_charges(books.charges)
+    and are_distinct_budgets(books.budgets)
+    and are_allocations(decision.organization, books.charges, decision.charges)
+    and decision.budgets.size == books.budgets.size
+    and every at in 0..books.budgets.size {
+      is_division_of(
+        decision.organization.chart,
+        books.charges,
+        decision.charges,
+        books.budgets[at],
+        decision.budgets[at],
+      )
+    }
 }
 
 spec fn is_unowned_part(part: UnownedCharge, charge: Charge, portions: Portions) -> Bool {
