@@ -6,6 +6,8 @@ const cent: Money = 0.01
 // Says whether a posted charge is so close to its shares that it gets no new entry. `lines` are
 // those that the entry would have.
 fn is_close_enough(chart: Chart, charge: Charge, allocation: Allocation, lines: [Line]) -> Bool {
+  claim if result and journal.is_netted(lines) { is_within_a_cent(chart, charge.date, lines) }
+
   allocation.basis == :shares
     and not owners.has_ownerless(allocation.portions)
     and lines.all(
@@ -16,19 +18,67 @@ fn is_close_enough(chart: Chart, charge: Charge, allocation: Allocation, lines: 
 
 // `odd_cents` has the lines of the entries that weren't made. They're all that keeps a month's
 // charges from a first run's totals, apart from the `posted` adjustments.
-fn adjustments_for(
-  odd_cents: LinesByAccount,
-  posted: LinesByAccount,
-  first_open: YearMonth,
-) -> List<Transfer> {
-  accounts = odd_cents.keys() + posted.keys().filter(account => not odd_cents.has(account))
-  var adjustments = List<Transfer>()
-  for account in accounts.sorted_by(account => (account.1, account.0[..])) {
-    (billed, month) = account
-    lines = journal.difference(billed, odd_cents.get(account) else [], posted.get(account) else [])
-      else fail BadPosting { posting: :adjustment(month, billed), flaw: :too_large }
-    if transfer_for(month, lines, first_open) is some(adjustment) { adjustments.push(adjustment) }
+fn adjustments_for(books: Books, take odd_cents: LinesByAccount, posted: Posted) -> List<Transfer> {
+  proved require posted.has_adjustments_of(books.posted)
+  proved require every account: Account {
+    are_odd_cents(books, lines_of(odd_cents, account), account.1)
   }
 
-  adjustments
+  claim if succeeds {
+    every adjustment in result { is_sound_adjustment(books, adjustment) }
+  }
+
+  claim if succeeds { makes_up(books, result, old odd_cents) }
+
+  for account, _ in posted.adjustments {
+    invariant every other: Account { lines_of(odd_cents, other) == lines_of(old odd_cents, other) }
+    invariant every other: Account {
+      if posted.adjustments.has(other) and not _rest.has(other) { odd_cents.has(other) }
+    }
+
+    if not odd_cents.has(account) { odd_cents[account] = [] }
+  }
+
+  var adjustments = List<Transfer>()
+  for account, due in odd_cents {
+    invariant every adjustment in adjustments { is_sound_adjustment(books, adjustment) }
+    invariant every other: Account, name: Text {
+      moved_to(adjustments, other, name)
+        == if _rest.has(other) {
+          0
+        } else {
+          journal.net(lines_of(odd_cents, other), name)
+            - journal.net(lines_of(posted.adjustments, other), name)
+        }
+    }
+
+    prove are_odd_cents(books, due, account.1)
+    if adjustment_for(books, account, due, posted.adjustments.get(account) else [])
+        is some(adjustment) {
+      adjustments.push(adjustment)
+    }
+  }
+
+  adjustments.sorted_by(adjustment => (adjustment.month, adjustment.lines[0].department[..]))
+}
+
+fn adjustment_for(books: Books, account: Account, due: [Line], posted: [Line]) -> Transfer? {
+  proved require are_odd_cents(books, due, account.1)
+  proved require posted == posted_adjustments(books.posted, account)
+    and posted.sum(line => line.amount) == 0
+  claim if succeeds and result is some(adjustment) {
+    is_sound_adjustment(books, adjustment) and is_out_of(adjustment, account)
+  }
+
+  claim if succeeds {
+    every name: Text {
+      journal.net(due, name) - journal.net(posted, name)
+        == if result is some(adjustment) { journal.net(adjustment.lines, name) } else { 0 }
+    }
+  }
+
+  (billed, month) = account
+  lines = journal.difference(billed, due, posted)
+    else fail BadPosting { posting: :adjustment(month, billed), flaw: :too_large }
+  transfer_for(month, lines, books.first_open_month)
 }

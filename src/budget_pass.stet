@@ -2,18 +2,20 @@
 part of mailroom
 
 fn Corrections.add_budgets(edit self, books: Books, decision: Decision, posted: Posted) {
-  proved require is_decision_of(books, decision)
+  proved require is_decision_of(books, decision) and posted.has_transfers_of(books.posted)
   proved require @budget_transfers.is_empty() and @unowned_budgets.is_empty()
   claim if succeeds {
     every transfer in @budget_transfers { is_sound_transfer(books, transfer) }
   }
 
   claim if succeeds {
-    every budget in books.budgets { is_placed(books, budget, budget_outcome(self, budget)) }
+    every budget in books.budgets {
+      is_placed(books, budget, budget_outcome(books, self, budget))
+    }
   }
 
+  claim if succeeds { has_budgets(books, decision, books.budgets.size, self) }
   claim if succeeds { is_only_about_budgets(self, books.budgets) }
-
   claim @entries == old @entries and @unowned_charges == old @unowned_charges
 
   for done, budget in books.budgets {
@@ -21,53 +23,63 @@ fn Corrections.add_budgets(edit self, books: Books, decision: Decision, posted: 
 
     // No two budgets share an account, so a later one can't add to an earlier one's outcome.
     invariant every earlier in books.budgets[..done] {
-      is_placed(books, earlier, budget_outcome(self, earlier))
+      is_placed(books, earlier, budget_outcome(books, self, earlier))
     }
 
+    invariant has_budgets(books, decision, done, self)
     invariant is_only_about_budgets(self, books.budgets[..done])
 
-    portions = decision.budgets[done]
-    earlier = posted.transfers.get(budget_account(budget)) else []
-    lines = journal.lines_after(budget.department, portions, earlier)
-      else fail BadPosting { posting: :transfer(budget.month, budget.department), flaw: :too_large }
-    prove budget_outcome(self, budget).is_empty()
-    @add_budget(budget, portions, lines, books.first_open_month)
-    prove is_placed(books, budget, budget_outcome(self, budget))
+    prove budget_outcome(books, self, budget).is_empty()
+    @add_budget(
+      books,
+      budget,
+      decision.budgets[done],
+      posted.transfers.get(budget_account(budget)) else [],
+    )
+    proof budget_is_placed(books, decision, done, budget_outcome(books, self, budget))
   }
 }
 
 fn Corrections.add_budget(
   edit self,
+  books: Books,
   budget: Budget,
   portions: Portions,
-  take lines: List<Line>,
-  first_open: YearMonth,
+  posted: [Line],
 ) {
-  claim if budget_outcome(old self, budget).is_empty()
-      and portions.values().sum() == budget.amount {
-    budget_outcome(self, budget).carries_out(budget, portions, first_open)
+  proved require posted == posted_transfers(books.posted, budget_account(budget))
+    and posted.sum(line => line.amount) == 0
+  proved require budget_outcome(books, self, budget).is_empty()
+    and portions.values().sum() == budget.amount
+  claim if succeeds {
+    budget_outcome(books, self, budget).carries_out(budget, portions, books.first_open_month)
   }
 
   claim every other: Budget {
-    is_same_account(other, budget) or budget_outcome(self, other) == budget_outcome(old self, other)
+    is_same_account(other, budget)
+      or budget_outcome(books, self, other) == budget_outcome(books, old self, other)
   }
 
-  spec was_empty = budget_outcome(self, budget).is_empty()
-  correction = transfer_for(budget.month, lines, first_open)
+  lines = journal.lines_after(budget.department, portions, posted)
+    else fail BadPosting { posting: :transfer(budget.month, budget.department), flaw: :too_large }
+  correction = transfer_for(budget.month, lines, books.first_open_month)
+  spec made = correction
   if correction is some(transfer) { @budget_transfers.push(transfer) }
   unowned = unowned_budgets(budget, portions)
   spec listed = unowned
   @unowned_budgets.append(unowned)
 
-  spec outcome = budget_outcome(self, budget)
-  prove if was_empty { outcome.unowned == listed }
-  prove if was_empty and correction is some(transfer) { outcome.transfers == [transfer] }
-  prove if was_empty and correction is none { outcome.transfers.size == 0 }
-  prove if was_empty { outcome.is_for(budget, first_open) }
+  spec outcome = budget_outcome(books, self, budget)
+  prove outcome.unowned == listed
+  prove if made is some(transfer) {
+    outcome.transfers == [transfer]
+  } else {
+    outcome.transfers.size == 0
+  }
+
+  prove outcome.is_for(budget, books.first_open_month)
   prove every name: Text {
-    if was_empty and portions.values().sum() == budget.amount {
-      outcome.left_with(budget, name) == owners.portion_of(portions, :department(name))
-    }
+    outcome.left_with(budget, name) == owners.portion_of(portions, :department(name))
   }
 }
 

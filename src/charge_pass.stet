@@ -8,19 +8,22 @@ fn correct_charges(
   posted: Posted,
   edit odd_cents: LinesByAccount,
 ) -> Corrections {
-  proved require is_decision_of(books, decision)
+  proved require is_decision_of(books, decision) and posted.has_entries_of(books.posted)
+  proved require odd_cents.is_empty()
   claim if succeeds {
     every entry in result.entries { is_sound_entry(books, entry) }
   }
 
   claim if succeeds {
     every charge in books.charges {
-      follows_mover(books, charge, charge_outcome(result, charge.id))
+      follows_mover(books, charge, charge_outcome(books, result, charge.id))
     }
   }
 
   claim if succeeds {
-    every charge in books.charges { is_settled(books, charge, charge_outcome(result, charge.id)) }
+    every charge in books.charges {
+      is_settled(books, charge, charge_outcome(books, result, charge.id))
+    }
   }
 
   claim if succeeds { is_only_about_charges(result, books.charges) }
@@ -28,78 +31,109 @@ fn correct_charges(
     result.budget_transfers.is_empty() and result.unowned_budgets.is_empty()
   }
 
-  chart = decision.organization.chart
+  claim if succeeds {
+    falls_short_by(books, decision, books.charges.size, result, odd_cents)
+  }
+
+  claim if succeeds {
+    every account: Account {
+      are_odd_cents(books, lines_of(odd_cents, account), account.1)
+    }
+  }
+
+  organization = decision.organization
   var corrections = Corrections {}
   for done, charge in books.charges {
     invariant every entry in corrections.entries { is_sound_entry(books, entry) }
     invariant every earlier in books.charges[..done] {
-      follows_mover(books, earlier, charge_outcome(corrections, earlier.id))
+      follows_mover(books, earlier, charge_outcome(books, corrections, earlier.id))
     }
 
     // No two charges share an id, so a later one can't add to an earlier one's outcome.
     invariant every earlier in books.charges[..done] {
-      is_settled(books, earlier, charge_outcome(corrections, earlier.id))
+      is_settled(books, earlier, charge_outcome(books, corrections, earlier.id))
     }
 
     invariant is_only_about_charges(corrections, books.charges[..done])
-
-    allocation = decision.charges[done]
-    prove charge_outcome(corrections, charge.id).is_empty()
-    earlier = posted.entries.get(charge.id) else []
-    var lines = journal.lines_after(charge.department, allocation.portions, earlier)
-      else fail BadPosting { posting: :entry(charge.id), flaw: :too_large }
-    if not earlier.is_empty() and is_close_enough(chart, charge, allocation, lines) {
-      odd_cents.get_or_insert(account_of(charge), []).append(replace(edit lines, []))
+    invariant falls_short_by(books, decision, done, corrections, odd_cents)
+    invariant every account: Account {
+      are_odd_cents(books, lines_of(odd_cents, account), account.1)
     }
 
-    corrections.add_charge(charge, allocation, lines, books.first_open_month)
-    prove is_settled(books, charge, charge_outcome(corrections, charge.id))
-    prove follows_mover(books, charge, charge_outcome(corrections, charge.id))
+    spec (was, were) = (corrections, odd_cents)
+    allocation = decision.charges[done]
+    prove charge_outcome(books, corrections, charge.id).is_empty()
+    left = corrections.add_charge(
+      books,
+      organization.chart,
+      charge,
+      allocation,
+      posted.entries.get(charge.id) else [],
+    )
+    spec outcome = charge_outcome(books, corrections, charge.id)
+    proof charge_is_settled(books, organization, charge, allocation, outcome, left)
+    proof charge_follows_mover(books, organization, charge, allocation, outcome, left)
+    add_odd_cents(edit odd_cents, charge, left)
+    proof totals_grow(books, decision, done, was, corrections, were, odd_cents, left)
   }
 
   corrections
 }
 
+fn add_odd_cents(edit odd_cents: LinesByAccount, charge: Charge, left: [Line]) {
+  claim has_appended(old odd_cents, odd_cents, charge, left)
+
+  if not left.is_empty() { odd_cents.get_or_insert(account_of(charge), []).extend(left) }
+}
+
+// If the charge's entry isn't worth making, returns the lines that it would have had.
 fn Corrections.add_charge(
   edit self,
+  books: Books,
+  chart: Chart,
   charge: Charge,
   allocation: Allocation,
-  take lines: List<Line>,
-  first_open: YearMonth,
-) {
-  claim if charge_outcome(old self, charge.id).is_empty()
-      and allocation.portions.values().sum() == charge.amount {
-    charge_outcome(self, charge.id).carries_out(charge, allocation.portions, first_open)
-  }
-
-  claim every name: Text {
-    if charge_outcome(old self, charge.id).is_empty()
-        and owners.is_all_for(allocation.portions, name, charge.amount) {
-      charge_outcome(self, charge.id).gives_whole(charge, name, allocation.basis)
-    }
+  posted: [Line],
+) -> List<Line> {
+  proved require posted == posted_entries(books.posted, charge.id)
+    and posted.sum(line => line.amount) == 0
+  proved require charge_outcome(books, self, charge.id).is_empty()
+  proved require allocation.portions.values().sum() == charge.amount
+  claim if succeeds {
+    charge_outcome(books, self, charge.id).carries_out(books, chart, charge, allocation, result)
   }
 
   claim every id: Text {
-    id == charge.id or charge_outcome(self, id) == charge_outcome(old self, id)
+    id == charge.id or charge_outcome(books, self, id) == charge_outcome(books, old self, id)
   }
 
-  spec was_empty = charge_outcome(self, charge.id).is_empty()
-  correction = entry_for(charge, allocation.basis, lines, first_open)
-  if correction is some(entry) { @entries.push(entry) }
+  lines = journal.lines_after(charge.department, allocation.portions, posted)
+    else fail BadPosting { posting: :entry(charge.id), flaw: :too_large }
   unowned = unowned_charges(charge, allocation.portions)
-  spec listed = unowned
+  spec (all_lines, listed) = (lines, unowned)
   @unowned_charges.append(unowned)
-
-  spec outcome = charge_outcome(self, charge.id)
-  prove if was_empty { outcome.unowned == listed }
-  prove if was_empty and correction is some(entry) { outcome.entries == [entry] }
-  prove if was_empty and correction is none { outcome.entries.size == 0 }
-  prove if was_empty { outcome.is_for(charge, first_open) }
+  prove charge_outcome(books, self, charge.id).unowned == listed
+  prove charge_outcome(books, self, charge.id).entries.size == 0
   prove every name: Text {
-    if was_empty and allocation.portions.values().sum() == charge.amount {
-      outcome.left_with(charge, name) == owners.portion_of(allocation.portions, :department(name))
-    }
+    charge_outcome(books, self, charge.id).left_with(charge, name) + journal.net(lines, name)
+      == owners.portion_of(allocation.portions, :department(name))
   }
+
+  if not posted.is_empty() and is_close_enough(chart, charge, allocation, lines) { return lines }
+
+  correction = entry_for(charge, allocation.basis, lines, books.first_open_month)
+  spec made = correction
+  if correction is some(entry) { @entries.push(entry) }
+
+  spec outcome = charge_outcome(books, self, charge.id)
+  prove outcome.unowned == listed
+  prove if made is some(entry) { outcome.entries == [entry] } else { outcome.entries.size == 0 }
+  prove outcome.is_for(charge, books.first_open_month)
+  prove every name: Text {
+    outcome.left_with(charge, name) == owners.portion_of(allocation.portions, :department(name))
+  }
+
+  []
 }
 
 fn entry_for(

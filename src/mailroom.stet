@@ -1,7 +1,15 @@
 // The library's entry point. Pass `correct` the books, and post what it returns.
 pub module
 
-part decision, posted, charge_pass, budget_pass, adjustments, rules, proofs/costs, proofs/passes
+part decision
+part posted
+part charge_pass
+part budget_pass
+part adjustments
+part rules
+part proofs/costs
+part proofs/passes
+part proofs/totals
 
 import json { Json }
 import time { Date, YearMonth }
@@ -102,32 +110,51 @@ pub fn correct(books: Books) -> Corrections
     }
   }
 
-  // Apart from the first line, which takes the charge off the billed department, an entry names
-  // only departments that existed on the charge's date.
   claim if succeeds {
-    every entry in result.entries {
-      every at in 1..entry.lines.size { existed(books, entry.lines[at].department, entry.date) }
+    every adjustment in result.adjustments {
+      adjustment.lines.sum(line => line.amount) == 0
+        and is_posted_when_due(books, adjustment.month, adjustment.posted_in)
     }
   }
 
-  // Likewise, a budget goes only to departments that existed during its month.
+  // Apart from the first line, which is for the billed department, an entry names only departments
+  // that existed on the charge's date, or else takes back all that was posted to them.
   claim if succeeds {
-    every transfer in result.budget_transfers { receivers_existed(books, transfer) }
+    every entry in result.entries { entry_receivers_existed(books, entry) }
   }
 
-  // A charge goes whole to its known sender's department, or with no known sender, to its
-  // project's. If that's the one that was billed, it's left alone. Both are followed through
-  // mergers, even from a department that had ended before they joined it.
+  // Likewise, a budget or an adjustment goes only to departments that existed during its month.
+  claim if succeeds {
+    every transfer in result.budget_transfers {
+      receivers_existed(books, transfer, posted_transfers(books.posted, transfer_account(transfer)))
+    }
+  }
+
+  claim if succeeds {
+    every adjustment in result.adjustments {
+      receivers_existed(
+        books,
+        adjustment,
+        posted_adjustments(books.posted, transfer_account(adjustment)),
+      )
+    }
+  }
+
+  // A charge ends up whole with its known sender's department, or with no known sender, with its
+  // project's, whatever was posted. Both are followed through mergers, even from a department that
+  // had ended before they joined it.
   claim if succeeds {
     every charge in books.charges {
-      follows_mover(books, charge, charge_outcome(result, charge.id))
+      follows_mover(books, charge, charge_outcome(books, result, charge.id))
     }
   }
 
-  // Each charge is corrected at most once, and all of it ends up either with departments that
+  // Each charge gets at most one entry, and all of it ends up either with departments that
   // existed or listed as having no owner.
   claim if succeeds {
-    every charge in books.charges { is_settled(books, charge, charge_outcome(result, charge.id)) }
+    every charge in books.charges {
+      is_settled(books, charge, charge_outcome(books, result, charge.id))
+    }
   }
 
   // Nothing is posted or listed for a charge that wasn't given.
@@ -135,7 +162,9 @@ pub fn correct(books: Books) -> Corrections
 
   // The same two rules hold of the budgets.
   claim if succeeds {
-    every budget in books.budgets { is_placed(books, budget, budget_outcome(result, budget)) }
+    every budget in books.budgets {
+      is_placed(books, budget, budget_outcome(books, result, budget))
+    }
   }
 
   claim if succeeds { is_only_about_budgets(result, books.budgets) }
@@ -143,14 +172,22 @@ pub fn correct(books: Books) -> Corrections
   // If a budget was enough for the costs billed against it, with the ownerless ones netted, each
   // department is left with enough of it for the costs that it's left with.
   claim if succeeds {
-    every budget in books.budgets { keeps_cover(books.charges, result, budget) }
+    every budget in books.budgets { keeps_cover(books, result, budget) }
   }
 
   decision = decide(books)
   posted = posted_of(books)
   var odd_cents: LinesByAccount = Map()
   var corrections = correct_charges(books, decision, posted, edit odd_cents)
-  corrections.adjustments = adjustments_for(odd_cents, posted.adjustments, books.first_open_month)
+  spec (charged, left) = (corrections, odd_cents)
   corrections.add_budgets(books, decision, posted)
+  corrections.adjustments = adjustments_for(books, odd_cents, posted)
+  proof totals_are_kept(books, decision, charged, left, corrections)
+  prove every at in 0..books.budgets.size {
+    keeps_cover(books, corrections, books.budgets[at])
+  } by {
+    cover_is_kept(books, decision, corrections, at)
+  }
+
   corrections
 }

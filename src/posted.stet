@@ -48,13 +48,18 @@ data Posted {
 }
 
 fn posted_of(books: Books) -> Posted {
+  claim if succeeds { result.has_entries_of(books.posted) }
+  claim if succeeds { result.has_transfers_of(books.posted) }
+  claim if succeeds { result.has_adjustments_of(books.posted) }
+
   validate_posted(books)
   var posted = Posted { entries: Map(), transfers: Map(), adjustments: Map() }
-  for run in books.posted {
-    for entry in run.entries {
-      posted.entries.get_or_insert(entry.charge, []).extend(entry.lines)
-    }
+  for done, run in books.posted {
+    invariant posted.has_entries_of(books.posted[..done])
+    invariant posted.has_transfers_of(books.posted[..done])
+    invariant posted.has_adjustments_of(books.posted[..done])
 
+    add_entries(edit posted.entries, run.entries)
     add_transfers(edit posted.transfers, run.budget_transfers)
     add_transfers(edit posted.adjustments, run.adjustments)
   }
@@ -62,13 +67,63 @@ fn posted_of(books: Books) -> Posted {
   posted
 }
 
+fn add_entries(edit lines: Map<Text, List<Line>>, entries: [Entry]) {
+  proved require are_balanced(entries)
+  claim every id: Text {
+    lines_of_charge(lines, id) == lines_of_charge(old lines, id) + entry_lines(entries, id)
+  }
+
+  claim every id: Text {
+    lines_of_charge(lines, id).sum(line => line.amount)
+      == lines_of_charge(old lines, id).sum(line => line.amount)
+  }
+
+  for done, entry in entries {
+    invariant every id: Text {
+      lines_of_charge(lines, id)
+        == lines_of_charge(old lines, id) + entry_lines(entries[..done], id)
+    }
+
+    invariant every id: Text {
+      lines_of_charge(lines, id).sum(line => line.amount)
+        == lines_of_charge(old lines, id).sum(line => line.amount)
+    }
+
+    lines.get_or_insert(entry.charge, []).extend(entry.lines)
+  }
+}
+
 fn add_transfers(edit lines: LinesByAccount, transfers: [Transfer]) {
-  for transfer in transfers {
+  proved require are_balanced_transfers(transfers)
+  claim every account: Account {
+    lines_of(lines, account) == lines_of(old lines, account) + transfer_lines(transfers, account)
+  }
+
+  claim every account: Account {
+    lines_of(lines, account).sum(line => line.amount)
+      == lines_of(old lines, account).sum(line => line.amount)
+  }
+
+  for done, transfer in transfers {
+    invariant every account: Account {
+      lines_of(lines, account)
+        == lines_of(old lines, account) + transfer_lines(transfers[..done], account)
+    }
+
+    invariant every account: Account {
+      lines_of(lines, account).sum(line => line.amount)
+        == lines_of(old lines, account).sum(line => line.amount)
+    }
+
     lines.get_or_insert((transfer.lines[0].department, transfer.month), []).extend(transfer.lines)
   }
 }
 
 fn validate_posted(books: Books) {
+  claim if succeeds {
+    every run in books.posted { is_balanced_run(run) }
+  }
+
   if books.posted.is_empty() { return }
   positions = Map.of_pairs(List.filled_by(books.charges.size, at => (books.charges[at].id[..], at)))
   budgeted = Set.of(books.budgets.map(budget_account))

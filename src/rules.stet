@@ -17,17 +17,72 @@ spec fn was_absent_in(books: Books, department: Text, month: YearMonth) -> Bool 
   }
 }
 
-spec fn receivers_existed(books: Books, transfer: Transfer) -> Bool {
-  every at in 1..transfer.lines.size {
-    existed_in(books, transfer.lines[at].department, transfer.month)
+spec fn entry_lines(entries: [Entry], id: Text) -> [Line] {
+  entries.filter(entry => entry.charge == id).flat_map(entry => entry.lines)
+}
+
+// Every line that has been posted for the charge.
+spec fn posted_entries(runs: [Corrections], id: Text) -> [Line] {
+  opaque
+
+  runs.flat_map(run => entry_lines(run.entries, id))
+}
+
+spec fn is_out_of(transfer: Transfer, account: Account) -> Bool {
+  transfer.month == account.1
+    and transfer.lines.size > 0
+    and transfer.lines[0].department == account.0
+}
+
+spec fn transfer_lines(transfers: [Transfer], account: Account) -> [Line] {
+  transfers.filter(transfer => is_out_of(transfer, account)).flat_map(transfer => transfer.lines)
+}
+
+spec fn posted_transfers(runs: [Corrections], account: Account) -> [Line] {
+  opaque
+
+  runs.flat_map(run => transfer_lines(run.budget_transfers, account))
+}
+
+spec fn posted_adjustments(runs: [Corrections], account: Account) -> [Line] {
+  opaque
+
+  runs.flat_map(run => transfer_lines(run.adjustments, account))
+}
+
+// Says that the line takes back just what was posted to its department.
+spec fn undoes(line: Line, posted: [Line]) -> Bool {
+  line.amount != 0 and line.amount == -journal.net(posted, line.department)
+}
+
+spec fn entry_receivers_existed(books: Books, entry: Entry) -> Bool {
+  every at in 1..entry.lines.size {
+    existed(books, entry.lines[at].department, entry.date)
+      or undoes(entry.lines[at], posted_entries(books.posted, entry.charge))
   }
 }
 
-// All that the corrections say about one charge.
-spec data ChargeOutcome { entries: List<Entry>, unowned: List<UnownedCharge> }
+spec fn receivers_existed(books: Books, transfer: Transfer, posted: [Line]) -> Bool {
+  every at in 1..transfer.lines.size {
+    existed_in(books, transfer.lines[at].department, transfer.month)
+      or undoes(transfer.lines[at], posted)
+  }
+}
 
-spec fn charge_outcome(corrections: Corrections, id: Text) -> ChargeOutcome {
+spec fn transfer_account(transfer: Transfer) -> Account {
+  (transfer.lines.first()?.department else "", transfer.month)
+}
+
+spec fn is_posted_when_due(books: Books, month: YearMonth, posted_in: YearMonth) -> Bool {
+  posted_in == if month < books.first_open_month { books.first_open_month } else { month }
+}
+
+// What was posted for one charge, and all that the corrections say about it.
+spec data ChargeOutcome { posted: List<Line>, entries: List<Entry>, unowned: List<UnownedCharge> }
+
+spec fn charge_outcome(books: Books, corrections: Corrections, id: Text) -> ChargeOutcome {
   ChargeOutcome {
+    posted: posted_entries(books.posted, id),
     entries: corrections.entries.filter(entry => entry.charge == id),
     unowned: corrections.unowned_charges.filter(part => part.charge == id),
   }
@@ -38,9 +93,9 @@ spec fn ChargeOutcome.is_empty(self) -> Bool { @entries.size == 0 and @unowned.s
 // How much of the charge a department has, once the entries are posted and the listed parts are set
 // aside. As an entry adds up to zero, these and the listed parts add up to the charge.
 spec fn ChargeOutcome.left_with(self, charge: Charge, name: Text) -> Money {
-  posted = @entries.sum(entry => journal.net(entry.lines, name))
-  if name != charge.department { return posted }
-  charge.amount + posted - @unowned.sum(part => part.amount)
+  moved = journal.net(@posted, name) + @entries.sum(entry => journal.net(entry.lines, name))
+  if name != charge.department { return moved }
+  charge.amount + moved - @unowned.sum(part => part.amount)
 }
 
 // Says that there's at most one entry, and that the dates and the billed department are the
@@ -62,7 +117,10 @@ spec fn is_settled(books: Books, charge: Charge, outcome: ChargeOutcome) -> Bool
 
   has_owners = every name: Text {
     part = outcome.left_with(charge, name)
-    part == 0 or (money.has_sign_of(part, charge.amount) and existed(books, name, charge.date))
+    is_odd_cent = outcome.posted.size > 0 and outcome.entries.size == 0 and -0.01 <= part <= 0.01
+    part == 0
+      or (existed(books, name, charge.date)
+        and (money.has_sign_of(part, charge.amount) or is_odd_cent))
   }
 
   outcome.is_for(charge, books.first_open_month) and has_owners and every part in outcome.unowned {
@@ -97,11 +155,20 @@ spec fn was_in(books: Books, all_moves: Moves, mover: Name?, department: Text, d
 }
 
 spec fn ChargeOutcome.gives_whole(self, charge: Charge, department: Text, basis: Basis) -> Bool {
+  has_all = every name: Text {
+    @left_with(charge, name) == if name == department { charge.amount } else { 0 }
+  }
+
+  has_all
+    and @unowned.size == 0
+    and @entries.all(entry => entry.basis == basis)
+    and (@posted.size > 0 or @moves_at_once(charge, department))
+}
+
+spec fn ChargeOutcome.moves_at_once(self, charge: Charge, department: Text) -> Bool {
   if department == charge.department or charge.amount == 0 { return @is_empty() }
   [entry] = @entries else return false
-  @unowned.size == 0
-    and entry.basis == basis
-    and entry.lines.size == 2
+  entry.lines.size == 2
     and entry.lines[0].department == charge.department
     and entry.lines[1] == Line { department, amount: charge.amount }
 }
@@ -111,20 +178,20 @@ spec fn is_only_about_charges(corrections: Corrections, charges: [Charge]) -> Bo
     and corrections.unowned_charges.all(part => charges.any(charge => charge.id == part.charge))
 }
 
-// All that the corrections say about one department's budget for one month.
-spec data BudgetOutcome { transfers: List<Transfer>, unowned: List<UnownedBudget> }
-
-spec fn budget_outcome(corrections: Corrections, budget: Budget) -> BudgetOutcome {
-  BudgetOutcome {
-    transfers: corrections.budget_transfers.filter(transfer => is_out_of(transfer, budget)),
-    unowned: corrections.unowned_budgets.filter(part => is_part_of(part, budget)),
-  }
+// What was posted for one department's budget for one month, and all that the corrections say.
+spec data BudgetOutcome {
+  posted: List<Line>,
+  transfers: List<Transfer>,
+  unowned: List<UnownedBudget>,
 }
 
-spec fn is_out_of(transfer: Transfer, budget: Budget) -> Bool {
-  transfer.month == budget.month
-    and transfer.lines.size >= 2
-    and transfer.lines[0].department == budget.department
+spec fn budget_outcome(books: Books, corrections: Corrections, budget: Budget) -> BudgetOutcome {
+  account = budget_account(budget)
+  BudgetOutcome {
+    posted: posted_transfers(books.posted, account),
+    transfers: corrections.budget_transfers.filter(transfer => is_out_of(transfer, account)),
+    unowned: corrections.unowned_budgets.filter(part => is_part_of(part, budget)),
+  }
 }
 
 spec fn is_part_of(part: UnownedBudget, budget: Budget) -> Bool {
@@ -134,14 +201,15 @@ spec fn is_part_of(part: UnownedBudget, budget: Budget) -> Bool {
 spec fn BudgetOutcome.is_empty(self) -> Bool { @transfers.size == 0 and @unowned.size == 0 }
 
 spec fn BudgetOutcome.left_with(self, budget: Budget, name: Text) -> Money {
-  posted = @transfers.sum(transfer => journal.net(transfer.lines, name))
-  if name != budget.department { return posted }
-  budget.amount + posted - @unowned.sum(part => part.amount)
+  moved = journal.net(@posted, name) + @transfers.sum(transfer => journal.net(transfer.lines, name))
+  if name != budget.department { return moved }
+  budget.amount + moved - @unowned.sum(part => part.amount)
 }
 
 spec fn BudgetOutcome.is_for(self, budget: Budget, first_open: YearMonth) -> Bool {
   month = if budget.month < first_open { first_open } else { budget.month }
-  @transfers.size <= 1 and @transfers.all(transfer => transfer.posted_in == month)
+  @transfers.size <= 1
+    and @transfers.all(transfer => transfer.posted_in == month and transfer.lines.size >= 2)
 }
 
 spec fn is_placed(books: Books, budget: Budget, outcome: BudgetOutcome) -> Bool {
@@ -158,8 +226,9 @@ spec fn is_placed(books: Books, budget: Budget, outcome: BudgetOutcome) -> Bool 
 }
 
 spec fn is_only_about_budgets(corrections: Corrections, given: [Budget]) -> Bool {
-  corrections.budget_transfers.all(transfer => given.any(budget => is_out_of(transfer, budget)))
-    and corrections.unowned_budgets.all(part => given.any(budget => is_part_of(part, budget)))
+  corrections.budget_transfers.all(
+    transfer => given.any(budget => is_out_of(transfer, budget_account(budget)))
+  ) and corrections.unowned_budgets.all(part => given.any(budget => is_part_of(part, budget)))
 }
 
 spec fn traced(parts: [UnownedCharge], name: Text, reason: Absence) -> Money {
@@ -177,28 +246,45 @@ spec fn is_billed_to(charge: Charge, account: Account) -> Bool {
   charge.department == account.0 and charge.date.year_month() == account.1
 }
 
-// How much the corrections leave `owner` with, of the charges that were billed against the budget.
-spec fn cost_of(
-  charges: [Charge],
-  corrections: Corrections,
-  budget: Budget,
-  owner: Owner,
-) -> Money {
-  charges.sum(charge => cost_in(charge, charge_outcome(corrections, charge.id), budget, owner))
+spec fn cost_in(charge: Charge, outcome: ChargeOutcome, account: Account, owner: Owner) -> Money {
+  if is_billed_to(charge, account) { outcome.portion_of(charge, owner) } else { 0 }
 }
 
-spec fn cost_in(charge: Charge, outcome: ChargeOutcome, budget: Budget, owner: Owner) -> Money {
-  if is_billed_to(charge, budget_account(budget)) { outcome.portion_of(charge, owner) } else { 0 }
+spec fn cost_before_adjustments(
+  books: Books,
+  charges: [Charge],
+  corrections: Corrections,
+  account: Account,
+  owner: Owner,
+) -> Money {
+  charges.sum(
+    charge => cost_in(charge, charge_outcome(books, corrections, charge.id), account, owner)
+  )
+}
+
+spec fn moved_to(transfers: [Transfer], account: Account, name: Text) -> Money {
+  transfers
+    .filter(transfer => is_out_of(transfer, account))
+    .sum(transfer => journal.net(transfer.lines, name))
+}
+
+// How much `owner` has of the charges that were billed to the account, once everything is posted.
+spec fn cost_of(books: Books, corrections: Corrections, account: Account, owner: Owner) -> Money {
+  cost = cost_before_adjustments(books, books.charges, corrections, account, owner)
+  :department(name) = owner else return cost
+  cost
+    + journal.net(posted_adjustments(books.posted, account), name)
+    + moved_to(corrections.adjustments, account, name)
 }
 
 spec fn are_totals(
   costs: Portions,
-  charges: [Charge],
+  books: Books,
   corrections: Corrections,
-  budget: Budget,
+  account: Account,
 ) -> Bool {
   every owner: Owner {
-    owners.portion_of(costs, owner) == cost_of(charges, corrections, budget, owner)
+    owners.portion_of(costs, owner) == cost_of(books, corrections, account, owner)
   }
 }
 
@@ -209,11 +295,11 @@ spec fn BudgetOutcome.covers(self, budget: Budget, costs: Portions) -> Bool {
 }
 
 // The `any` only names the totals, since any two differ just in their order and their zeros.
-spec fn keeps_cover(charges: [Charge], corrections: Corrections, budget: Budget) -> Bool {
+spec fn keeps_cover(books: Books, corrections: Corrections, budget: Budget) -> Bool {
   opaque
 
   any costs: Portions {
-    are_totals(costs, charges, corrections, budget)
-      and budget_outcome(corrections, budget).covers(budget, costs)
+    are_totals(costs, books, corrections, budget_account(budget))
+      and budget_outcome(books, corrections, budget).covers(budget, costs)
   }
 }

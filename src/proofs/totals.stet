@@ -1,0 +1,166 @@
+// Shows that the entries and the adjustments add up to the totals that were decided.
+part of mailroom
+
+// Says that the entries for the first `count` charges fall short of the decision by `odd_cents`.
+spec fn falls_short_by(
+  books: Books,
+  decision: Decision,
+  count: Int,
+  corrections: Corrections,
+  odd_cents: LinesByAccount,
+) -> Bool {
+  opaque
+
+  0 <= count <= books.charges.size and every account: Account, owner: Owner {
+    cost_before_adjustments(books, books.charges[..count], corrections, account, owner)
+        + net_for(lines_of(odd_cents, account), owner)
+      == allotted(books.charges, decision.charges, count, account, owner)
+  }
+}
+
+spec fn has_totals(books: Books, decision: Decision, corrections: Corrections) -> Bool {
+  opaque
+
+  every account: Account, owner: Owner {
+    cost_of(books, corrections, account, owner)
+      == allotted(books.charges, decision.charges, books.charges.size, account, owner)
+  }
+}
+
+spec fn has_budgets(
+  books: Books,
+  decision: Decision,
+  count: Int,
+  corrections: Corrections,
+) -> Bool {
+  count <= books.budgets.size and count <= decision.budgets.size and every at in 0..count {
+    budget = books.budgets[at]
+    budget_outcome(books, corrections, budget)
+      .carries_out(budget, decision.budgets[at], books.first_open_month)
+  }
+}
+
+// Says that `left` was added to the lines of the charge's own account, and to no other's.
+spec fn has_appended(
+  were: LinesByAccount,
+  lines: LinesByAccount,
+  charge: Charge,
+  left: [Line],
+) -> Bool {
+  every account: Account {
+    lines_of(lines, account)
+      == if is_billed_to(charge, account) {
+        lines_of(were, account) + left
+      } else {
+        lines_of(were, account)
+      }
+  }
+}
+
+spec fn makes_up(books: Books, adjustments: [Transfer], odd_cents: LinesByAccount) -> Bool {
+  every account: Account, name: Text {
+    journal.net(posted_adjustments(books.posted, account), name)
+        + moved_to(adjustments, account, name)
+      == journal.net(lines_of(odd_cents, account), name)
+  }
+}
+
+proof fn cost_is_same(
+  books: Books,
+  charges: [Charge],
+  a: Corrections,
+  b: Corrections,
+  account: Account,
+  owner: Owner,
+) {
+  require every charge in charges {
+    charge_outcome(books, a, charge.id) == charge_outcome(books, b, charge.id)
+  }
+
+  claim cost_before_adjustments(books, charges, a, account, owner)
+    == cost_before_adjustments(books, charges, b, account, owner)
+}
+
+proof fn totals_grow(
+  books: Books,
+  decision: Decision,
+  done: Int,
+  was: Corrections,
+  now: Corrections,
+  were: LinesByAccount,
+  odd_cents: LinesByAccount,
+  left: [Line],
+) {
+  require 0 <= done < books.charges.size and decision.charges.size == books.charges.size
+  require falls_short_by(books, decision, done, was, were)
+  require has_appended(were, odd_cents, books.charges[done], left)
+  require every charge in books.charges[..done] {
+    charge_outcome(books, was, charge.id) == charge_outcome(books, now, charge.id)
+  }
+
+  require charge_outcome(books, now, books.charges[done].id)
+    .has_portions(books.charges[done], decision.charges[done].portions, left)
+  claim falls_short_by(books, decision, done + 1, now, odd_cents)
+
+  charges = books.charges
+  prove every account: Account, owner: Owner {
+    cost_before_adjustments(books, charges[..done + 1], now, account, owner)
+      == cost_before_adjustments(books, charges[..done], was, account, owner)
+        + cost_in(charges[done], charge_outcome(books, now, charges[done].id), account, owner)
+  } by {
+    cost_is_same(books, charges[..done], was, now, account, owner)
+  }
+
+  prove every account: Account, owner: Owner {
+    net_for(lines_of(odd_cents, account), owner)
+      == net_for(lines_of(were, account), owner)
+        + if is_billed_to(charges[done], account) { net_for(left, owner) } else { 0 }
+  }
+}
+
+proof fn totals_are_kept(
+  books: Books,
+  decision: Decision,
+  charged: Corrections,
+  odd_cents: LinesByAccount,
+  final: Corrections,
+) {
+  require falls_short_by(books, decision, books.charges.size, charged, odd_cents)
+  require final.entries == charged.entries and final.unowned_charges == charged.unowned_charges
+  require makes_up(books, final.adjustments, odd_cents)
+  claim has_totals(books, decision, final)
+
+  prove every account: Account, owner: Owner {
+    cost_before_adjustments(books, books.charges, final, account, owner) == cost_before_adjustments(
+      books,
+      books.charges[..books.charges.size],
+      charged,
+      account,
+      owner,
+    )
+  } by {
+    cost_is_same(books, books.charges, charged, final, account, owner)
+  }
+}
+
+proof fn cover_is_kept(books: Books, decision: Decision, final: Corrections, at: Int) {
+  require is_decision_of(books, decision) and 0 <= at < books.budgets.size
+  require has_totals(books, decision, final)
+  require budget_outcome(books, final, books.budgets[at])
+    .carries_out(books.budgets[at], decision.budgets[at], books.first_open_month)
+  claim keeps_cover(books, final, books.budgets[at])
+
+  budget = books.budgets[at]
+  prove every spent: Portions {
+    if are_allotted(
+      spent,
+      books.charges,
+      decision.charges,
+      books.charges.size,
+      budget_account(budget),
+    ) and covers(decision.budgets[at], budget, spent) {
+      are_totals(spent, books, final, budget_account(budget))
+        and budget_outcome(books, final, budget).covers(budget, spent)
+    }
+  }
+}
