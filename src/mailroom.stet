@@ -175,6 +175,13 @@ pub fn correct(books: Books) -> Corrections
     every budget in books.budgets { keeps_cover(books, result, budget) }
   }
 
+  // Every total ends up as it was decided. `ends_as_first_run` puts that in a caller's terms.
+  claim if succeeds {
+    decide(books) returns decided
+      and has_totals(books, decided, result)
+      and has_budgets(books, decided, books.budgets.size, result)
+  }
+
   decision = decide(books)
   posted = posted_of(books)
   var odd_cents: LinesByAccount = Map()
@@ -190,4 +197,26 @@ pub fn correct(books: Books) -> Corrections
   }
 
   corrections
+}
+
+// Once everything is posted, each department has just what one first run would give it, of each
+// billed department's month of charges and of each budget. As much is listed for each month, too.
+pub proof fn ends_as_first_run(books: Books, unposted: Books) {
+  require identical(unposted, Books { ..books, posted: [] })
+  claim if correct(books) returns again and correct(unposted) returns first {
+    every account: Account, owner: Owner {
+      cost_of(books, again, account, owner) == cost_of(unposted, first, account, owner)
+    }
+  }
+
+  claim if correct(books) returns again and correct(unposted) returns first {
+    every budget in books.budgets {
+      every name: Text {
+        budget_outcome(books, again, budget).left_with(budget, name)
+          == budget_outcome(unposted, first, budget).left_with(budget, name)
+      }
+    }
+  }
+
+  posted_is_not_decisive(books, unposted)
 }

@@ -164,3 +164,10 @@ proof fn cover_is_kept(books: Books, decision: Decision, final: Corrections, at:
     }
   }
 }
+
+proof fn posted_is_not_decisive(books: Books, unposted: Books) {
+  require identical(unposted, Books { ..books, posted: [] })
+  claim if decide(books) returns a and decide(unposted) returns b {
+    identical(a.charges, b.charges) and identical(a.budgets, b.budgets)
+  }
+}
