@@ -6,7 +6,12 @@ const cent: Money = 0.01
 // Says whether a posted charge is so close to its shares that it gets no new entry. `lines` are
 // those that the entry would have.
 fn is_close_enough(chart: Chart, charge: Charge, allocation: Allocation, lines: [Line]) -> Bool {
-  claim if result and journal.is_netted(lines) { is_within_a_cent(chart, charge.date, lines) }
+  claim if journal.is_netted(lines) {
+    result
+      == (allocation.basis == :shares
+        and not owners.has_ownerless(allocation.portions)
+        and is_within_a_cent(chart, charge.date, lines))
+  }
 
   allocation.basis == :shares
     and not owners.has_ownerless(allocation.portions)
@@ -28,6 +33,10 @@ fn adjustments_for(books: Books, take odd_cents: LinesByAccount, posted: Posted)
     every adjustment in result { is_sound_adjustment(books, adjustment) }
   }
 
+  claim if succeeds {
+    every adjustment in result { is_needed(adjustment, result) }
+  }
+
   claim if succeeds { makes_up(books, result, old odd_cents) }
 
   for account, _ in posted.adjustments {
@@ -42,6 +51,10 @@ fn adjustments_for(books: Books, take odd_cents: LinesByAccount, posted: Posted)
   var adjustments = List<Transfer>()
   for account, due in odd_cents {
     invariant every adjustment in adjustments { is_sound_adjustment(books, adjustment) }
+    invariant every adjustment in adjustments {
+      is_needed(adjustment, adjustments) and not _rest.has(transfer_account(adjustment))
+    }
+
     invariant every other: Account, name: Text {
       moved_to(adjustments, other, name)
         == if _rest.has(other) {
@@ -67,7 +80,9 @@ fn adjustment_for(books: Books, account: Account, due: [Line], posted: [Line]) -
   proved require posted == posted_adjustments(books.posted, account)
     and posted.sum(line => line.amount) == 0
   claim if succeeds and result is some(adjustment) {
-    is_sound_adjustment(books, adjustment) and is_out_of(adjustment, account)
+    is_sound_adjustment(books, adjustment)
+      and is_out_of(adjustment, account)
+      and journal.is_correction(adjustment.lines, account.0)
   }
 
   claim if succeeds {

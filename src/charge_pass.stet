@@ -26,6 +26,7 @@ fn correct_charges(
     }
   }
 
+  claim if succeeds { has_entries(books, decision, books.charges.size, result) }
   claim if succeeds { is_only_about_charges(result, books.charges) }
   claim if succeeds {
     result.budget_transfers.is_empty() and result.unowned_budgets.is_empty()
@@ -54,6 +55,7 @@ fn correct_charges(
       is_settled(books, earlier, charge_outcome(books, corrections, earlier.id))
     }
 
+    invariant has_entries(books, decision, done, corrections)
     invariant is_only_about_charges(corrections, books.charges[..done])
     invariant falls_short_by(books, decision, done, corrections, odd_cents)
     invariant every account: Account {
@@ -103,6 +105,10 @@ fn Corrections.add_charge(
     charge_outcome(books, self, charge.id).carries_out(books, chart, charge, allocation, result)
   }
 
+  claim if succeeds {
+    charge_outcome(books, self, charge.id).is_just_enough(chart, charge, allocation)
+  }
+
   claim every id: Text {
     id == charge.id or charge_outcome(books, self, id) == charge_outcome(books, old self, id)
   }
@@ -112,6 +118,16 @@ fn Corrections.add_charge(
   unowned = unowned_charges(charge, allocation.portions)
   spec (all_lines, listed) = (lines, unowned)
   @unowned_charges.append(unowned)
+
+  // None of those parts is another charge's. Saying so here keeps the search short.
+  prove every id: Text {
+    id == charge.id or listed.filter(part => part.charge == id).size == 0
+  }
+
+  prove every id: Text {
+    id == charge.id or charge_outcome(books, self, id) == charge_outcome(books, old self, id)
+  }
+
   prove charge_outcome(books, self, charge.id).unowned == listed
   prove charge_outcome(books, self, charge.id).entries.size == 0
   prove every name: Text {
@@ -119,6 +135,11 @@ fn Corrections.add_charge(
       == owners.portion_of(allocation.portions, :department(name))
   }
 
+  prove every name: Text {
+    journal.net(lines, name) == off_by(charge, allocation.portions, posted, name)
+  }
+
+  prove lines.size == 0 or journal.net(lines, lines[1].department) != 0
   if not posted.is_empty() and is_close_enough(chart, charge, allocation, lines) { return lines }
 
   correction = entry_for(charge, allocation.basis, lines, books.first_open_month)

@@ -132,7 +132,7 @@ pub spec fn completes(lines: [Line], source: Text, portions: Portions, posted: [
 
 // Says that what the lines add to a department is all in one of them.
 pub spec fn is_netted(lines: [Line]) -> Bool {
-  every name: Text {
+  lines.all(line => line.amount == net(lines, line.department)) and every name: Text {
     net(lines, name) == 0
       or any line in lines { line.department == name and line.amount == net(lines, name) }
   }

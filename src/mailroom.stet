@@ -9,7 +9,7 @@ part adjustments
 part rules
 part proofs/costs
 part proofs/passes
-part proofs/totals
+part proofs/totals, proofs/reruns
 
 import json { Json }
 import time { Date, YearMonth }
@@ -175,11 +175,9 @@ pub fn correct(books: Books) -> Corrections
     every budget in books.budgets { keeps_cover(books, result, budget) }
   }
 
-  // Every total ends up as it was decided. `ends_as_first_run` puts that in a caller's terms.
+  // The output carries out the decision. The two proofs below put that in a caller's terms.
   claim if succeeds {
-    decide(books) returns decided
-      and has_totals(books, decided, result)
-      and has_budgets(books, decided, books.budgets.size, result)
+    decide(books) returns decided and is_run_of(books, decided, result)
   }
 
   decision = decide(books)
@@ -219,4 +217,23 @@ pub proof fn ends_as_first_run(books: Books, unposted: Books) {
   }
 
   posted_is_not_decisive(books, unposted)
+}
+
+// With a run's output added to `posted`, the next run has nothing to post.
+pub proof fn leaves_nothing_to_post(books: Books, next: Books) {
+  require identical(next, Books { ..books, posted: next.posted })
+  claim if correct(books) returns run
+      and next.posted == books.posted + [run]
+      and correct(next) returns again {
+    again.entries.is_empty() and again.budget_transfers.is_empty() and again.adjustments.is_empty()
+  }
+
+  posted_is_not_decisive(books, next)
+  if correct(books) returns run
+      and next.posted == books.posted + [run]
+      and correct(next) returns again
+      and decide(books) returns a
+      and decide(next) returns b {
+    nothing_is_repeated(books, run, a, next, again, b)
+  }
 }

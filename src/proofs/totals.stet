@@ -165,9 +165,13 @@ proof fn cover_is_kept(books: Books, decision: Decision, final: Corrections, at:
   }
 }
 
-proof fn posted_is_not_decisive(books: Books, unposted: Books) {
-  require identical(unposted, Books { ..books, posted: [] })
-  claim if decide(books) returns a and decide(unposted) returns b {
-    identical(a.charges, b.charges) and identical(a.budgets, b.budgets)
-  }
+spec fn is_same_decision(a: Decision, b: Decision) -> Bool {
+  identical(a.organization.chart, b.organization.chart)
+    and identical(a.charges, b.charges)
+    and identical(a.budgets, b.budgets)
+}
+
+proof fn posted_is_not_decisive(books: Books, other: Books) {
+  require identical(other, Books { ..books, posted: other.posted })
+  claim if decide(books) returns a and decide(other) returns b { is_same_decision(a, b) }
 }

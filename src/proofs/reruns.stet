@@ -1,0 +1,213 @@
+// Shows that a run's own output leaves the next run nothing to post.
+part of mailroom
+
+// How much a department is off by, given the lines that were posted for the charge.
+spec fn off_by(charge: Charge, portions: Portions, posted: [Line], name: Text) -> Money {
+  kept = if name == charge.department { owners.unowned_total(portions) - charge.amount } else { 0 }
+  owners.portion_of(portions, :department(name)) + kept - journal.net(posted, name)
+}
+
+// The ticket's rule, from the posted lines alone: nothing is off, or only odd cents are.
+spec fn needs_no_entry(
+  chart: Chart,
+  charge: Charge,
+  allocation: Allocation,
+  posted: [Line],
+) -> Bool {
+  portions = allocation.portions
+  is_exact = every name: Text { off_by(charge, portions, posted, name) == 0 }
+  is_close = every name: Text {
+    off = off_by(charge, portions, posted, name)
+    off == 0 or (-0.01 <= off <= 0.01 and chart.exists(name, charge.date))
+  }
+
+  is_exact
+    or (is_close
+      and posted.size > 0
+      and allocation.basis == :shares
+      and not owners.has_ownerless(portions))
+}
+
+spec fn ChargeOutcome.is_just_enough(
+  self,
+  chart: Chart,
+  charge: Charge,
+  allocation: Allocation,
+) -> Bool {
+  opaque
+
+  @entries.size <= 1
+    and (@entries.size == 0) == needs_no_entry(chart, charge, allocation, @posted)
+    and @unowned.sum(part => part.amount) == owners.unowned_total(allocation.portions)
+    and every entry in @entries {
+      every name: Text {
+        journal.net(entry.lines, name) == off_by(charge, allocation.portions, @posted, name)
+      }
+    }
+}
+
+spec fn has_entries(
+  books: Books,
+  decision: Decision,
+  count: Int,
+  corrections: Corrections,
+) -> Bool {
+  count <= books.charges.size and count <= decision.charges.size and every at in 0..count {
+    charge = books.charges[at]
+    charge_outcome(books, corrections, charge.id)
+      .is_just_enough(decision.organization.chart, charge, decision.charges[at])
+  }
+}
+
+// Says that the adjustment changes one of its account's totals.
+spec fn is_needed(adjustment: Transfer, adjustments: [Transfer]) -> Bool {
+  adjustment.lines.size >= 2
+    and moved_to(adjustments, transfer_account(adjustment), adjustment.lines[1].department) != 0
+}
+
+spec fn is_run_of(books: Books, decision: Decision, run: Corrections) -> Bool {
+  has_totals(books, decision, run)
+    and has_budgets(books, decision, books.budgets.size, run)
+    and has_entries(books, decision, books.charges.size, run)
+    and every adjustment in run.adjustments { is_needed(adjustment, run.adjustments) }
+}
+
+spec fn is_next(books: Books, run: Corrections, next: Books) -> Bool {
+  identical(next, Books { ..books, posted: next.posted }) and next.posted == books.posted + [run]
+}
+
+proof fn lines_move_as_much(transfers: [Transfer], account: Account, name: Text) {
+  claim journal.net(transfer_lines(transfers, account), name) == moved_to(transfers, account, name)
+}
+
+proof fn entry_is_not_repeated(
+  books: Books,
+  run: Corrections,
+  next: Books,
+  again: Corrections,
+  chart: Chart,
+  charge: Charge,
+  allocation: Allocation,
+) {
+  require is_next(books, run, next)
+  require charge_outcome(books, run, charge.id).is_just_enough(chart, charge, allocation)
+  require charge_outcome(next, again, charge.id).is_just_enough(chart, charge, allocation)
+  claim charge_outcome(next, again, charge.id).entries.size == 0
+  claim every name: Text {
+    charge_outcome(next, again, charge.id).left_with(charge, name)
+      == charge_outcome(books, run, charge.id).left_with(charge, name)
+  }
+
+  (first, second) = (charge_outcome(books, run, charge.id), charge_outcome(next, again, charge.id))
+  prove second.posted == first.posted + first.entries.flat_map(entry => entry.lines)
+  prove if first.entries.size == 0 {
+    second.posted == first.posted
+  } else {
+    second.posted == first.posted + first.entries[0].lines
+  }
+
+  prove if first.entries.size > 0 {
+    every name: Text {
+      off_by(charge, allocation.portions, second.posted, name) == 0
+    }
+  }
+
+  prove needs_no_entry(chart, charge, allocation, second.posted)
+}
+
+proof fn transfer_is_not_repeated(
+  books: Books,
+  run: Corrections,
+  next: Books,
+  again: Corrections,
+  budget: Budget,
+  portions: Portions,
+) {
+  require is_next(books, run, next)
+  require budget_outcome(books, run, budget).carries_out(budget, portions, books.first_open_month)
+  require budget_outcome(next, again, budget).carries_out(budget, portions, books.first_open_month)
+  claim budget_outcome(next, again, budget).transfers.size == 0
+
+  (first, second) = (budget_outcome(books, run, budget), budget_outcome(next, again, budget))
+  prove second.posted == first.posted + transfer_lines(run.budget_transfers, budget_account(budget))
+  if second.transfers is [transfer] {
+    name = transfer.lines[1].department
+    lines_move_as_much(run.budget_transfers, budget_account(budget), name)
+    prove second.left_with(budget, name) == first.left_with(budget, name)
+    prove journal.net(transfer.lines, name) == 0
+  }
+}
+
+proof fn adjustment_is_not_repeated(
+  books: Books,
+  run: Corrections,
+  next: Books,
+  again: Corrections,
+  account: Account,
+  name: Text,
+) {
+  require is_next(books, run, next)
+  require cost_of(next, again, account, :department(name))
+    == cost_of(books, run, account, :department(name))
+  require every charge in books.charges {
+    charge_outcome(next, again, charge.id).left_with(charge, name)
+      == charge_outcome(books, run, charge.id).left_with(charge, name)
+  }
+
+  claim moved_to(again.adjustments, account, name) == 0
+
+  prove posted_adjustments(next.posted, account)
+    == posted_adjustments(books.posted, account) + transfer_lines(run.adjustments, account)
+  prove cost_before_adjustments(next, books.charges, again, account, :department(name))
+    == cost_before_adjustments(books, books.charges, run, account, :department(name))
+
+  lines_move_as_much(run.adjustments, account, name)
+}
+
+proof fn nothing_is_repeated(
+  books: Books,
+  run: Corrections,
+  a: Decision,
+  next: Books,
+  again: Corrections,
+  b: Decision,
+) {
+  require is_next(books, run, next) and is_same_decision(a, b)
+  require is_run_of(books, a, run) and is_run_of(next, b, again)
+  require is_only_about_charges(again, books.charges)
+    and is_only_about_budgets(again, books.budgets)
+  claim again.entries.size == 0 and again.budget_transfers.size == 0 and again.adjustments.size == 0
+
+  prove every at in 0..books.charges.size {
+    charge = books.charges[at]
+    second = charge_outcome(next, again, charge.id)
+    second.entries.size == 0 and every name: Text {
+      second.left_with(charge, name)
+        == charge_outcome(books, run, charge.id).left_with(charge, name)
+    }
+  } by {
+    entry_is_not_repeated(
+      books,
+      run,
+      next,
+      again,
+      a.organization.chart,
+      books.charges[at],
+      a.charges[at],
+    )
+  }
+
+  prove every at in 0..books.budgets.size {
+    budget_outcome(next, again, books.budgets[at]).transfers.size == 0
+  } by {
+    transfer_is_not_repeated(books, run, next, again, books.budgets[at], a.budgets[at])
+  }
+
+  prove every account: Account, name: Text { moved_to(again.adjustments, account, name) == 0 } by {
+    adjustment_is_not_repeated(books, run, next, again, account, name)
+  }
+
+  prove again.entries.first() is none
+  prove again.budget_transfers.first() is none
+  prove again.adjustments.first() is none
+}
