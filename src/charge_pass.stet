@@ -116,16 +116,12 @@ fn Corrections.add_charge(
   lines = journal.lines_after(charge.department, allocation.portions, posted)
     else fail BadPosting { posting: :entry(charge.id), flaw: :too_large }
   unowned = unowned_charges(charge, allocation.portions)
-  spec (all_lines, listed) = (lines, unowned)
+  spec listed = unowned
   @unowned_charges.append(unowned)
 
   // None of those parts is another charge's. Saying so here keeps the search short.
   prove every id: Text {
     id == charge.id or listed.filter(part => part.charge == id).size == 0
-  }
-
-  prove every id: Text {
-    id == charge.id or charge_outcome(books, self, id) == charge_outcome(books, old self, id)
   }
 
   prove charge_outcome(books, self, charge.id).unowned == listed
@@ -140,6 +136,7 @@ fn Corrections.add_charge(
   }
 
   prove lines.size == 0 or journal.net(lines, lines[1].department) != 0
+
   if not posted.is_empty() and is_close_enough(chart, charge, allocation, lines) { return lines }
 
   correction = entry_for(charge, allocation.basis, lines, books.first_open_month)

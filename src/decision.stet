@@ -99,10 +99,8 @@ fn allocate_budgets(
     invariant every account, spent in costs { fits_month(chart, spent, account.1) }
     invariant are_costs(costs, charges, allocations, done)
 
-    spec were = costs
     prove fits_month(chart, allocations[done].portions, charge.date.year_month())
     add_cost(edit costs, charge, allocations[done].portions)
-    proof costs_grow(charges, allocations, done, were, costs)
   }
 
   var divisions = List<Portions>()
@@ -115,8 +113,6 @@ fn allocate_budgets(
     portions = budgets.allocate(chart, budget, spent)
     prove fits_month(chart, portions, budget.month)
     prove are_allotted(spent, charges, allocations, charges.size, budget_account(budget))
-    prove covers(portions, budget, spent)
-    prove is_division_of(chart, charges, allocations, budget, portions)
     divisions.push(portions)
   }
 

@@ -228,6 +228,7 @@ pub proof fn leaves_nothing_to_post(books: Books, next: Books) {
     again.entries.is_empty() and again.budget_transfers.is_empty() and again.adjustments.is_empty()
   }
 
+  // Both runs make the same decision, and the first has carried it out.
   posted_is_not_decisive(books, next)
   if correct(books) returns run
       and next.posted == books.posted + [run]

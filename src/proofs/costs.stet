@@ -52,19 +52,6 @@ spec fn has_added(were: Costs, costs: Costs, charge: Charge, portions: Portions)
   }
 }
 
-proof fn costs_grow(
-  charges: [Charge],
-  allocations: [Allocation],
-  done: Int,
-  were: Costs,
-  costs: Costs,
-) {
-  require 0 <= done < charges.size and allocations.size == charges.size
-  require are_costs(were, charges, allocations, done)
-  require has_added(were, costs, charges[done], allocations[done].portions)
-  claim are_costs(costs, charges, allocations, done + 1)
-}
-
 spec fn covers(portions: Portions, budget: Budget, spent: Portions) -> Bool {
   budgets.needed(spent) > budget.amount or every name: Text {
     owners.portion_of(portions, :department(name)) >= owners.portion_of(spent, :department(name))

@@ -129,12 +129,10 @@ proof fn transfer_is_not_repeated(
   claim budget_outcome(next, again, budget).transfers.size == 0
 
   (first, second) = (budget_outcome(books, run, budget), budget_outcome(next, again, budget))
-  prove second.posted == first.posted + transfer_lines(run.budget_transfers, budget_account(budget))
   if second.transfers is [transfer] {
     name = transfer.lines[1].department
     lines_move_as_much(run.budget_transfers, budget_account(budget), name)
     prove second.left_with(budget, name) == first.left_with(budget, name)
-    prove journal.net(transfer.lines, name) == 0
   }
 }
 
@@ -156,8 +154,6 @@ proof fn adjustment_is_not_repeated(
 
   claim moved_to(again.adjustments, account, name) == 0
 
-  prove posted_adjustments(next.posted, account)
-    == posted_adjustments(books.posted, account) + transfer_lines(run.adjustments, account)
   prove cost_before_adjustments(next, books.charges, again, account, :department(name))
     == cost_before_adjustments(books, books.charges, run, account, :department(name))
 
@@ -206,8 +202,4 @@ proof fn nothing_is_repeated(
   prove every account: Account, name: Text { moved_to(again.adjustments, account, name) == 0 } by {
     adjustment_is_not_repeated(books, run, next, again, account, name)
   }
-
-  prove again.entries.first() is none
-  prove again.budget_transfers.first() is none
-  prove again.adjustments.first() is none
 }

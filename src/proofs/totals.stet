@@ -129,18 +129,6 @@ proof fn totals_are_kept(
   require final.entries == charged.entries and final.unowned_charges == charged.unowned_charges
   require makes_up(books, final.adjustments, odd_cents)
   claim has_totals(books, decision, final)
-
-  prove every account: Account, owner: Owner {
-    cost_before_adjustments(books, books.charges, final, account, owner) == cost_before_adjustments(
-      books,
-      books.charges[..books.charges.size],
-      charged,
-      account,
-      owner,
-    )
-  } by {
-    cost_is_same(books, books.charges, charged, final, account, owner)
-  }
 }
 
 proof fn cover_is_kept(books: Books, decision: Decision, final: Corrections, at: Int) {
