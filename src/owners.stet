@@ -218,6 +218,9 @@ fn allocate(
 }
 
 pub fn has_ownerless(portions: Portions) -> Bool {
+  claim result
+    == any name: Text, absence: Absence { portion_of(portions, :nobody(name, absence)) != 0 }
+
   portions.any((owner, part) => owner is :nobody(_, _) and part != 0)
 }
 

@@ -6,7 +6,12 @@ type Account = (Text, YearMonth)
 type LinesByAccount = Map<Account, List<Line>>
 
 fn account_of(charge: Charge) -> Account { (charge.department, charge.date.year_month()) }
-fn budget_account(budget: Budget) -> Account { (budget.department, budget.month) }
+
+fn budget_account(budget: Budget) -> Account {
+  claim result.0 == budget.department and result.1 == budget.month
+
+  (budget.department, budget.month)
+}
 
 // Names something that was posted. One with no lines has no department.
 pub type Posting = entry(charge: Text) | transfer(YearMonth, Text?) | adjustment(YearMonth, Text?)
