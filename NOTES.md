@@ -91,5 +91,5 @@ None.
   its department that month.
 - Posted amounts are too large only if what's left to correct for one department, of one charge, budget
   or month's adjustment, goes beyond what an amount can hold as the posted lines are taken off in turn.
-  So adding a run's own output to `posted` never gets the books refused.
+  So adding a run's own output to the end of `posted` never gets the books refused.
 - Amounts are in one currency. They and percentages have two decimal places. Names match exactly.

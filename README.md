@@ -3,7 +3,8 @@
 A library, and a small command, for when a reorganization takes effect from a date that the mailroom
 has already billed. Give it the charges, the budgets, the staff and project moves, and a dated map of
 splits, mergers and closures. It returns correcting entries, budget transfers, and lists of what has
-no rightful owner. It posts and saves nothing itself.
+no rightful owner. It posts and saves nothing itself. Run it again with what you've posted, and it
+corrects only the difference.
 
 ## The command
 
@@ -21,17 +22,20 @@ themselves, with 2 for a wrong option or an unreadable file, and with 3 if outpu
 | `departments` | Old and new ones, by name. A new one has the day that it `opened`. |
 | `changes` | Each has a `type`, and takes effect `on` a day. A `split` goes `from` one department `into` percentages that add up to 100. A `merge` goes `from` a list `into` one. A `close` names a `department`. A department ends unless it's among its own successors. |
 | `staff`, `projects` | Each one's moves: from the day `on`, it's in the department `to`, or if that has ended, wherever its end took those who were in it. A move with no `to`, or a null one, means that the person has left or the project is over. |
-| `charges` | Each has an `id`, a `date`, the `department` that was billed and an `amount`, and may have a `sender` and a `project`. A refund is negative. |
+| `charges` | Each has an `id`, a `date`, the `department` that was billed and an `amount`, and may have a `sender`, a `project` and an `owner`. A refund is negative. |
 | `budgets` | Each has a `department`, a `month` and an `amount`. |
+| `posted` | Earlier outputs, as printed. Any of their lists may be left out. Every line counts as really posted, so an entry that's given twice counts twice. |
 
-Give it charges and budgets as they stood **before** the changes. One that already reflects a
-spin-off would be divided again.
+Give it charges and budgets as they stood **before** the changes, and before anything was posted. One
+that already reflects a spin-off would be divided again.
 
-The output has `entries`, `unowned_charges`, `budget_transfers` and `unowned_budgets`. The first line
-of an entry or a transfer takes the amount off the old department, and the others give it out, in
-order of name. What has no owner stays where it is, and is listed with the department that it was
-`traced_to` and a `reason`: `not_listed`, `not_open_yet` or `ended`. The ownerless parts of one amount
-come by `traced_to`, and then in that order of reasons. The lists otherwise keep the books' order.
+The output has `entries`, `unowned_charges`, `budget_transfers`, `unowned_budgets` and `adjustments`.
+The first line of an entry, a transfer or an adjustment is for the original department, even at 0.00.
+The others are nonzero, in order of name. What has no owner stays with the original department, and is
+listed in every run with the department that it was `traced_to` and a `reason`: `not_listed`,
+`not_open_yet` or `ended`. The ownerless parts of one amount come by `traced_to`, and then in that
+order of reasons. Adjustments come by month and then by department. The lists otherwise keep the
+books' order.
 
 ## How it decides
 A charge goes, as things stood on its own date:
@@ -39,10 +43,20 @@ A charge goes, as things stood on its own date:
 1. whole to its sender's department, if the moves place the sender in one that exists,
 2. or else whole to its project's department, likewise,
 3. or else through each change in turn, by the agreed shares. Each split keeps a monthly tally, so
-   that the odd cents even out.
+   that the odd cents even out. If the charge has an `owner`, that takes any part that's left with none.
 
 A month's budget goes first with that month's charges, wherever they went. The unspent rest goes by
 the shares. [NOTES.md](NOTES.md) has the finer rules, and the open questions.
+
+## Running again
+Add each output that you've posted to `posted`. A run decides as a first run would, and gives each
+charge one entry, and each budget one transfer, for whatever differs from its posted lines. What no
+longer has an owner goes back to the original department.
+
+A late move can shift the odd cents of the month's other charges. So a posted charge gets no new entry
+if it goes by the shares with no ownerless part, and each department that's off is off by just 0.01 and
+existed on its date. One adjustment for each billed department and month makes up those cents instead.
+It has the form of a budget transfer, but moves **costs**.
 
 ## The library
 `mailroom.correct`, in [src/mailroom.stet](src/mailroom.stet), takes `Books` and returns
@@ -65,28 +79,39 @@ fn main() {
 
 It holds everything in memory. The command takes about 2 seconds and 1.1 GB for a million charges
 that each go to a few departments. Both grow with the number of lines, so 200,000 charges that are
-each shared out over 200 departments take about 8 seconds and 4 GB.
+each shared out over 200 departments take about 8 seconds and 4 GB. Running that million again, with
+each charge posted once, takes about as much time and memory as the first run.
 
 ## What's proved
 These hold of everything that `correct` returns. They're stated on it, in terms of the books as given
-and of its output ([src/rules.stet](src/rules.stet)).
+and of its output ([src/rules.stet](src/rules.stet)). What a department ends up with counts the
+posted lines along with the new ones.
 
-- **Balance.** Every entry and every budget transfer adds up to zero.
+- **Balance.** Every entry, budget transfer and adjustment adds up to zero.
 - **Months.** None is posted in a closed month. A closed month is corrected in the first open one, and
   an open month in itself.
-- **Once.** A charge has at most one entry, and a budget at most one transfer. Nothing is posted or
-  listed for a charge or a budget that wasn't given.
+- **Once.** A charge has at most one new entry, and a budget at most one new transfer. No entry or
+  transfer is made, and nothing is listed, for a charge or a budget that wasn't given.
 - **Every cent.** Once the lines are posted, all of a charge is either with departments that existed on
   its date, or listed as having no owner. So is all of a budget, with departments that existed on some
-  day of its month. No part of a charge has the opposite sign, and no part of a budget is negative.
+  day of its month. No part of a budget is negative. No part of a charge has the opposite sign, except
+  for a cent of a posted charge that gets no new entry. After its first line, an adjustment names only
+  departments that existed in its month, or else takes back what posted adjustments gave them.
 - **Senders.** If a sender's latest move leads to a department that existed on the charge's date,
-  directly or through any chain of mergers, the whole charge goes there. The mergers may have come
-  before the move. If that's the department that was billed, or the charge is for 0.00, it's left alone.
+  directly or through any chain of mergers, the whole charge ends up there. The mergers may have come
+  before the move. If that's the department that was billed, or the charge is for 0.00, it's left alone
+  unless something was posted for it.
 - **Projects.** A charge follows its project in the same way if it has no sender, or one who isn't in
   `staff`, has no move yet or has left.
-- **Cover.** Take the charges that were billed against a budget, and add up what the output leaves each
-  department with. All that has no owner makes one more total, and a negative total counts as zero. If
-  the budget was enough for those totals, each department is left with enough of it for its own.
+- **Cover.** Take the charges that were billed against a budget, and add up what each department ends up
+  with, adjustments included. All that has no owner makes one more total, and a negative total counts as
+  zero. If the budget was enough for those totals, each department is left with enough of it for its own.
+- **As a first run.** Each department ends up with exactly what it would if nothing had been posted, of
+  each budget and of each billed department's month of charges.
+- **Odd cents.** A charge gets no entry just if nothing differs from what a first run decides, or it's
+  as close as "Running again" says. Otherwise its entry makes up the whole difference.
+- **Nothing twice.** If the output is added to the end of `posted`, the next run has no entries,
+  transfers or adjustments. That it isn't refused is only tested.
 
 This is proved of a single split's tally ([src/tally.stet](src/tally.stet)), and not of the output:
 
@@ -95,24 +120,28 @@ This is proved of a single split's tally ([src/tally.stet](src/tally.stet)), and
   through, in whatever order.
 
 ## What's only tested
-The first five are compared to the cent with a slow model, on random books
+The first six are compared to the cent with a slow model, on random books
 ([src/model.tests](src/model.tests)). Those have mergers of several departments, overspent budgets,
-changes and openings during a month, a year's end and a leap day.
+changes and openings during a month, a year's end and a leap day. Some have up to three posted runs,
+with late moves, amended maps, and lost, repeated or stray lines.
 
 - Who gets how much by the shares: that a charge meets the right splits, with their percentages and
   its own month's tallies, who gets each odd cent, and that a charge which nothing touches stays where
   it is. [src/fairness.tests](src/fairness.tests) checks fair shares on the output too.
 - What happens when a sender's department has split up or closed: the project comes next, and then the
   shares.
+- That a charge's `owner` takes its ownerless parts and nothing else, and the `basis` that results.
 - How an overspent budget is divided, how much is listed for each ownerless cost, and how the unspent
   rest is divided, by shares and by days.
 - That only what has no owner is listed, and with the right `traced_to` and `reason`. It's proved just
   that the department it's traced to didn't exist on the charge's date, or on some day of the budget's
   month.
-- The order of the output.
+- The order of the output, and that a department's month gets at most one adjustment.
 - Which books are refused, and that valid ones aren't. That's compared with a plain statement of the
-  rules on random books, except for bad shares and too large a total, which have examples.
+  rules on random books, except for bad shares, too large a total and what's wrong in `posted`, which
+  have examples.
 - That it always finishes without a crash. Overflow and the like are checked at run time, where the
   compiler hasn't ruled them out.
-- That changes on many different days don't slow it down ([test/speed.py](test/speed.py)).
+- That changes on many different days don't slow it down ([test/speed.py](test/speed.py)), and nor
+  do a million posted charges ([test/rerun.py](test/rerun.py)).
 - The command: reading and writing JSON, its messages and its exit codes.
