@@ -1,7 +1,10 @@
 # Notes
 
 ## Open questions
-None.
+- Who should take a charge from a day on which the `default_owner` didn't exist, because it hadn't opened
+  or had closed, split up or merged? The ticket gives it every ownerless part, but rule 4 forbids that.
+  For now such a charge is listed just as with no `default_owner`. It doesn't pass to a successor, and
+  the books aren't refused. An `owner` on the charge still places it.
 
 ## Rules that must always hold
 1. Every entry, budget transfer and adjustment adds up to zero.
@@ -21,6 +24,8 @@ None.
 8. Once everything is posted, each department has exactly what one first run on today's books would
    give it, of each budget and of each billed department's month of charges.
 9. If the output is added to `posted`, a second run has nothing to post.
+10. A charge that has no ownerless part, or has its own `owner`, gets exactly the entry that it would
+    get with no `default_owner`.
 
 ## Other rules
 - A department has to exist on the charge's date, and not when the entry is posted. So one that closed
@@ -46,9 +51,14 @@ None.
 - A sender who has left, or isn't in `staff`, is treated as no sender, with no warning. So "Ann" for
   "ann" goes unnoticed. The same goes for a project.
 - A charge with no rightful owner stays where it was billed, or goes back there, and is listed in every
-  run. There's no suspense account.
+  run, unless its `owner` or the `default_owner` takes it.
 - A charge's `owner` takes the parts that would be listed, and nothing else. The charge still counts in
   the tallies. Budget follows that cost, but the unspent rest doesn't go to the `owner`.
+- The `default_owner` does the same for each charge or refund that has no `owner`, if it existed on that
+  date. If it takes anything, the `basis` is `default_owner`, and the charge gets its entry even for one
+  cent. It has one line for that and any share of its own. If it was billed, what it takes stays there.
+- The `default_owner` may be set, changed or removed between runs, and the next corrects the difference.
+  One that isn't among the departments is refused, even if no charge needs it.
 - Each split keeps a tally for each calendar month of the charges' dates, starting afresh. Charges pass
   through it by date, and then by id, compared as names are, so "10" comes before "9". A charge's parts
   that reach the same split are added up first. Charges that a sender or a project places don't count.
