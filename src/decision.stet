@@ -10,7 +10,12 @@ fn decide(books: Books) -> Decision {
   organization = organization_of(books)
   validate_charges(books.charges)
   validate_owners(organization.chart, books.charges)
-  allocations = owners.allocate_all(organization, books.charges)
+  var allocations = owners.allocate_all(organization, books.charges)
+  if books.default_owner is some(name) {
+    if not books.departments.has(name) { fail BadBooks.unknown_default_owner(name) }
+    owners.give_to_default(organization, books.charges, edit allocations, name)
+  }
+
   portions = allocate_budgets(organization, books.budgets, books.charges, allocations)
   Decision { organization, charges: allocations, budgets: portions }
 }

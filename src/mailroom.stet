@@ -21,7 +21,8 @@ import ./moves { Moves }
 import ./owners { Allocation, Basis, Charge, Organization, Owner, Portions }
 
 // `changes` are those that the charges and budgets don't reflect yet. They don't reflect `posted`
-// either, which holds the results of earlier runs.
+// either, which holds the results of earlier runs. `default_owner` takes the parts of charges that
+// would have no owner, on the days that it existed.
 pub data Books is Json {
   first_open_month: YearMonth,
   departments: Map<Name, Department>,
@@ -30,6 +31,7 @@ pub data Books is Json {
   projects: Moves = Map(),
   charges: List<Charge> = [],
   budgets: List<Budget> = [],
+  default_owner: Name? = none,
   posted: List<Corrections> = [],
 }
 
@@ -82,6 +84,7 @@ pub type BadBooks =
   | repeated_budget(Text, YearMonth)
   | charges_too_large
   | absent_owner(charge: Text, owner: Text, Absence)
+  | unknown_default_owner(Text)
 
 pub BadBooks is Shown {
   fn text(self) -> Text {
@@ -91,6 +94,7 @@ pub BadBooks is Shown {
       :charges_too_large => "the charges add up to more than {Money.units(Int.max_value())}"
       :absent_owner(id, owner, absence) =>
         "charge {id} can't have that owner: {owner} {absence.message}"
+      :unknown_default_owner(name) => "the default owner {name} isn't among the departments"
     }
   }
 }

@@ -32,6 +32,20 @@ test "the example's output, posted as it was printed, leaves nothing to post" wi
   })
 }
 
+test "a null default owner is none, and a named one can be read back as a basis" with scenarios {
+  with_tool(() => {
+    unset = example.replace(`"budgets": [`, `"default_owner": null, "budgets": [`)
+    expect run_command("", input: unset) == CommandResult { stdout: example_output }
+
+    named = unset.replace(`"default_owner": null`, `"default_owner": "North"`)
+    output = run_command("", input: named).stdout
+    expect output.contains(`"basis": "default_owner"`)
+    input = named.replace(`"budgets": [`, `"posted": [` + output + `], "budgets": [`)
+    again = json.decode_strict<mailroom.Corrections>(run_command("", input: input).stdout)
+    expect again.entries.is_empty() and again.unowned_charges.is_empty()
+  })
+}
+
 test "books that contradict themselves are refused" with scenarios {
   with_tool(() => {
     expect refusal(`"North": 60`, `"North": 59`)
@@ -55,6 +69,8 @@ test "books that contradict themselves are refused" with scenarios {
     ) == "Sales has two budgets for 2026-01"
     expect refusal(`"sender": "ann"`, `"sender": "ann", "owner": "Print"`)
       == "charge c1 can't have that owner: Print has ended by then"
+    expect refusal(`"budgets": [`, `"default_owner": "Finanse", "budgets": [`)
+      == "the default owner Finanse isn't among the departments"
     expect refusal(
       `"budgets": [`,
       `"posted": [{"budget_transfers": [{"month": "2026-01", "posted_in": "2026-05"}]}], "budgets": [`,
@@ -76,6 +92,8 @@ test "malformed books are refused, with the place of the mistake" with scenarios
       == `"changes[0].into.*, line 10": must be 0 to 100`
     expect refusal(`"Print": {}`, `"Sales": {}`) == `"departments.*, line 5": appears twice`
     expect refusal(`"c1"`, `""`) == `"charges[0].id": can't be blank`
+    expect refusal(`"budgets": [`, `"default_owner": "", "budgets": [`)
+      == `"default_owner": can't be blank`
     expect refusal(`"first_open_month": "2026-05",`, "") == `"first_open_month": is needed`
   })
 }

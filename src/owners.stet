@@ -66,7 +66,7 @@ pub spec fn unowned_total(portions: Portions) -> Money {
 }
 
 // What decided a charge's owners.
-pub type Basis = sender | project | shares | owner
+pub type Basis = sender | project | shares | owner | default_owner
 
 pub data Allocation { basis: Basis, portions: Portions }
 
@@ -115,7 +115,7 @@ pub spec fn is_placed_by(
       :sender => moves.moved_to(changes, organization.staff, charge.sender, name, charge.date)
       :project => moves.is_unknown(organization.staff, charge.sender, charge.date)
         and moves.moved_to(changes, organization.projects, charge.project, name, charge.date)
-      :shares | :owner => false
+      :shares | :owner | :default_owner => false
     }
 }
 
@@ -215,6 +215,22 @@ fn allocate(
   }
 
   Allocation { basis: :shares, portions }
+}
+
+// Gives the department `name` whatever the charges' allocations leave with no owner. A charge from
+// a day on which it didn't exist is left as it is.
+pub fn give_to_default(
+  organization: Organization,
+  charges: [Charge],
+  edit allocations: List<Allocation>,
+  name: Text,
+) {
+  for at, charge in charges {
+    portions = allocations[at].portions
+    if has_ownerless(portions) and organization.chart.exists(name, charge.date) {
+      allocations[at] = Allocation { basis: :default_owner, portions: with_owner(portions, name) }
+    }
+  }
 }
 
 pub fn has_ownerless(portions: Portions) -> Bool {
