@@ -3,6 +3,7 @@ import ./budgets { Budget }
 import ./chart { Change, Department, Name }
 import ./mailroom { BadBooks, Books, correct }
 import ./owners { Charge }
+import ./random_books { posted_books_from }
 import ./samples { charge, close, day, merge, month, moves_of, shown, split }
 
 fn books_of(default_owner: Name?, changes: List<Change>, charges: List<Charge>) -> Books {
@@ -177,4 +178,16 @@ test "once it's removed, what it took goes back and is listed" {
     "budget: Print 21.00, Finance -21.00",
     "budget has no owner: 30.00 Print",
   ]
+}
+
+test "a charge with no ownerless part gets the entry that it would without it" (seed: u64) {
+  books = posted_books_from(seed)
+  plain = correct(Books { ..books, default_owner: none })
+  listed = Set.of(plain.unowned_charges.map(part => part.charge))
+  expect books.charges.all(billed => billed.owner is none or not listed.has(billed.id))
+
+  default_owner = books.departments.keys()[each(0..8)]
+  run = correct(Books { ..books, default_owner })
+  expect run.entries.filter(entry => not listed.has(entry.charge))
+    == plain.entries.filter(entry => not listed.has(entry.charge))
 }

@@ -167,12 +167,12 @@ fn next_holders(books: Books, charge: Charge, edit divided: Divided?) -> (Basis,
   (start, lost_on) = sender else project else (Text(charge.department), none)
   var held = by_shares(books, start, cents, lost_on, charge.date, edit divided)
   ownerless = held.filter((name, _) => not existed(books, name, charge.date)).values().sum()
-  owner = charge.owner else return (:shares, held)
-  if ownerless == 0 { return (:shares, held) }
+  owner = charge.owner else books.default_owner else return (:shares, held)
+  if ownerless == 0 or not existed(books, owner, charge.date) { return (:shares, held) }
 
   held.retain((name, _) => existed(books, name, charge.date))
   held.get_or_insert(owner, 0) += ownerless
-  (:owner, held)
+  (if charge.owner is none { :default_owner } else { :owner }, held)
 }
 
 // Cents by department, and by why it can't own them, if it can't.
@@ -348,10 +348,23 @@ test "the random books reach every kind of budget" {
 test "the random books reach every kind of outcome" {
   all = List.filled_by(20, seed => mailroom.correct(books_from(u64(seed))))
   entries = all.flat_map(corrections => corrections.entries)
-  expect Set.of(entries.map(entry => entry.basis)).size == 4
+  expect Set.of(entries.map(entry => entry.basis)).size == 5
   expect entries.any(entry => entry.lines.size > 3)
   unowned = all.flat_map(corrections => corrections.unowned_charges)
   expect Set.of(unowned.map(part => part.reason)).size == 3
+}
+
+test "the random books have default owners that hadn't opened, and that had ended" {
+  var reasons = Set<Absence?>()
+  for seed in 0..20 {
+    books = books_from(u64(seed))
+    name = books.default_owner else continue
+    for part in mailroom.correct(books).unowned_charges {
+      reasons.add(absence(books, name, part.date))
+    }
+  }
+
+  expect reasons == Set.of([some(Absence.not_open_yet), some(Absence.ended)])
 }
 
 test "the random books have late moves to departments that merged, split and closed" {
@@ -504,6 +517,7 @@ fn is_valid(books: Books) -> Bool {
     and books.charges.all(
       charge => charge.owner.map(name => existed(books, name, charge.date)) else true
     )
+    and (books.default_owner.map(name => books.departments.has(name)) else true)
     and Set.of(books.charges.map(charge => charge.id)).size == books.charges.size
     and Set.of(books.budgets.map(budget => (budget.department, budget.month))).size
       == books.budgets.size
@@ -631,7 +645,7 @@ test "the random books that were posted reach every kind of difference" {
   runs = all.map(books => mailroom.correct(books))
   entries = runs.flat_map(run => run.entries)
   expect Set.of(entries.filter(entry => entry.lines[0].amount == 0).map(entry => entry.basis)).size
-    == 4
+    == 5
   expect entries.any(entry => entry.lines.all(line => line.amount.units.abs() <= 1))
   expect runs.any(run => run.adjustments.size > 1)
   expect all.any(books => books.posted.any(run => not run.adjustments.is_empty()))

@@ -101,12 +101,15 @@ pub fn books_from(seed: u64) -> Books {
 }
 
 // Gives about a quarter of the charges an owner that existed on their date, and the others none.
+// Half of the books get a default owner, which may exist on only some of the dates.
 fn add_owners(edit rng: random.Rng, edit books: Books) {
   chart = Chart.new(books.departments, books.changes) catch _ { panic("the changes are valid") }
   for edit charge in books.charges {
     name = pick(edit rng, names)
     charge.owner = if rng.below(3) == 0 and chart.exists(name, charge.date) { name } else { none }
   }
+
+  books.default_owner = if rng.below(2) == 0 { pick(edit rng, names) } else { none }
 }
 
 fn add_late_moves(edit rng: random.Rng, edit all_moves: Moves, listed: Map<Name, Department>) {
@@ -194,7 +197,8 @@ pub fn posted_books_from(seed: u64) -> Books {
   books
 }
 
-// The books before a move, a charge or an owner arrived, or before the whole map was amended.
+// The books before a move or a charge arrived, or before the whole map was amended. The owners and
+// the default owner may differ too.
 fn earlier_books(edit rng: random.Rng, take books: Books) -> Books {
   match rng.below(4) {
     0 => _ = books.staff.swap_remove(pick(edit rng, movers))
@@ -270,7 +274,7 @@ pub fn meddled_books_from(seed: u64) -> Books {
   on = pick(edit rng, calendar)
   all_names = names + ["unlisted"]
   (name, other) = (pick(edit rng, all_names), pick(edit rng, all_names))
-  match rng.below(8) {
+  match rng.below(9) {
     0 => books.changes.push(:close(Close { on, department: name }))
     1 => books.changes.push(random_split(edit rng, on, name, [other, pick(edit rng, all_names)]))
     2 => {
@@ -286,6 +290,7 @@ pub fn meddled_books_from(seed: u64) -> Books {
       amount: 1,
     })
     6 => books.charges[0].owner = name
+    7 => books.default_owner = pick(edit rng, [name, "unlisted"])
     else => books.budgets.push(Budget { department: name, month: on.year_month(), amount: 1 })
   }
 
