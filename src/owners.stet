@@ -225,7 +225,16 @@ pub fn give_to_default(
   edit allocations: List<Allocation>,
   name: Text,
 ) {
+  proved require allocations.size == charges.size
+    and every at in 0..charges.size { is_allocation_of(organization, charges[at], allocations[at]) }
+
+  claim allocations.size == charges.size
+  claim every at in 0..charges.size { is_allocation_of(organization, charges[at], allocations[at]) }
+
   for at, charge in charges {
+    invariant allocations.size == charges.size
+      and every i in 0..charges.size { is_allocation_of(organization, charges[i], allocations[i]) }
+
     portions = allocations[at].portions
     if has_ownerless(portions) and organization.chart.exists(name, charge.date) {
       allocations[at] = Allocation { basis: :default_owner, portions: with_owner(portions, name) }
