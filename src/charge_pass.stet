@@ -109,6 +109,11 @@ fn Corrections.add_charge(
     charge_outcome(books, self, charge.id).is_just_enough(chart, charge, allocation)
   }
 
+  claim if succeeds {
+    charge_outcome(books, self, charge.id)
+      .is_written_from(charge, allocation, books.first_open_month)
+  }
+
   claim every id: Text {
     id == charge.id or charge_outcome(books, self, id) == charge_outcome(books, old self, id)
   }

@@ -9,7 +9,7 @@ part adjustments
 part rules
 part proofs/costs
 part proofs/passes
-part proofs/totals, proofs/reruns
+part proofs/totals, proofs/reruns, proofs/defaults
 
 import json { Json }
 import time { Date, YearMonth }
@@ -179,7 +179,9 @@ pub fn correct(books: Books) -> Corrections
     every budget in books.budgets { keeps_cover(books, result, budget) }
   }
 
-  // The output carries out the decision. The two proofs below put that in a caller's terms.
+  claim if succeeds and books.default_owner is some(name) { books.departments.has(name) }
+
+  // The output carries out the decision. The proofs below put that in a caller's terms.
   claim if succeeds {
     decide(books) returns decided and is_run_of(books, decided, result)
   }
@@ -240,5 +242,48 @@ pub proof fn leaves_nothing_to_post(books: Books, next: Books) {
       and decide(books) returns a
       and decide(next) returns b {
     nothing_is_repeated(books, run, a, next, again, b)
+  }
+}
+
+// The default owner takes just what a run without it would list, of the charges from days on which
+// it existed. Any other charge gets exactly the same entry, and has the same parts listed.
+pub proof fn default_takes_only_ownerless(books: Books, plain: Books) {
+  require identical(plain, Books { ..books, default_owner: none })
+  claim if correct(books) returns run and correct(plain) returns without {
+    every charge in books.charges {
+      follows_default(
+        books,
+        charge,
+        charge_outcome(plain, without, charge.id),
+        charge_outcome(books, run, charge.id),
+      )
+    }
+  }
+
+  if correct(books) returns run
+      and correct(plain) returns without
+      and decide(books) returns a
+      and decide(plain) returns b {
+    default_comes_last(books, plain)
+    prove every at in 0..books.charges.size {
+      charge = books.charges[at]
+      follows_default(
+        books,
+        charge,
+        charge_outcome(plain, without, charge.id),
+        charge_outcome(books, run, charge.id),
+      )
+    } by {
+      charge = books.charges[at]
+      charge_follows_default(
+        books,
+        a.organization,
+        charge,
+        b.charges[at],
+        a.charges[at],
+        charge_outcome(plain, without, charge.id),
+        charge_outcome(books, run, charge.id),
+      )
+    }
   }
 }

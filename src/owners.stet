@@ -93,6 +93,7 @@ pub spec fn is_allocation_of(
   is_whole
     and have_existed
     and were_absent
+    and (charge.owner is none or not has_ownerless(portions))
     and every changes: List<Change>, basis: Basis, name: Text {
       if is_placed_by(organization, changes, charge, basis, name) {
         allocation.basis == basis and is_all_for(portions, name, charge.amount)
@@ -217,6 +218,32 @@ fn allocate(
   Allocation { basis: :shares, portions }
 }
 
+// Says that `after` is what the default owner `taker` makes of the allocation `before`.
+pub spec fn is_defaulted(
+  chart: Chart,
+  charge: Charge,
+  taker: Text,
+  before: Allocation,
+  after: Allocation,
+) -> Bool {
+  opaque
+
+  if has_ownerless(before.portions) and chart.exists(taker, charge.date) {
+    after.basis == :default_owner and has_taken(taker, before.portions, after.portions)
+  } else {
+    identical(after, before)
+  }
+}
+
+// Says that `taker` has gained all that had no owner, and that no other department is affected.
+pub spec fn has_taken(taker: Text, before: Portions, after: Portions) -> Bool {
+  not has_ownerless(after) and every name: Text {
+    portion_of(after, :department(name))
+      == portion_of(before, :department(name))
+        + if name == taker { unowned_total(before) } else { 0 }
+  }
+}
+
 // Gives the department `name` whatever the charges' allocations leave with no owner. A charge from
 // a day on which it didn't exist is left as it is.
 pub fn give_to_default(
@@ -231,9 +258,19 @@ pub fn give_to_default(
   claim allocations.size == charges.size
   claim every at in 0..charges.size { is_allocation_of(organization, charges[at], allocations[at]) }
 
+  claim every at in 0..charges.size {
+    is_defaulted(organization.chart, charges[at], name, (old allocations)[at], allocations[at])
+  }
+
   for at, charge in charges {
     invariant allocations.size == charges.size
       and every i in 0..charges.size { is_allocation_of(organization, charges[i], allocations[i]) }
+
+    invariant every i in 0..at {
+      is_defaulted(organization.chart, charges[i], name, (old allocations)[i], allocations[i])
+    }
+
+    invariant every i in at..charges.size { identical(allocations[i], (old allocations)[i]) }
 
     portions = allocations[at].portions
     if has_ownerless(portions) and organization.chart.exists(name, charge.date) {
@@ -251,6 +288,7 @@ pub fn has_ownerless(portions: Portions) -> Bool {
 
 // Gives every ownerless portion to the department `name`.
 fn with_owner(portions: Portions, name: Text) -> Portions {
+  claim has_taken(name, portions, result)
   claim result.values().sum() == portions.values().sum()
   claim every owner: Owner {
     if result.has(owner) {
@@ -266,6 +304,20 @@ fn with_owner(portions: Portions, name: Text) -> Portions {
 
   var owned = Map<Owner, Money>()
   for owner, part in portions {
+    invariant every other: Text {
+      to_come = _rest.entry_list()
+        .filter(portion => portion.key is :nobody(_, _))
+        .sum(portion => portion.value)
+      kept = if _rest.has(:department(other)) {
+        0
+      } else {
+        portion_of(portions, :department(other))
+      }
+
+      portion_of(owned, :department(other))
+        == kept + if other == name { unowned_total(portions) - to_come } else { 0 }
+    }
+
     taker: Owner = if owner is :nobody(_, _) { :department(name) } else { owner }
     owned.get_or_insert(taker, 0) += part
   }

@@ -173,6 +173,30 @@ spec fn ChargeOutcome.moves_at_once(self, charge: Charge, department: Text) -> B
     and entry.lines[1] == Line { department, amount: charge.amount }
 }
 
+// `without` is what would become of the charge with no default owner.
+spec fn follows_default(
+  books: Books,
+  charge: Charge,
+  without: ChargeOutcome,
+  outcome: ChargeOutcome,
+) -> Bool {
+  opaque
+
+  if charge.owner is not none { return outcome == without and outcome.unowned.size == 0 }
+  taker = books.default_owner else return outcome == without
+  if without.unowned.size == 0 or not existed(books, taker, charge.date) {
+    return outcome == without
+  }
+
+  taken = without.unowned.sum(part => part.amount)
+  outcome.unowned.size == 0
+    and outcome.entries.all(entry => entry.basis == :default_owner)
+    and every name: Text {
+      outcome.left_with(charge, name)
+        == without.left_with(charge, name) + if name == taker { taken } else { 0 }
+    }
+}
+
 spec fn is_only_about_charges(corrections: Corrections, charges: [Charge]) -> Bool {
   corrections.entries.all(entry => charges.any(charge => charge.id == entry.charge))
     and corrections.unowned_charges.all(part => charges.any(charge => charge.id == part.charge))

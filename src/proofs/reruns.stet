@@ -54,8 +54,9 @@ spec fn has_entries(
 ) -> Bool {
   count <= books.charges.size and count <= decision.charges.size and every at in 0..count {
     charge = books.charges[at]
-    charge_outcome(books, corrections, charge.id)
-      .is_just_enough(decision.organization.chart, charge, decision.charges[at])
+    outcome = charge_outcome(books, corrections, charge.id)
+    outcome.is_just_enough(decision.organization.chart, charge, decision.charges[at])
+      and outcome.is_written_from(charge, decision.charges[at], books.first_open_month)
   }
 }
 

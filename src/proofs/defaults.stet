@@ -1,0 +1,106 @@
+// Compares a run that has a default owner with one that hasn't.
+part of mailroom
+
+// Says that the allocation and the posted lines fix the outcome, down to the order of its lines.
+spec fn ChargeOutcome.is_written_from(
+  self,
+  charge: Charge,
+  allocation: Allocation,
+  first_open: YearMonth,
+) -> Bool {
+  opaque
+
+  portions = allocation.portions
+  @is_for(charge, first_open)
+    and @unowned == unowned_charges(charge, portions)
+    and @posted.size <= Size.max_items()
+    and @posted.sum(line => line.amount) == 0
+    and every entry in @entries {
+      entry.charge == charge.id
+        and entry.basis == allocation.basis
+        and journal.lines_after(charge.department, portions, @posted) == entry.lines
+    }
+}
+
+spec fn is_default_applied(
+  books: Books,
+  chart: Chart,
+  charge: Charge,
+  before: Allocation,
+  after: Allocation,
+) -> Bool {
+  taker = books.default_owner else return identical(after, before)
+  owners.is_defaulted(chart, charge, taker, before, after)
+}
+
+proof fn default_comes_last(books: Books, plain: Books) {
+  require identical(plain, Books { ..books, default_owner: none })
+  claim if decide(books) returns a and decide(plain) returns b {
+    identical(a.organization, b.organization) and every at in 0..books.charges.size {
+      is_default_applied(
+        books,
+        a.organization.chart,
+        books.charges[at],
+        b.charges[at],
+        a.charges[at],
+      )
+    }
+  }
+}
+
+proof fn ownerless_is_listed(
+  charge: Charge,
+  allocation: Allocation,
+  first_open: YearMonth,
+  outcome: ChargeOutcome,
+) {
+  require outcome.is_written_from(charge, allocation, first_open)
+  claim (outcome.unowned.size > 0) == owners.has_ownerless(allocation.portions)
+
+  prove outcome.unowned.size == 0
+    or is_unowned_part(outcome.unowned[0], charge, allocation.portions)
+  prove every name: Text, reason: Absence {
+    traced(outcome.unowned, name, reason)
+      == owners.portion_of(allocation.portions, :nobody(name, reason))
+  }
+}
+
+proof fn charge_follows_default(
+  books: Books,
+  organization: Organization,
+  charge: Charge,
+  before: Allocation,
+  after: Allocation,
+  without: ChargeOutcome,
+  outcome: ChargeOutcome,
+) {
+  require is_chart_of(books, organization.chart) and outcome.posted == without.posted
+  require owners.is_allocation_of(organization, charge, before)
+  require is_default_applied(books, organization.chart, charge, before, after)
+  require without.is_just_enough(organization.chart, charge, before)
+    and without.is_written_from(charge, before, books.first_open_month)
+  require outcome.is_just_enough(organization.chart, charge, after)
+    and outcome.is_written_from(charge, after, books.first_open_month)
+  claim follows_default(books, charge, without, outcome)
+
+  prove (without.unowned.size > 0) == owners.has_ownerless(before.portions) by {
+    ownerless_is_listed(charge, before, books.first_open_month, without)
+  }
+
+  prove (outcome.unowned.size > 0) == owners.has_ownerless(after.portions) by {
+    ownerless_is_listed(charge, after, books.first_open_month, outcome)
+  }
+
+  prove if identical(after, before) { outcome == without }
+  prove every name: Text {
+    if owners.has_ownerless(before.portions) {
+      without.left_with(charge, name) == owners.portion_of(before.portions, :department(name))
+    }
+  }
+
+  prove every name: Text {
+    if after.basis != :shares {
+      outcome.left_with(charge, name) == owners.portion_of(after.portions, :department(name))
+    }
+  }
+}
