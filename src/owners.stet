@@ -266,6 +266,7 @@ pub fn give_to_default(
     invariant allocations.size == charges.size
       and every i in 0..charges.size { is_allocation_of(organization, charges[i], allocations[i]) }
 
+    // The earlier allocations are done, and the later ones are as they were given.
     invariant every i in 0..at {
       is_defaulted(organization.chart, charges[i], name, (old allocations)[i], allocations[i])
     }

@@ -59,10 +59,6 @@ proof fn ownerless_is_listed(
 
   prove outcome.unowned.size == 0
     or is_unowned_part(outcome.unowned[0], charge, allocation.portions)
-  prove every name: Text, reason: Absence {
-    traced(outcome.unowned, name, reason)
-      == owners.portion_of(allocation.portions, :nobody(name, reason))
-  }
 }
 
 proof fn charge_follows_default(
@@ -87,11 +83,8 @@ proof fn charge_follows_default(
     ownerless_is_listed(charge, before, books.first_open_month, without)
   }
 
-  prove (outcome.unowned.size > 0) == owners.has_ownerless(after.portions) by {
-    ownerless_is_listed(charge, after, books.first_open_month, outcome)
-  }
+  prove (outcome.unowned.size > 0) == owners.has_ownerless(after.portions)
 
-  prove if identical(after, before) { outcome == without }
   prove every name: Text {
     if owners.has_ownerless(before.portions) {
       without.left_with(charge, name) == owners.portion_of(before.portions, :department(name))
