@@ -24,6 +24,7 @@ themselves, with 2 for a wrong option or an unreadable file, and with 3 if outpu
 | `staff`, `projects` | Each one's moves: from the day `on`, it's in the department `to`, or if that has ended, wherever its end took those who were in it. A move with no `to`, or a null one, means that the person has left or the project is over. |
 | `charges` | Each has an `id`, a `date`, the `department` that was billed and an `amount`, and may have a `sender`, a `project` and an `owner`. A refund is negative. |
 | `budgets` | Each has a `department`, a `month` and an `amount`. |
+| `default_owner` | One of `departments`, or null. It takes the parts of charges and refunds that would be listed as having no owner, if it existed on their date. |
 | `posted` | Earlier outputs, as printed. Any of their lists may be left out. Every line counts as really posted, so an entry that's given twice counts twice. |
 
 Give it charges and budgets as they stood **before** the changes, and before anything was posted. One
@@ -44,9 +45,12 @@ A charge goes, as things stood on its own date:
 2. or else whole to its project's department, likewise,
 3. or else through each change in turn, by the agreed shares. Each split keeps a monthly tally, so
    that the odd cents even out. If the charge has an `owner`, that takes any part that's left with none.
+   Otherwise the `default_owner` does, and the entry's `basis` is `default_owner`. If it hadn't opened
+   or had ended by the charge's date, that part is still listed.
 
 A month's budget goes first with that month's charges, wherever they went. The unspent rest goes by
-the shares. [NOTES.md](NOTES.md) has the finer rules, and the open questions.
+the shares, and neither kind of owner takes what's left of it with none. [NOTES.md](NOTES.md) has the
+finer rules, and the open questions.
 
 ## Running again
 Add each output that you've posted to `posted`. A run decides as a first run would, and gives each
@@ -56,7 +60,8 @@ longer has an owner goes back to the original department.
 A late move can shift the odd cents of the month's other charges. So a posted charge gets no new entry
 if it goes by the shares with no ownerless part, and each department that's off is off by just 0.01 and
 existed on its date. One adjustment for each billed department and month makes up those cents instead.
-It has the form of a budget transfer, but moves **costs**.
+It has the form of a budget transfer, but moves **costs**. A charge that its `owner` or the
+`default_owner` takes anything of gets its entry even for one cent.
 
 ## The library
 `mailroom.correct`, in [src/mailroom.stet](src/mailroom.stet), takes `Books` and returns
@@ -103,6 +108,12 @@ posted lines along with the new ones.
   unless something was posted for it.
 - **Projects.** A charge follows its project in the same way if it has no sender, or one who isn't in
   `staff`, has no move yet or has left.
+- **Default owner.** Compare a run with one on the same books that has no `default_owner`. If that
+  would list any of a charge, and the default owner existed on its date, nothing of it is listed. The
+  default owner ends up with just that much more, the others with the same, and any entry has the
+  `basis` `default_owner`. Every other charge gets exactly the same entry, and has the same parts listed.
+  A charge with its own `owner` is one of those, and has none listed. Books are never accepted with a
+  default owner that isn't among the departments.
 - **Cover.** Take the charges that were billed against a budget, and add up what each department ends up
   with, adjustments included. All that has no owner makes one more total, and a negative total counts as
   zero. If the budget was enough for those totals, each department is left with enough of it for its own.
@@ -123,7 +134,7 @@ This is proved of a single split's tally ([src/tally.stet](src/tally.stet)), and
 The first six are compared to the cent with a slow model, on random books
 ([src/model.tests](src/model.tests)). Those have mergers of several departments, overspent budgets,
 changes and openings during a month, a year's end and a leap day. Some have up to three posted runs,
-with late moves, amended maps, and lost, repeated or stray lines.
+with late moves, amended maps, other default owners, and lost, repeated or stray lines.
 
 - Who gets how much by the shares: that a charge meets the right splits, with their percentages and
   its own month's tallies, who gets each odd cent, and that a charge which nothing touches stays where
@@ -132,7 +143,7 @@ with late moves, amended maps, and lost, repeated or stray lines.
   shares.
 - That a charge's `owner` takes its ownerless parts and nothing else, and the `basis` that results.
 - How an overspent budget is divided, how much is listed for each ownerless cost, and how the unspent
-  rest is divided, by shares and by days.
+  rest is divided, by shares and by days, with none of it taken by an `owner` or the `default_owner`.
 - That only what has no owner is listed, and with the right `traced_to` and `reason`. It's proved just
   that the department it's traced to didn't exist on the charge's date, or on some day of the budget's
   month.
