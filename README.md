@@ -88,41 +88,43 @@ each shared out over 200 departments take about 8 seconds and 4 GB. Running that
 each charge posted once, takes about as much time and memory as the first run.
 
 ## What's proved
-These hold of everything that `correct` returns. They're stated on it, in terms of the books as given
-and of its output ([src/rules.stet](src/rules.stet)). What a department ends up with counts the
-posted lines along with the new ones.
+These hold whenever `correct` accepts the books. That it accepts valid ones, such as a rerun's, is only
+tested. What a department "ends up with" counts both the posted lines and the new ones. The claims are
+in [src/mailroom.stet](src/mailroom.stet), and most of their terms in [src/rules.stet](src/rules.stet).
 
 - **Balance.** Every entry, budget transfer and adjustment adds up to zero.
 - **Months.** None is posted in a closed month. A closed month is corrected in the first open one, and
   an open month in itself.
 - **Once.** A charge has at most one new entry, and a budget at most one new transfer. No entry or
   transfer is made, and nothing is listed, for a charge or a budget that wasn't given.
-- **Every cent.** Once the lines are posted, all of a charge is either with departments that existed on
-  its date, or listed as having no owner. So is all of a budget, with departments that existed on some
-  day of its month. No part of a budget is negative. No part of a charge has the opposite sign, except
-  for a cent of a posted charge that gets no new entry. After its first line, an adjustment names only
-  departments that existed in its month, or else takes back what posted adjustments gave them.
-- **Senders.** If a sender's latest move leads to a department that existed on the charge's date,
-  directly or through any chain of mergers, the whole charge ends up there. The mergers may have come
-  before the move. If that's the department that was billed, or the charge is for 0.00, it's left alone
-  unless something was posted for it.
+- **Every cent.** All of a charge either ends up with departments that existed on its date, or is listed
+  as having no owner. The same goes for a budget, with departments that existed on some day of its
+  month. After its first line, an adjustment names only departments that existed in its month, or else
+  takes back what posted adjustments gave them.
+- **Signs.** No part of a budget is negative. No part of a charge is negative, and no part of a refund
+  is positive, except by one cent where it was posted before and gets no new entry.
+- **Senders.** Take the sender's last move on or before the charge's date, and follow it through any
+  mergers, even ones from before the move. If that leads to a department that existed on that date, the
+  whole charge ends up there. If it was billed there, or is for 0.00, it gets no entry unless something
+  was posted for it.
 - **Projects.** A charge follows its project in the same way if it has no sender, or one who isn't in
   `staff`, has no move yet or has left.
-- **Default owner.** Compare a run with one on the same books that has no `default_owner`. If that
-  would list any of a charge, and the default owner existed on its date, nothing of it is listed. The
-  default owner ends up with just that much more, the others with the same, and any entry has the
-  `basis` `default_owner`. Every other charge gets exactly the same entry, and has the same parts listed.
-  A charge with its own `owner` is one of those, and has none listed. Books are never accepted with a
-  default owner that isn't among the departments.
-- **Cover.** Take the charges that were billed against a budget, and add up what each department ends up
-  with, adjustments included. All that has no owner makes one more total, and a negative total counts as
-  zero. If the budget was enough for those totals, each department is left with enough of it for its own.
+- **Default owner.** It takes just the parts of charges that would be listed without it, if it existed
+  on their date. Those are no longer listed, any entry for them has the `basis` `default_owner`, and no
+  other department's part changes. Every other charge has exactly the entry and the listed parts that it
+  would have with no default owner. A default owner that isn't among the departments is refused.
+- **Owner.** A charge with its own `owner` is never listed, and a default owner doesn't change its entry.
+- **Cover.** If a budget was enough for the costs billed against it, each department ends up with enough
+  of it for the costs that it ends up with, adjustments included. One department's refunds don't offset
+  another's costs here. All that has no owner counts as one net cost, never below zero.
 - **As a first run.** Each department ends up with exactly what it would if nothing had been posted, of
   each budget and of each billed department's month of charges.
-- **Odd cents.** A charge gets no entry just if nothing differs from what a first run decides, or it's
-  as close as "Running again" says. Otherwise its entry makes up the whole difference.
+- **Odd cents.** A charge gets no entry if nothing differs from what a first run decides, or if it meets
+  the one-cent rule in "Running again". Otherwise its entry makes up the whole difference. A charge that
+  the default owner takes anything of never meets that rule. The same for a charge's own `owner` is only
+  tested, as is which charges count as going by the shares.
 - **Nothing twice.** If the output is added to the end of `posted`, the next run has no entries,
-  transfers or adjustments. That it isn't refused is only tested.
+  transfers or adjustments.
 
 This is proved of a single split's tally ([src/tally.stet](src/tally.stet)), and not of the output:
 
@@ -141,7 +143,8 @@ with late moves, amended maps, other default owners, and lost, repeated or stray
   it is. [src/fairness.tests](src/fairness.tests) checks fair shares on the output too.
 - What happens when a sender's department has split up or closed: the project comes next, and then the
   shares.
-- That a charge's `owner` takes its ownerless parts and nothing else, and the `basis` that results.
+- That a charge's `owner` takes its ownerless parts and nothing else, the `basis` that results, and that
+  such a charge gets its entry even for one cent.
 - How an overspent budget is divided, how much is listed for each ownerless cost, and how the unspent
   rest is divided, by shares and by days, with none of it taken by an `owner` or the `default_owner`.
 - That only what has no owner is listed, and with the right `traced_to` and `reason`. It's proved just
