@@ -45,3 +45,44 @@ on March 10.
 9. **An output that's pasted into `posted` twice is reversed, with no warning.** The next run moves the
    whole charge from North and South back to Sales. If it was really posted just once, posting that
    leaves the cost with a department that has ended.
+
+## 2027-01-09, at fec2bd3: no bug found in a second review
+I looked where the review above didn't:
+- Wide and long books, against a new model: 657 runs, with up to 100,000 charges, splits up to 1,100
+  ways with many ties and 0% shares, and names and ids that differ only after a long prefix. Every
+  output matched to the cent, and once posted, left nothing to post.
+- 4,000 books with posted lines at the limits of an amount. Each matched the model and took its own
+  output back, or was refused as too large.
+- Unequal shares over 5,000 small charges and refunds. No month's total was a cent from its exact share.
+- About 100 odd spellings of amounts, dates, changes and keys. Each was read rightly or refused.
+- A 5 GB output, which was then read back as `posted` from a file and from a pipe. Also signals during a
+  run, slow and nonblocking pipes, closed streams and a limit on file size. No partial output exited with 0.
+- The library from another project, with `Books` built by hand, a rerun and a caught refusal.
+- Other large shapes. A million staff, 200,000 mergers and 300,000 posted runs each took under a second.
+  Only far-fetched maps were slow: 100,000 charges to a department with 1,000 spin-offs (63 s, and 5 s
+  with 200), and 10,000 charges and 6,600 budgets through 11 rounds of 50 splits, each 50 ways (51 s).
+
+**One figure in README.md is too low.** It gives about 8 seconds and 4 GB for 200,000 charges shared over
+200 departments. Charges of 0.73, which reach only 73 of them, took 6 s and 3 GB. Charges of 10.00, which
+reach all 200, took 15 to 20 s and 8 GB, or 13 GB with names of 46 characters.
+
+### For the owner to decide
+Cases 3, 5, 6 and 7 above needn't be decided again: the ticket in 85c53ae said that they stand as built.
+These are new. Each follows README.md or NOTES.md, and the examples are set up as above.
+
+10. **A 0% share changes where a sender's charge goes.** Ann is in Sales, and her charge is for a project
+    in Ops. If Sales splits into `{"North": 100}`, North gets it. With `{"North": 100, "South": 0}`, Ops
+    gets it. With `{"North": 100, "Sales": 0}`, it stays in Sales, which never ends. Should a successor
+    with 0% count as one?
+11. **A sender hides a misspelled department, even with no default owner.** With ann in South, her charge
+    that was billed to "Slaes" gets an entry that takes 100.00 from "Slaes", and nothing is listed. It
+    doesn't count against Sales's budget of 100.00 either, so South gets the cost and only 40.00 of that.
+12. **Budget doesn't follow a cost that was billed straight to a successor.** Sales has 100.00 for March,
+    and the month's one charge was billed to North, which has no budget. All of Sales's counts as unspent,
+    so North gets 60.00. Had the charge been billed to Sales and placed in North, it would get 100.00.
+13. **A merger on the day of a spin-off escapes it.** Print merges into Sales on January 1, the day that
+    Sales spins off 40% as South. A Print charge goes whole to Sales. If the merger is dated December 31,
+    South gets 40.00. Should one day's changes be able to follow each other?
+14. **A mistyped year isn't noticed.** A Sales charge dated 0026-03-10 stays in Sales, and isn't listed.
+    One dated 2062-03-10 gets an entry to be posted in 2062-03. Once an entry is posted, mending its
+    charge's date gets the books refused, as in case 2.
