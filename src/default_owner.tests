@@ -4,25 +4,13 @@ import ./chart { Change, Department, Name }
 import ./mailroom { BadBooks, Books, correct }
 import ./owners { Charge }
 import ./random_books { posted_books_from }
-import ./samples { charge, close, day, merge, month, moves_of, shown, split }
+import ./samples { charge, close, day, merge, month, moves_of, output_of, split }
 
 fn books_of(default_owner: Name?, changes: List<Change>, charges: List<Charge>) -> Books {
   names = ["Print", "Finance", "Ops", "Legal", "Sales", "North", "South", "West"]
   var departments = Map.of(names, name => (Name(name), Department {}))
   departments["Digital"] = Department { opened: day("04-01") }
   Books { first_open_month: month("05"), departments, changes, charges, default_owner }
-}
-
-// Returns all that a run posts and lists.
-fn output_of(books: Books) -> List<Text> {
-  run = correct(books)
-  run.entries.map(entry => "{entry.charge} by {entry.basis.name}: {shown(entry.lines)}")
-    + run.unowned_charges.map(
-      part => "{part.charge} has no owner: {part.amount} {part.traced_to} {part.reason.name}"
-    )
-    + run.budget_transfers.map(transfer => "budget: {shown(transfer.lines)}")
-    + run.unowned_budgets.map(part => "budget has no owner: {part.amount} {part.traced_to}")
-    + run.adjustments.map(adjustment => "adjust: {shown(adjustment.lines)}")
 }
 
 fn closed_print(default_owner: Name?) -> Books {

@@ -1,13 +1,13 @@
 // Runs again on books that have been posted.
 import ./budgets { Budget }
 import ./chart { Change }
-import ./journal { Line }
-import ./mailroom { Books, Corrections, Entry, Transfer, correct }
+import ./mailroom { Books, Corrections, correct }
 import ./money { Money }
 import ./owners { Charge }
 import ./random_books { posted_books_from }
 import ./samples {
-  charge, close, day, departments, merge, month, moves_of, sales_split, shown, split,
+  charge, close, day, departments, entry, merge, month, moves_of, sales_split, shown, split,
+  transfer,
 }
 
 const most: Money = Money.units(Int.max_value())
@@ -29,19 +29,6 @@ fn first_books() -> Books {
       Budget { department: "Print", month: month("03"), amount: 30 },
     ],
   }
-}
-
-fn lines_of(amounts: [(Str, Money)]) -> List<Line> {
-  amounts.map(((department, amount)) => Line { department, amount })
-}
-
-fn entry(id: Str, date: Str, amounts: [(Str, Money)]) -> Entry {
-  lines = lines_of(amounts)
-  Entry { charge: id, date: day(date), posted_in: month("05"), basis: :shares, lines }
-}
-
-fn transfer(number: Str, amounts: [(Str, Money)]) -> Transfer {
-  Transfer { month: month(number), posted_in: month("05"), lines: lines_of(amounts) }
 }
 
 // Returns why the first books are refused with `run` posted, or else "".

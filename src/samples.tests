@@ -2,6 +2,7 @@
 import time { Date, YearMonth }
 import ./chart { Change, Chart, Close, Department, Merge, Name, Percent, Split }
 import ./journal { Line }
+import ./mailroom { Books, Entry, Transfer, correct }
 import ./money { Money }
 import ./moves { Move, Moves }
 import ./owners { Charge, Portions }
@@ -50,6 +51,19 @@ pub fn charge(id: Str, date: Str, department: Str, amount: Money, sender: Name? 
   Charge { id, date: day(date), department, amount, sender }
 }
 
+fn lines_of(amounts: [(Str, Money)]) -> List<Line> {
+  amounts.map(((department, amount)) => Line { department, amount })
+}
+
+pub fn entry(id: Str, date: Str, amounts: [(Str, Money)]) -> Entry {
+  lines = lines_of(amounts)
+  Entry { charge: id, date: day(date), posted_in: month("05"), basis: :shares, lines }
+}
+
+pub fn transfer(number: Str, amounts: [(Str, Money)]) -> Transfer {
+  Transfer { month: month(number), posted_in: month("05"), lines: lines_of(amounts) }
+}
+
 pub fn shown(lines: [Line]) -> Text {
   lines.map(line => "{line.department} {line.amount}").join(", ")
 }
@@ -61,4 +75,16 @@ pub fn shown_portions(portions: Portions) -> Text {
   })
 
   parts.sorted().join(", ")
+}
+
+// Returns all that a run posts and lists.
+pub fn output_of(books: Books) -> List<Text> {
+  run = correct(books)
+  run.entries.map(entry => "{entry.charge} by {entry.basis.name}: {shown(entry.lines)}")
+    + run.unowned_charges.map(
+      part => "{part.charge} has no owner: {part.amount} {part.traced_to} {part.reason.name}"
+    )
+    + run.budget_transfers.map(transfer => "budget: {shown(transfer.lines)}")
+    + run.unowned_budgets.map(part => "budget has no owner: {part.amount} {part.traced_to}")
+    + run.adjustments.map(adjustment => "adjust: {shown(adjustment.lines)}")
 }
