@@ -82,6 +82,13 @@ pub spec fn has_ended(change: Change, name: Text, day: Date) -> Bool {
   }
 }
 
+// Says that a department has been split by `day`, whether or not it carried on.
+pub spec fn has_split(changes: [Change], name: Text, day: Date) -> Bool {
+  any change in changes {
+    change is :split(split) and split.from == name and split.on <= day
+  }
+}
+
 // A department ends on a day, and all of it goes to one successor.
 pub data Handover { on: Date, to: Text }
 

@@ -153,6 +153,14 @@ pub fn correct(books: Books) -> Corrections
     }
   }
 
+  // With no sender or project that can be placed, a charge stays with the department that was
+  // billed, if that existed on its date and had spun nothing off.
+  claim if succeeds {
+    every charge in books.charges {
+      keeps_right_bill(books, charge, charge_outcome(books, result, charge.id))
+    }
+  }
+
   // Each charge gets at most one entry, and all of it ends up either with departments that
   // existed or listed as having no owner.
   claim if succeeds {

@@ -463,6 +463,26 @@ test "a budget whose ownerless costs have one name and two reasons" {
   }
 }
 
+fn is_lost(books: Books, all_moves: Moves, mover: Name?, date: Date) -> Bool {
+  whereabouts(books, all_moves, mover, date) is not some((_, none))
+}
+
+test "a sender or a project that can't be placed changes nothing, if the billed department existed" (
+  seed: u64,
+) {
+  books = posted_books_from(seed)
+  var plain = copy books
+  for edit charge in plain.charges {
+    if not existed(books, charge.department, charge.date) { continue }
+    if is_lost(books, books.staff, charge.sender, charge.date) { charge.sender = none }
+    if is_lost(books, books.projects, charge.project, charge.date) { charge.project = none }
+  }
+
+  expect mailroom.correct(books) == mailroom.correct(plain)
+  expect mailroom.correct(Books { ..books, posted: [] })
+    == mailroom.correct(Books { ..plain, posted: [] })
+}
+
 test "the order of the input changes nothing but the order of the output" (seed: u64) {
   var books = if each(false, true) { crowded_books_from(seed) } else { books_from(seed) }
   forward = mailroom.correct(books)

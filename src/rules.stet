@@ -112,15 +112,19 @@ spec fn ChargeOutcome.is_for(self, charge: Charge, first_open: YearMonth) -> Boo
     and @unowned.all(part => part.date == charge.date and part.billed_to == charge.department)
 }
 
+// A posted charge that gets no new entry may be off by a cent, which an adjustment makes up.
+spec fn ChargeOutcome.is_odd_cent(self, off: Money) -> Bool {
+  @posted.size > 0 and @entries.size == 0 and -0.01 <= off <= 0.01
+}
+
 spec fn is_settled(books: Books, charge: Charge, outcome: ChargeOutcome) -> Bool {
   opaque
 
   has_owners = every name: Text {
     part = outcome.left_with(charge, name)
-    is_odd_cent = outcome.posted.size > 0 and outcome.entries.size == 0 and -0.01 <= part <= 0.01
     part == 0
       or (existed(books, name, charge.date)
-        and (money.has_sign_of(part, charge.amount) or is_odd_cent))
+        and (money.has_sign_of(part, charge.amount) or outcome.is_odd_cent(part)))
   }
 
   outcome.is_for(charge, books.first_open_month) and has_owners and every part in outcome.unowned {
@@ -171,6 +175,28 @@ spec fn ChargeOutcome.moves_at_once(self, charge: Charge, department: Text) -> B
   entry.lines.size == 2
     and entry.lines[0].department == charge.department
     and entry.lines[1] == Line { department, amount: charge.amount }
+}
+
+spec fn can_be_placed(books: Books, all_moves: Moves, mover: Name?, day: Date) -> Bool {
+  any name: Text { was_in(books, all_moves, mover, name, day) }
+}
+
+spec fn keeps_right_bill(books: Books, charge: Charge, outcome: ChargeOutcome) -> Bool {
+  opaque
+
+  is_right = existed(books, charge.department, charge.date)
+    and not chart.has_split(books.changes, charge.department, charge.date)
+    and not can_be_placed(books, books.staff, charge.sender, charge.date)
+    and not can_be_placed(books, books.projects, charge.project, charge.date)
+  if is_right {
+    outcome.unowned.size == 0
+      and (outcome.posted.size > 0 or outcome.entries.size == 0)
+      and every name: Text {
+        off = outcome.left_with(charge, name)
+          - if name == charge.department { charge.amount } else { 0 }
+        off == 0 or outcome.is_odd_cent(off)
+      }
+  }
 }
 
 // `without` is what would become of the charge with no default owner.
