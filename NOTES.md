@@ -26,6 +26,8 @@
 9. If the output is added to `posted`, a second run has nothing to post.
 10. A charge that has no ownerless part, or has its own `owner`, gets exactly the entry that it would
     get with no `default_owner`.
+11. A sender or a project that can't be placed never changes who gets a charge that was billed to a
+    department that existed on its date.
 
 ## Other rules
 - A department has to exist on the charge's date, and not when the entry is posted. So one that closed
@@ -34,8 +36,7 @@
   there, even if it was billed to a department that the reorganization didn't touch, or before it took
   effect. To leave it alone, give it no sender.
 - Nothing in the input is taken to reflect the changes. So after a spin-off, a charge to the old name
-  is divided even if it was billed after the announcement. So is a charge that was billed to a new
-  department, if its sender's last move was to the old one that split up.
+  is divided even if it was billed after the announcement.
 - A refund goes by its own date, as nothing links it to its charge. If the sender moved in between, one
   department pays and another is refunded.
 - A change or a move counts from its own day. The changes of one day happen at once, so a department
@@ -46,8 +47,9 @@
   project is treated as if it had been in that department when it ended. Two moves on one day still
   disagree if one names that department and the other its successor.
 - If its department splits up or closes, it can't be placed. When neither the sender nor the project
-  can be, the shares start from the sender's last department, or else the project's, or else the
-  billed one. So a charge from someone whose department closed has no owner.
+  can be, the shares start from the billed department, if that existed on the charge's date. If it
+  didn't, they start from the sender's last department, or else the project's, or else the billed one.
+  So if the sender's closed, that charge has no owner, even if the billed one has successors.
 - A sender who has left, or isn't in `staff`, is treated as no sender, with no warning. So "Ann" for
   "ann" goes unnoticed. The same goes for a project.
 - A charge with no rightful owner stays where it was billed, or goes back there, and is listed in every

@@ -43,10 +43,11 @@ A charge goes, as things stood on its own date:
 
 1. whole to its sender's department, if the moves place the sender in one that exists,
 2. or else whole to its project's department, likewise,
-3. or else through each change in turn, by the agreed shares. Each split keeps a monthly tally, so
-   that the odd cents even out. If the charge has an `owner`, that takes any part that's left with none.
-   Otherwise the `default_owner` does, and the entry's `basis` is `default_owner`. If it hadn't opened
-   or had ended by the charge's date, that part is still listed.
+3. or else through each change in turn, by the agreed shares. If the billed department existed, they
+   start there, so the charge stays unless that department's own spin-offs divide it. Each split keeps a
+   monthly tally, so that the odd cents even out. If the charge has an `owner`, that takes any part
+   that's left with none. Otherwise the `default_owner` does, and the entry's `basis` is
+   `default_owner`. If it hadn't opened or had ended by the charge's date, that part is still listed.
 
 A month's budget goes first with that month's charges, wherever they went. The unspent rest goes by
 the shares, and neither kind of owner takes what's left of it with none. [NOTES.md](NOTES.md) has the

@@ -94,12 +94,14 @@ test "it gets one line for what it takes and its own share, and changes no tally
 }
 
 test "if it was billed, what it takes stays there" {
+  changes = [split("01-01", "Finance", [("Finance", 50), ("Print", 50)]), close("01-02", "Print")]
   books = Books {
-    ..books_of("Finance", [close("01-01", "Print")], [charge("c1", "02-03", "Finance", 12, "bob")]),
-    staff: moves_of([("bob", "01-01", "Print")]),
-    budgets: [Budget { department: "Finance", month: month("02"), amount: 50 }],
+    ..books_of("Finance", changes, [charge("c1", "02-03", "Finance", 12)]),
+    budgets: [Budget { department: "Finance", month: month("02"), amount: 12 }],
   }
 
+  expect output_of(Books { ..books, default_owner: none })
+    == ["c1 has no owner: 6.00 Print ended", "budget has no owner: 6.00 Print"]
   expect output_of(books) == []
 }
 

@@ -333,10 +333,15 @@ test "an ownerless refund offsets an ownerless charge with another reason" {
 
 // Sales has a budget for February, and is billed for senders in these departments, of which only
 // North is left by then. Returns the budget's lines, and then its ownerless parts.
-fn february_budget(amount: budgets.Allowance, costs: [(Str, Money)]) -> List<Text> {
+fn february_budget(
+  amount: budgets.Allowance,
+  costs: [(Str, Money)],
+  has_sales_closed: Bool = true,
+) -> List<Text> {
   var books = Books {
     first_open_month: month("05"),
     departments: Map.of(["Sales", "North"], name => (Name(name), Department {})),
+    changes: if has_sales_closed { [close("01-02", "Sales")] } else { [] },
     staff: moves_of(costs.map(((name, _)) => (name, "01-01", some(name)))),
     budgets: [Budget { department: "Sales", month: month("02"), amount }],
   }
@@ -364,12 +369,27 @@ test "the net ownerless cost is divided among the positive totals" {
   expect february_budget(60, [("North", 100), ("Depot", 10), ("Print", 30), ("Kiosk", -20)])
     == ["Sales -50.00, North 50.00", "nobody 2.50 (Depot)", "nobody 7.50 (Print)"]
   expect february_budget(1, [("Print", 1), ("Depot", 1), ("Kiosk", -1.99)])
-    == ["nobody 0.01 (Depot)"]
+    == ["nobody 0.01 (Depot)", "nobody 0.99 (Sales)"]
 }
 
 test "the net ownerless cost is never below zero" {
   expect february_budget(80, [("North", 100), ("Print", 10), ("Depot", -40)])
     == ["Sales -80.00, North 80.00"]
+}
+
+test "if the billed department existed, those costs are its own" {
+  expect february_budget(
+    100,
+    [("North", 100), ("Print", 50), ("Depot", -50)],
+    has_sales_closed: false,
+  ) == ["Sales -100.00, North 100.00"]
+  costs: List<(Str, Money)> = [("North", 100), ("Depot", 10), ("Print", 30), ("Kiosk", -20)]
+  expect february_budget(60, costs, has_sales_closed: false) == ["Sales -50.00, North 50.00"]
+  expect february_budget(
+    80,
+    [("North", 100), ("Print", 10), ("Depot", -40)],
+    has_sales_closed: false,
+  ) == ["Sales -80.00, North 80.00"]
 }
 
 // The amounts are worked out by hand, since the model could share a mistake with the code.

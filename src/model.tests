@@ -164,7 +164,13 @@ fn next_holders(books: Books, charge: Charge, edit divided: Divided?) -> (Basis,
   if sender is some((name, none)) { return (:sender, Map.of_pairs([(name, cents)])) }
   if project is some((name, none)) { return (:project, Map.of_pairs([(name, cents)])) }
 
-  (start, lost_on) = sender else project else (Text(charge.department), none)
+  last_seen = if existed(books, charge.department, charge.date) {
+    none
+  } else {
+    sender else project
+  }
+
+  (start, lost_on) = last_seen else (Text(charge.department), none)
   var held = by_shares(books, start, cents, lost_on, charge.date, edit divided)
   ownerless = held.filter((name, _) => not existed(books, name, charge.date)).values().sum()
   owner = charge.owner else books.default_owner else return (:shares, held)

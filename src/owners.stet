@@ -188,11 +188,11 @@ fn trail_of(organization: Organization, charge: Charge) -> Trail {
     return Trail { basis: :project, start }
   }
 
-  // A trail that ends at a split is still better evidence than the department that was billed.
-  Trail {
-    basis: :shares,
-    start: sender else project else Position { department: charge.department },
-  }
+  // A trail that has gone cold is better evidence only than a bill to a department that wasn't
+  // there.
+  billed = Position { department: charge.department }
+  if chart.exists(charge.department, charge.date) { return Trail { basis: :shares, start: billed } }
+  Trail { basis: :shares, start: sender else project else billed }
 }
 
 fn allocate(

@@ -38,9 +38,9 @@ test "a charge from before the reorganization stays" {
   expect owners_of(charge("01-31", "Sales", "ann", "expo")) == "shares: Sales 10.00"
 }
 
-test "a charge follows its sender out of a department that didn't change" {
+test "only a sender who can be placed takes a charge out of a department that didn't change" {
   expect owners_of(charge("02-10", "Legal", "ann")) == "sender: South 10.00"
-  expect owners_of(charge("02-10", "Legal", "bo")) == "shares: North 6.00, South 4.00"
+  expect owners_of(charge("02-10", "Legal", "bo")) == "shares: Legal 10.00"
 }
 
 test "a sender is followed through a later merger" {
