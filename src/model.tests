@@ -459,6 +459,25 @@ test "a budget covers its costs with the ownerless ones netted, wherever they're
   expect_budget_as_modeled(books, corrections, books.budgets[0])
 }
 
+test "those books often have ownerless costs to net" {
+  var mixed = 0, below_zero = 0, divided = 0
+  for seed in 0..200 {
+    books = ownerless_books_from(u64(seed))
+    var costs: Holdings = Map()
+    for part in mailroom.correct(books).unowned_charges {
+      costs.get_or_insert((part.traced_to, part.reason), 0) += part.amount.units
+    }
+
+    totals = costs.values()
+    if totals.all(cents => cents >= 0) or totals.all(cents => cents <= 0) { continue }
+    mixed += 1
+    if totals.sum() < 0 { below_zero += 1 }
+    if totals.sum() > 0 and totals.count(cents => cents > 0) > 1 { divided += 1 }
+  }
+
+  expect mixed >= 130 and below_zero >= 50 and divided >= 50
+}
+
 // D opens and ends in one month, with a charge from before and a refund from after.
 test "a budget whose ownerless costs have one name and two reasons" {
   books = books_without_late_moves(655420)

@@ -238,6 +238,7 @@ fn times_posted(edit rng: random.Rng) -> Size { pick(edit rng, [0, 1, 1, 1, 2]) 
 
 // Much of one month's mail has no owner, and refunds are nearly as common as charges. Each
 // department has one sender, who has its name. A is billed, and may both open and close that month.
+// It opens with a spin-off, so that its charges may lose their owner even while it exists.
 pub fn ownerless_books_from(seed: u64) -> Books {
   var rng = random.new(seed)
   days = calendar.filter(date => "{date.year_month()}" == "2028-02")
@@ -247,14 +248,19 @@ pub fn ownerless_books_from(seed: u64) -> Books {
     opened = if name == "A" { pick(edit rng, days) } else { calendar[0] }
     books.departments[name] = Department { opened }
     books.staff[name] = [Move { on: opened, to: name }]
-    on = pick(edit rng, days)
-    if on > opened and rng.below(4) > 0 {
-      books.changes.push(:close(Close { on, department: name }))
+    later = days.filter(date => date > opened)
+    if not later.is_empty() and rng.below(8) > 0 {
+      books.changes.push(:close(Close { on: pick(edit rng, later), department: name }))
     }
   }
 
+  opened = books.departments["A"].opened else panic("A has an opening day")
+  chart = Chart.new(books.departments, books.changes) catch _ { panic("the changes are valid") }
+  existing = names.filter(name => chart.exists(name, opened))
+  books.changes.push(random_split(edit rng, opened, "A", existing))
+
   most = pick(edit rng, [5, 5000])
-  for id in 0..12 {
+  for id in 0..24 {
     books.charges.push(Charge {
       id: "{id}",
       date: pick(edit rng, days),
