@@ -1,12 +1,11 @@
 // What the department that was billed counts for.
 import ./budgets { Budget }
 import ./chart { Department, Name }
-import ./mailroom { Books, Corrections, Entry }
+import ./mailroom { Books, Corrections, Entry, correct }
 import ./owners { Charge }
-import ./samples { charge, close, day, entry, month, moves_of, output_of, split }
+import ./samples { charge, close, day, entry, month, moves_of, output_of, split, transfer }
 
-// Ann's last move was to Sales, which has split up. Bo's and the expo's were to Print, which
-// closed.
+// Ann was last in Sales, which has split up, and Bo and the expo in Print, which has closed.
 fn books_of(charges: List<Charge>) -> Books {
   var departments =
     Map.of(["Sales", "Print", "Finance", "Ops"], name => (Name(name), Department {}))
@@ -15,7 +14,11 @@ fn books_of(charges: List<Charge>) -> Books {
     first_open_month: month("05"),
     departments,
     changes: [split("01-01", "Sales", [("North", 60), ("South", 40)]), close("01-01", "Print")],
-    staff: moves_of([("ann", "01-01", "Sales"), ("bo", "01-01", "Print")]),
+    staff: moves_of([
+      ("ann", "01-01", "Sales"),
+      ("bo", "01-01", "Print"),
+      ("cy", "01-01", "South"),
+    ]),
     projects: moves_of([("expo", "01-01", "Print"), ("fair", "01-01", "Finance")]),
     charges,
   }
@@ -61,5 +64,71 @@ test "a right bill that was moved goes back, and only its own spin-offs divide i
     "c1 by shares: North 40.00, South -40.00",
     "c2 by shares: Ops 100.00, Finance -100.00",
     "c3 by shares: Ops -30.00, Digital 30.00",
+  ]
+}
+
+// Returns why the books are refused, or else "".
+fn refusal(books: Books) -> Text {
+  _ = correct(books) catch e { return "{e}" }
+  ""
+}
+
+const misspelled: Str = "charge typo was billed to Slaes, which isn't among the departments"
+
+test "the first charge to an unknown department that somebody would get is refused" {
+  charges = [
+    march("c1", "Prnit"),
+    march("typo", "Slaes", "cy"),
+    charge("c3", "02-01", "Fnance", 100, "cy"),
+  ]
+  expect refusal(books_of(charges)) == misspelled
+}
+
+test "it's refused whether a sender, a project, the shares or the default owner would place it" {
+  var typo = march("typo", "Slaes")
+  typo.amount = each(100, -100, 0.01)
+  expect refusal(books_of([typo])) == ""
+  expect refusal(books_of([Charge { ..typo, sender: "bo" }])) == ""
+  expect refusal(books_of([Charge { ..typo, sender: "cy", owner: "Ops" }])) == ""
+
+  expect refusal(books_of([Charge { ..typo, sender: "cy" }])) == misspelled
+  expect refusal(books_of([Charge { ..typo, project: "fair" }])) == misspelled
+  expect refusal(books_of([Charge { ..typo, sender: "ann" }])) == misspelled
+  expect refusal(Books { ..books_of([typo]), default_owner: "Finance" }) == misspelled
+}
+
+test "it's refused for one cent, but not if rounding leaves all of it with no owner" {
+  var books = books_of([charge("typo", "03-10", "Slaes", 0.01, "ann")])
+  books.changes.push(close("02-01", "North"))
+  expect output_of(books) == ["typo has no owner: 0.01 North ended"]
+  books.charges[0].amount = 0.02
+  expect refusal(books) == misspelled
+}
+
+test "a posted misspelling is refused too, and a charge of 0.00 undoes it" {
+  var books = Books {
+    ..books_of([march("typo", "Slaes", "cy")]),
+    budgets: [Budget { department: "Sales", month: month("03"), amount: 100 }],
+    posted: [
+      Corrections {
+        entries: [entry("typo", "03-10", [("Slaes", -100), ("South", 100)])],
+        budget_transfers: [transfer("03", [("Sales", -100), ("North", 60), ("South", 40)])],
+      },
+    ],
+  }
+
+  expect refusal(books) == misspelled
+  books.charges[0].amount = 0
+  books.charges += [
+    march("mended", "Sales", "cy"),
+    charge("c2", "03-10", "Prnit", 5),
+    Charge { ..charge("c3", "03-10", "Kiosk", 7), owner: "Ops" },
+  ]
+  expect output_of(books) == [
+    "typo by sender: Slaes 100.00, South -100.00",
+    "mended by sender: Sales -100.00, South 100.00",
+    "c3 by owner: Kiosk -7.00, Ops 7.00",
+    "c2 has no owner: 5.00 Prnit not_listed",
+    "budget: Sales 0.00, North -60.00, South 60.00",
   ]
 }
