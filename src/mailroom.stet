@@ -161,6 +161,14 @@ pub fn correct(books: Books) -> Corrections
     }
   }
 
+  // No department ends up with any of a charge that was billed to an unknown one, unless the charge
+  // has its own owner.
+  claim if succeeds {
+    every charge in books.charges {
+      lists_unknown_bill(books, charge, charge_outcome(books, result, charge.id))
+    }
+  }
+
   // Each charge gets at most one entry, and all of it ends up either with departments that
   // existed or listed as having no owner.
   claim if succeeds {

@@ -10,7 +10,7 @@ import ./moves { Moves }
 import ./owners { Basis, Charge }
 import ./random_books {
   books_from, books_without_late_moves, calendar, crowded_books_from, meddled_books_from,
-  ownerless_books_from, posted_books_from,
+  misspelled_books_from, ownerless_books_from, posted_books_from,
 }
 
 // What the changes of one day turn a department into, in hundredths of a percent and by name.
@@ -554,6 +554,12 @@ fn are_moves_valid(books: Books, all_moves: Moves) -> Bool {
   }))
 }
 
+fn is_misspelled(books: Books, charge: Charge) -> Bool {
+  not books.departments.has(charge.department)
+    and charge.owner is none
+    and charge_holdings(books, charge).any((holder, cents) => holder.1 is none and cents != 0)
+}
+
 // This leaves out the two refusals that no random books earn: bad shares, and too large a total.
 fn is_valid(books: Books) -> Bool {
   are_changes_valid(books)
@@ -683,6 +689,50 @@ test "a run after posting corrects the difference, as the model says" (seed: u64
   expect corrections.adjustments == billed.keys()
     .sorted()
     .filter_map(((month, source)) => modeled_adjustment(books, entries, source, month))
+}
+
+test "a charge to an unknown department is refused just if somebody would get any of it" (
+  seed: u64,
+) {
+  books = misspelled_books_from(seed)
+  first = books.charges.first_where(charge => is_misspelled(books, charge))
+  corrections = mailroom.correct(books) catch e {
+    expect "{e}" == first.map(
+      charge => "charge {charge.id} was billed to {charge.department}, which isn't among the departments"
+    )
+    return
+  }
+
+  expect first is none
+  expect corrections.entries == books.charges.filter_map(charge => modeled_entry(books, charge))
+}
+
+test "the misspelled books are refused for every reason, and accepted for every reason" {
+  var kinds = Set<Text>()
+  for seed in 0..100 {
+    books = misspelled_books_from(u64(seed))
+    unknown = books.charges.filter(charge => not books.departments.has(charge.department))
+    refused = unknown.filter(charge => is_misspelled(books, charge))
+    if refused.size > 1 { kinds.add("several") }
+    if refused.first() is some(charge) {
+      kinds.add("refused by {holders(books, charge).0.name}")
+      continue
+    }
+
+    for charge in unknown {
+      kinds.add(
+        if charge.owner is not none {
+          "owned"
+        } else if charge.amount == 0 {
+          "undone"
+        } else {
+          "listed"
+        }
+      )
+    }
+  }
+
+  expect kinds.size == 8
 }
 
 test "the random books that were posted reach every kind of difference" {

@@ -303,3 +303,22 @@ pub fn meddled_books_from(seed: u64) -> Books {
   rng.shuffle(edit books.changes)
   books
 }
+
+// A few charges were billed to unknown departments, and have been posted as if they had an owner.
+// Most have none now, so the books may or may not be valid.
+pub fn misspelled_books_from(seed: u64) -> Books {
+  var books = crowded_books_from(seed), rng = random.new(seed +% 4)
+  owned =
+    List.filled_by(books.charges.size, at => at).filter(at => books.charges[at].owner is not none)
+  chosen = owned.first_items(1 + rng.below(3))
+  for at in chosen { books.charges[at].department = "unlisted {at}" }
+  books.posted.push(mailroom.correct(books) catch e { panic("{e}") })
+  for at in chosen {
+    edit charge = books.charges[at]
+    (charge.sender, charge.project) = (maybe(edit rng, movers), maybe(edit rng, ["x", "nobody"]))
+    if rng.below(4) > 0 { charge.owner = none }
+    if rng.below(4) == 0 { charge.amount = 0 }
+  }
+
+  books
+}

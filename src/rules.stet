@@ -199,6 +199,17 @@ spec fn keeps_right_bill(books: Books, charge: Charge, outcome: ChargeOutcome) -
   }
 }
 
+spec fn lists_unknown_bill(books: Books, charge: Charge, outcome: ChargeOutcome) -> Bool {
+  opaque
+
+  if not books.departments.has(charge.department) and charge.owner is none {
+    outcome.unowned.sum(part => part.amount) == charge.amount and every name: Text {
+      part = outcome.left_with(charge, name)
+      part == 0 or (charge.amount == 0 and outcome.is_odd_cent(part))
+    }
+  }
+}
+
 // `without` is what would become of the charge with no default owner.
 spec fn follows_default(
   books: Books,
