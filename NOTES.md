@@ -28,6 +28,8 @@
     get with no `default_owner`.
 11. A sender or a project that can't be placed never changes who gets a charge that was billed to a
     department that existed on its date.
+12. Unless it has its own `owner`, none of a charge that was billed to an unknown department ends up
+    with any department.
 
 ## Other rules
 - A department has to exist on the charge's date, and not when the entry is posted. So one that closed
@@ -91,9 +93,11 @@
 - A change during a month divides the unspent budget by calendar days. A department that opens during
   a month has that budget for the days from then on. The part for each run of days between changes is
   rounded first, with a tied cent going to the earlier run, and then goes by the shares.
-- A charge or a budget for an unknown department isn't refused, but listed unless a sender or a
-  project places it. A change or a move that names one is refused, as is a move to a department that
-  hasn't opened by that day.
+- A budget for an unknown department isn't refused. It goes with that name's costs, and the rest is
+  listed. A change or a move that names one is refused, as is a move to a department that hasn't opened
+  by that day.
+- Whether a department would get any of a charge to an unknown one is judged after rounding. If such a
+  charge has an `owner`, it's placed like any other, so its sender or project still comes first.
 - These are refused too: a repeated charge id, two budgets for one department and month, two moves
   on one day that disagree, a negative budget, an unknown JSON field, and charges whose sizes add up
   to more than 92,233,720,368,547,758.07.

@@ -49,6 +49,10 @@ A charge goes, as things stood on its own date:
    that's left with none. Otherwise the `default_owner` does, and the entry's `basis` is
    `default_owner`. If it hadn't opened or had ended by the charge's date, that part is still listed.
 
+The books are refused if any of that would give a department part of a charge that has no `owner`, and
+was billed to a name that isn't among `departments`, even if its entry is already posted. The message
+names the first such charge. One that's wholly ownerless is listed, and one for 0.00 is accepted.
+
 A month's budget goes first with that month's charges, wherever they went. The unspent rest goes by
 the shares, and neither kind of owner takes what's left of it with none. [NOTES.md](NOTES.md) has the
 finer rules, and the open questions.

@@ -16,6 +16,7 @@ fn decide(books: Books) -> Decision {
     owners.give_to_default(organization, books.charges, edit allocations, name)
   }
 
+  validate_bills(books, allocations)
   portions = allocate_budgets(organization, books.budgets, books.charges, allocations)
   Decision { organization, charges: allocations, budgets: portions }
 }
@@ -50,6 +51,18 @@ fn validate_owners(chart: Chart, charges: [Charge]) {
   for charge in charges {
     if charge.owner is some(owner) and chart.absence(owner, charge.date) is some(absence) {
       fail BadBooks.absent_owner(charge.id, owner, absence)
+    }
+  }
+}
+
+// An unknown department is probably misspelled. If its charge were moved, nobody would notice, and
+// the cost would miss the budget that it was meant for.
+fn validate_bills(books: Books, allocations: [Allocation]) {
+  for at, charge in books.charges {
+    if not books.departments.has(charge.department)
+        and charge.owner is none
+        and owners.has_owned(allocations[at].portions) {
+      fail BadBooks.unknown_billed_department(charge.id, charge.department)
     }
   }
 }

@@ -3,7 +3,7 @@ import ./budgets { Budget }
 import ./chart { Change, Department, Name }
 import ./mailroom { BadBooks, Books, correct }
 import ./owners { Charge }
-import ./random_books { posted_books_from }
+import ./random_books { leave_unknown_bills_unplaced, posted_books_from }
 import ./samples { charge, close, day, merge, month, moves_of, output_of, split }
 
 fn books_of(default_owner: Name?, changes: List<Change>, charges: List<Charge>) -> Books {
@@ -39,13 +39,12 @@ test "it takes ownerless charges and refunds with their budget, but not the unsp
   ]
 }
 
-test "it comes last, and takes what has no owner for any reason" {
+test "it comes last, and takes what has no owner, unless it was billed to an unknown name" {
   charges = [
     charge("c1", "03-02", "Print", 10, "ann"),
     Charge { ..charge("c2", "03-03", "Print", 20), project: "expo" },
     Charge { ..charge("c3", "03-04", "Print", 30), owner: "Legal" },
     charge("c4", "03-05", "Print", 40),
-    charge("c5", "03-06", "Slaes", 5),
     charge("c6", "03-07", "Digital", 6),
     charge("c7", "03-08", "Print", 0),
   ]
@@ -61,10 +60,13 @@ test "it comes last, and takes what has no owner for any reason" {
     "c2 by project: Print -20.00, Ops 20.00",
     "c3 by owner: Print -30.00, Legal 30.00",
     "c4 by default_owner: Print -40.00, Finance 40.00",
-    "c5 by default_owner: Slaes -5.00, Finance 5.00",
     "c6 by default_owner: Digital -6.00, Finance 6.00",
     "budget: Print -50.00, Finance 20.00, Legal 20.00, Ops 10.00",
   ]
+  expect correct(Books {
+    ..books,
+    charges: charges + [charge("c5", "03-06", "Slaes", 5)],
+  }) fails BadBooks.unknown_billed_department("c5", "Slaes")
 }
 
 fn closed_south(default_owner: Name?) -> Books {
@@ -171,13 +173,14 @@ test "once it's removed, what it took goes back and is listed" {
 }
 
 test "a charge with no ownerless part gets the entry that it would without it" (seed: u64) {
-  books = posted_books_from(seed)
+  var books = posted_books_from(seed)
+  books.default_owner = books.departments.keys()[each(0..8)]
+  leave_unknown_bills_unplaced(edit books)
   plain = correct(Books { ..books, default_owner: none })
   listed = Set.of(plain.unowned_charges.map(part => part.charge))
   expect books.charges.all(billed => billed.owner is none or not listed.has(billed.id))
 
-  default_owner = books.departments.keys()[each(0..8)]
-  run = correct(Books { ..books, default_owner })
+  run = correct(books)
   expect run.entries.filter(entry => not listed.has(entry.charge))
     == plain.entries.filter(entry => not listed.has(entry.charge))
 }

@@ -85,6 +85,7 @@ pub type BadBooks =
   | charges_too_large
   | absent_owner(charge: Text, owner: Text, Absence)
   | unknown_default_owner(Text)
+  | unknown_billed_department(charge: Text, department: Text)
 
 pub BadBooks is Shown {
   fn text(self) -> Text {
@@ -95,6 +96,8 @@ pub BadBooks is Shown {
       :absent_owner(id, owner, absence) =>
         "charge {id} can't have that owner: {owner} {absence.message}"
       :unknown_default_owner(name) => "the default owner {name} isn't among the departments"
+      :unknown_billed_department(id, department) =>
+        "charge {id} was billed to {department}, which isn't among the departments"
     }
   }
 }

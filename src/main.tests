@@ -69,6 +69,8 @@ test "books that contradict themselves are refused" with scenarios {
     ) == "Sales has two budgets for 2026-01"
     expect refusal(`"sender": "ann"`, `"sender": "ann", "owner": "Print"`)
       == "charge c1 can't have that owner: Print has ended by then"
+    expect refusal(`"Sales", "amount": 80.00`, `"Slaes", "amount": 80.00`)
+      == "charge c1 was billed to Slaes, which isn't among the departments"
     expect refusal(`"budgets": [`, `"default_owner": "Finanse", "budgets": [`)
       == "the default owner Finanse isn't among the departments"
     expect refusal(

@@ -9,8 +9,8 @@ import ./money { Money }
 import ./moves { Moves }
 import ./owners { Basis, Charge }
 import ./random_books {
-  books_from, books_without_late_moves, calendar, crowded_books_from, meddled_books_from,
-  misspelled_books_from, ownerless_books_from, posted_books_from,
+  books_from, books_without_late_moves, calendar, crowded_books_from, leave_unknown_bills_unplaced,
+  meddled_books_from, misspelled_books_from, ownerless_books_from, posted_books_from,
 }
 
 // What the changes of one day turn a department into, in hundredths of a percent and by name.
@@ -480,7 +480,8 @@ test "those books often have ownerless costs to net" {
 
 // D opens and ends in one month, with a charge from before and a refund from after.
 test "a budget whose ownerless costs have one name and two reasons" {
-  books = books_without_late_moves(655420)
+  var books = books_without_late_moves(655420)
+  leave_unknown_bills_unplaced(edit books)
   corrections = mailroom.correct(books)
   for budget in books.budgets {
     expect_fair_budget(books, corrections, budget)
@@ -572,6 +573,7 @@ fn is_valid(books: Books) -> Bool {
     and Set.of(books.charges.map(charge => charge.id)).size == books.charges.size
     and Set.of(books.budgets.map(budget => (budget.department, budget.month))).size
       == books.budgets.size
+    and not books.charges.any(charge => is_misspelled(books, charge))
 }
 
 test "books are refused just if they contradict themselves" (seed: u64) {

@@ -287,6 +287,10 @@ pub fn has_ownerless(portions: Portions) -> Bool {
   portions.any((owner, part) => owner is :nobody(_, _) and part != 0)
 }
 
+pub fn has_owned(portions: Portions) -> Bool {
+  portions.any((owner, part) => owner is :department(_) and part != 0)
+}
+
 // Gives every ownerless portion to the department `name`.
 fn with_owner(portions: Portions, name: Text) -> Portions {
   claim has_taken(name, portions, result)

@@ -91,8 +91,14 @@ fn add_moves(edit rng: random.Rng, edit all_moves: Moves, on: Date, existing: [N
   }
 }
 
-// Some of the moves are to departments that have already ended, and some charges have an owner.
 pub fn books_from(seed: u64) -> Books {
+  var books = books_with_unknown_bills(seed)
+  leave_unknown_bills_unplaced(edit books)
+  books
+}
+
+// Some of the moves are to departments that have already ended, and some charges have an owner.
+fn books_with_unknown_bills(seed: u64) -> Books {
   var books = books_without_late_moves(seed), rng = random.new(seed +% 1)
   add_late_moves(edit rng, edit books.staff, books.departments)
   add_late_moves(edit rng, edit books.projects, books.departments)
@@ -110,6 +116,19 @@ fn add_owners(edit rng: random.Rng, edit books: Books) {
   }
 
   books.default_owner = if rng.below(2) == 0 { pick(edit rng, names) } else { none }
+}
+
+// The books are refused if a department would get a charge to an unknown one that has no owner.
+// `misspelled_books_from` makes those.
+pub fn leave_unknown_bills_unplaced(edit books: Books) {
+  for edit charge in books.charges {
+    if books.departments.has(charge.department) or charge.owner is not none { continue }
+    if books.default_owner is none {
+      (charge.sender, charge.project) = (none, none)
+    } else {
+      charge.amount = 0
+    }
+  }
 }
 
 fn add_late_moves(edit rng: random.Rng, edit all_moves: Moves, listed: Map<Name, Department>) {
@@ -169,7 +188,7 @@ pub fn books_without_late_moves(seed: u64) -> Books {
 // Most charges go by the shares, and all are billed to two departments in February or March. So
 // many of them meet at each split.
 pub fn crowded_books_from(seed: u64) -> Books {
-  var books = books_from(seed), rng = random.new(seed +% 2)
+  var books = books_with_unknown_bills(seed), rng = random.new(seed +% 2)
   days = calendar.filter(date => 2 <= date.month <= 3)
   billed = [pick(edit rng, names), pick(edit rng, names)]
   books.charges.truncate(30)
@@ -217,6 +236,7 @@ fn earlier_books(edit rng: random.Rng, take books: Books) -> Books {
   }
 
   add_owners(edit rng, edit books)
+  leave_unknown_bills_unplaced(edit books)
   books
 }
 
