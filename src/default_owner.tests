@@ -132,6 +132,26 @@ test "it takes nothing from after it ended, and nor do its successors" {
   ]
 }
 
+test "it goes along with mergers and stays put in a spin-off, until it splits up" {
+  changes = [
+    close("01-01", "Print"),
+    merge("05-01", ["Digital"], "Finance"),
+    split("06-01", "Finance", [("Ops", 100)]),
+    split("06-15", "Ops", [("Ops", 70), ("West", 30)]),
+    split("07-01", "Ops", [("South", 50), ("West", 50)]),
+  ]
+  dates = ["03-31", "04-30", "05-01", "06-01", "06-20", "07-01"]
+  expect output_of(books_of("Digital", changes, dates.map(date => charge(date, date, "Print", 10))))
+    == [
+      "04-30 by default_owner: Print -10.00, Digital 10.00",
+      "05-01 by default_owner: Print -10.00, Finance 10.00",
+      "06-01 by default_owner: Print -10.00, Ops 10.00",
+      "06-20 by default_owner: Print -10.00, Ops 10.00",
+      "03-31 has no owner: 10.00 Print ended",
+      "07-01 has no owner: 10.00 Print ended",
+    ]
+}
+
 test "it has to be among the departments, even if no charge needs it" {
   books = Books { ..closed_print("Finanse"), charges: [charge("c3", "02-11", "Ops", 9)] }
   expect correct(books) fails BadBooks.unknown_default_owner("Finanse")
@@ -156,6 +176,19 @@ test "once it's changed, the next run moves what it took, even one cent" {
     "c4 by default_owner: Print 0.00, Finance -0.01, Ops 0.01",
     "budget: Print 0.00, Finance -21.00, Ops 21.00",
     "budget has no owner: 9.00 Print",
+  ]
+}
+
+test "once it has merged, the next run moves what it took since then to its successor" {
+  charges = [charge("c1", "02-28", "Print", 100), charge("c2", "03-10", "Print", 100)]
+  var books = books_of("Finance", [close("01-01", "Print")], charges)
+  books.budgets = [Budget { department: "Print", month: month("03"), amount: 150 }]
+  books.posted.push(correct(books))
+  books.changes.push(merge("03-01", ["Finance"], "Ops"))
+  expect output_of(books) == [
+    "c2 by default_owner: Print 0.00, Finance -100.00, Ops 100.00",
+    "budget: Print 0.00, Finance -100.00, Ops 100.00",
+    "budget has no owner: 50.00 Print",
   ]
 }
 
