@@ -264,8 +264,9 @@ pub proof fn leaves_nothing_to_post(books: Books, next: Books) {
   }
 }
 
-// The default owner takes just what a run without it would list, of the charges from days on which
-// it existed. Any other charge gets exactly the same entry, and has the same parts listed.
+// The default owner, followed through its mergers, takes just what a run without it would list, of
+// the charges from days on which that leads to a department that existed. Any other charge gets
+// exactly the same entry, and has the same parts listed.
 pub proof fn default_takes_only_ownerless(books: Books, plain: Books) {
   require identical(plain, Books { ..books, default_owner: none })
   claim if correct(books) returns run and correct(plain) returns without {

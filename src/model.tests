@@ -173,7 +173,8 @@ fn next_holders(books: Books, charge: Charge, edit divided: Divided?) -> (Basis,
   (start, lost_on) = last_seen else (Text(charge.department), none)
   var held = by_shares(books, start, cents, lost_on, charge.date, edit divided)
   ownerless = held.filter((name, _) => not existed(books, name, charge.date)).values().sum()
-  owner = charge.owner else books.default_owner else return (:shares, held)
+  heir = books.default_owner.map(name => place_on_joining(books, name, charge.date).0)
+  owner = charge.owner.map(name => Text(name)) else heir else return (:shares, held)
   if ownerless == 0 or not existed(books, owner, charge.date) { return (:shares, held) }
 
   held.retain((name, _) => existed(books, name, charge.date))
@@ -371,6 +372,21 @@ test "the random books have default owners that hadn't opened, and that had ende
   }
 
   expect reasons == Set.of([some(Absence.not_open_yet), some(Absence.ended)])
+}
+
+test "the random books have default owners that take charges after one merger, and after several" {
+  var merger_counts = Set<Int>()
+  for seed in 0..100 {
+    books = books_from(u64(seed))
+    name = books.default_owner else continue
+    for charge in books.charges.filter(charge => holders(books, charge).0 == :default_owner) {
+      days = calendar.filter(on => on <= charge.date)
+      homes = Set.of([Text(name)] + days.map(on => place_on_joining(books, name, on).0))
+      merger_counts.add(homes.size - 1)
+    }
+  }
+
+  expect merger_counts.has_all(Set.of([0, 1, 2]))
 }
 
 test "the random books have late moves to departments that merged, split and closed" {

@@ -210,6 +210,13 @@ spec fn lists_unknown_bill(books: Books, charge: Charge, outcome: ChargeOutcome)
   }
 }
 
+// Says that `name` existed on `day`, and is the default owner or where its mergers had led by then.
+spec fn takes_default(books: Books, name: Text, day: Date) -> Bool {
+  books.default_owner is some(named)
+    and chart.is_carried(books.changes, named, none, name, day)
+    and existed(books, name, day)
+}
+
 // `without` is what would become of the charge with no default owner.
 spec fn follows_default(
   books: Books,
@@ -220,17 +227,16 @@ spec fn follows_default(
   opaque
 
   if charge.owner is not none { return outcome == without and outcome.unowned.size == 0 }
-  taker = books.default_owner else return outcome == without
-  if without.unowned.size == 0 or not existed(books, taker, charge.date) {
-    return outcome == without
-  }
+  has_taker = any name: Text { takes_default(books, name, charge.date) }
+  if without.unowned.size == 0 or not has_taker { return outcome == without }
 
   taken = without.unowned.sum(part => part.amount)
   outcome.unowned.size == 0
     and outcome.entries.all(entry => entry.basis == :default_owner)
     and every name: Text {
       outcome.left_with(charge, name)
-        == without.left_with(charge, name) + if name == taker { taken } else { 0 }
+        == without.left_with(charge, name)
+          + if takes_default(books, name, charge.date) { taken } else { 0 }
     }
 }
 
