@@ -1,10 +1,7 @@
 # Notes
 
 ## Open questions
-- Who should take a charge from a day on which the `default_owner` didn't exist, because it hadn't opened
-  or had closed, split up or merged? The ticket gives it every ownerless part, but rule 4 forbids that.
-  For now such a charge is listed just as with no `default_owner`. It doesn't pass to a successor, and
-  the books aren't refused. An `owner` on the charge still places it.
+None.
 
 ## Rules that must always hold
 1. Every entry, budget transfer and adjustment adds up to zero.
@@ -30,6 +27,8 @@
     department that existed on its date.
 12. Unless it has its own `owner`, none of a charge that was billed to an unknown department ends up
     with any department.
+13. A default owner's charges follow its mergers, and never go to a department that didn't exist on
+    their date.
 
 ## Other rules
 - A department has to exist on the charge's date, and not when the entry is posted. So one that closed
@@ -58,9 +57,12 @@
   run, unless its `owner` or the `default_owner` takes it.
 - A charge's `owner` takes the parts that would be listed, and nothing else. The charge still counts in
   the tallies. Budget follows that cost, but the unspent rest doesn't go to the `owner`.
-- The `default_owner` does the same for each charge or refund that has no `owner`, if it existed on that
-  date. If it takes anything, the `basis` is `default_owner`, and the charge gets its entry even for one
-  cent. It has one line for that and any share of its own. If it was billed, what it takes stays there.
+- The `default_owner` does the same for each charge or refund that has no `owner`. If it takes anything,
+  the `basis` is `default_owner`, and the charge gets its entry even for one cent. It has one line for
+  that and any share of its own. If it was billed, what it takes stays there.
+- Once the `default_owner` has merged, all of that goes for its successor. A charge's own `owner` doesn't
+  follow mergers. For a person, a project and the `default_owner`, a split into just one other
+  department is a merger.
 - The `default_owner` may be set, changed or removed between runs, and the next corrects the difference.
   One that isn't among the departments is refused, even if no charge needs it.
 - Each split keeps a tally for each calendar month of the charges' dates, starting afresh. Charges pass

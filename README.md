@@ -24,7 +24,7 @@ themselves, with 2 for a wrong option or an unreadable file, and with 3 if outpu
 | `staff`, `projects` | Each one's moves: from the day `on`, it's in the department `to`, or if that has ended, wherever its end took those who were in it. A move with no `to`, or a null one, means that the person has left or the project is over. |
 | `charges` | Each has an `id`, a `date`, the `department` that was billed and an `amount`, and may have a `sender`, a `project` and an `owner`. A refund is negative. |
 | `budgets` | Each has a `department`, a `month` and an `amount`. |
-| `default_owner` | One of `departments`, or null. It takes the parts of charges and refunds that would be listed as having no owner, if it existed on their date. |
+| `default_owner` | One of `departments`, or null. It takes the parts of charges and refunds that would be listed as having no owner. It goes along with mergers up to their date, as a person does. |
 | `posted` | Earlier outputs, as printed. Any of their lists may be left out. Every line counts as really posted, so an entry that's given twice counts twice. |
 
 Give it charges and budgets as they stood **before** the changes, and before anything was posted. One
@@ -46,8 +46,9 @@ A charge goes, as things stood on its own date:
 3. or else through each change in turn, by the agreed shares. If the billed department existed, they
    start there, so the charge stays unless that department's own spin-offs divide it. Each split keeps a
    monthly tally, so that the odd cents even out. If the charge has an `owner`, that takes any part
-   that's left with none. Otherwise the `default_owner` does, and the entry's `basis` is
-   `default_owner`. If it hadn't opened or had ended by the charge's date, that part is still listed.
+   that's left with none. Otherwise the `default_owner` does, or the department that its mergers have
+   led to, and the entry's `basis` is `default_owner`. If that hadn't opened by the charge's date, or had
+   closed or split up, the part is still listed.
 
 The books are refused if any of that would give a department part of a charge that has no `owner`, and
 was billed to a name that isn't among `departments`, even if its entry is already posted. The message

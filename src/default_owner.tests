@@ -113,12 +113,12 @@ test "it takes nothing from before it opened" {
     == ["late by default_owner: Print -4.00, Digital 4.00", "early has no owner: 3.00 Print ended"]
 }
 
-test "it takes nothing from after it ended, and nor do its successors" {
+test "it takes nothing from after it closed or split up, and nor do its successors" {
   var books = closed_print("Finance")
   books.changes.push(
     each(
       close("02-10", "Finance"),
-      merge("02-10", ["Finance"], "Legal"),
+      split("02-10", "Finance", [("North", 100), ("South", 0)]),
       split("02-10", "Finance", [("North", 50), ("South", 50)]),
     )
   )

@@ -22,7 +22,7 @@ import ./owners { Allocation, Basis, Charge, Organization, Owner, Portions }
 
 // `changes` are those that the charges and budgets don't reflect yet. They don't reflect `posted`
 // either, which holds the results of earlier runs. `default_owner` takes the parts of charges that
-// would have no owner, on the days that it existed.
+// would have no owner, and goes along with mergers as a person does.
 pub data Books is Json {
   first_open_month: YearMonth,
   departments: Map<Name, Department>,

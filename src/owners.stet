@@ -244,8 +244,9 @@ pub spec fn has_taken(taker: Text, before: Portions, after: Portions) -> Bool {
   }
 }
 
-// Gives the department `name` whatever the charges' allocations leave with no owner. A charge from
-// a day on which it didn't exist is left as it is.
+// Gives whatever the charges' allocations leave with no owner to the department `name`, or to the
+// one that its mergers have led to. A charge from a day on which that didn't exist is left as it
+// is.
 pub fn give_to_default(
   organization: Organization,
   charges: [Charge],
@@ -274,8 +275,10 @@ pub fn give_to_default(
     invariant every i in at..charges.size { identical(allocations[i], (old allocations)[i]) }
 
     portions = allocations[at].portions
-    if has_ownerless(portions) and organization.chart.exists(name, charge.date) {
-      allocations[at] = Allocation { basis: :default_owner, portions: with_owner(portions, name) }
+    if not has_ownerless(portions) { continue }
+    taker = organization.chart.follow(Position { department: name }, charge.date).department
+    if organization.chart.exists(taker, charge.date) {
+      allocations[at] = Allocation { basis: :default_owner, portions: with_owner(portions, taker) }
     }
   }
 }

@@ -88,8 +88,9 @@ fn Chart.hand_to(self, edit flow: Flow, department: Str, since: Date?, part: Mon
   }
 }
 
-// Follows a person or a project, which can't be divided. It stays with a department that carries
-// on, and goes along to a sole successor. The trail ends just before any other split, or a closure.
+// Follows a person, a project or the default owner, which can't be divided. It stays with a
+// department that carries on, and goes along to a sole successor. The trail ends just before any
+// other split, or a closure.
 pub fn Chart.follow(self, start: Position, day: Date) -> Position {
   claim if @exists(start.department, day) { result == start }
   claim every changes: List<Change>, to: Text {
