@@ -149,6 +149,7 @@ pub fn Chart.new(departments: Map<Name, Department>, changes: [Change]) -> Chart
     }
 
     invariant every at in 0..done { chart.has_recorded(changes[at]) }
+    invariant chart.has_only_steps_of(changes)
 
     chart.record(change)
   }
@@ -177,6 +178,12 @@ fn Chart.record(edit self, change: Change) {
     if (old self).has_step(name, handover) { @has_step(name, handover) }
   }
 
+  claim every name: Text, step: Step {
+    if @lists(name, step) {
+      (old self).lists(name, step) or step.comes_from(change, name)
+    }
+  }
+
   match change {
     :split(split) => {
       if split.into.values().sum(percent => percent.units) != Hundredths(100).units {
@@ -202,6 +209,12 @@ fn Chart.record(edit self, change: Change) {
         if (old self).has_step(name, handover) { @has_step(name, handover) }
       }
 
+      invariant every name: Text, step: Step {
+        if @lists(name, step) {
+          (old self).lists(name, step) or step.comes_from(change, name)
+        }
+      }
+
       invariant every i in 0..at {
         merge.from[i] == merge.into
           or @has_step(merge.from[i], Handover { on: merge.on, to: merge.into })
@@ -224,6 +237,12 @@ fn Chart.add_step(edit self, name: Str, take step: Step, ends: Bool) {
     if succeeds and ends and (old step).makes(handover) { @has_step(name, handover) }
   }
 
+  claim every other: Text, listed: Step {
+    if @lists(other, listed) {
+      (old self).lists(other, listed) or (other == name and listed == old step)
+    }
+  }
+
   edit history = @histories.get(name)
     else fail BadChange { department: name, on: step.on, flaw: :absent(:not_listed) }
   if ends and not (history.ended is some(ended) and ended < step.on) { history.ended = step.on }
@@ -234,6 +253,10 @@ fn Chart.sort_steps(edit self) {
   claim every name: Text, day: Date { @exists(name, day) == (old self).exists(name, day) }
   claim every name: Text, handover: Handover {
     if (old self).has_step(name, handover) { @has_step(name, handover) }
+  }
+
+  claim every name: Text, step: Step {
+    if @lists(name, step) { (old self).lists(name, step) }
   }
 
   claim every _, history in @histories { history.is_sorted() }

@@ -218,20 +218,24 @@ fn allocate(
   Allocation { basis: :shares, portions }
 }
 
-// Says that `after` is what the default owner `taker` makes of the allocation `before`.
+// Says that `after` is what the default owner `name` makes of the allocation `before`.
 pub spec fn is_defaulted(
   chart: Chart,
   charge: Charge,
-  taker: Text,
+  name: Text,
   before: Allocation,
   after: Allocation,
 ) -> Bool {
   opaque
 
-  if has_ownerless(before.portions) and chart.exists(taker, charge.date) {
-    after.basis == :default_owner and has_taken(taker, before.portions, after.portions)
-  } else {
-    identical(after, before)
+  if not has_ownerless(before.portions) { return identical(after, before) }
+  any taker: Text {
+    chart.is_end_of_trail(name, taker, charge.date)
+      and if chart.exists(taker, charge.date) {
+        after.basis == :default_owner and has_taken(taker, before.portions, after.portions)
+      } else {
+        identical(after, before)
+      }
   }
 }
 
@@ -277,6 +281,7 @@ pub fn give_to_default(
     portions = allocations[at].portions
     if not has_ownerless(portions) { continue }
     taker = organization.chart.follow(Position { department: name }, charge.date).department
+    prove organization.chart.is_end_of_trail(name, taker, charge.date)
     if organization.chart.exists(taker, charge.date) {
       allocations[at] = Allocation { basis: :default_owner, portions: with_owner(portions, taker) }
     }

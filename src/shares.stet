@@ -99,8 +99,18 @@ pub fn Chart.follow(self, start: Position, day: Date) -> Position {
     }
   }
 
+  claim every changes: List<Change> {
+    if @knows_handovers(changes) { start.leads_to(changes, result.department, day) }
+  }
+
   var position = start
   while not @exists(position.department, day) {
+    invariant every changes: List<Change>, to: Text {
+      if @knows_handovers(changes) and position.leads_to(changes, to, day) {
+        start.leads_to(changes, to, day)
+      }
+    }
+
     invariant every changes: List<Change>, to: Text {
       if @knows_handovers(changes) and start.leads_to(changes, to, day) and @exists(to, day) {
         position.leads_to(changes, to, day)
@@ -119,12 +129,20 @@ pub fn Chart.follow(self, start: Position, day: Date) -> Position {
 
     step = @next_step(position.department, position.since) else break
     if step.on > day { break }
+    spec before = position
     if not @exists(position.department, step.on) {
       [successor] = step.successors else break
       position.department = successor.department
     }
 
     position.since = step.on
+    prove every changes: List<Change>, to: Text {
+      if @knows_handovers(changes) and position.leads_to(changes, to, day) {
+        before.leads_to(changes, to, day)
+      }
+    } by {
+      step_is_on_trail(self, changes, before, step, position.department, to, day)
+    }
   }
 
   prove every changes: List<Change>, to: Text {

@@ -29,8 +29,8 @@ spec fn is_default_applied(
   before: Allocation,
   after: Allocation,
 ) -> Bool {
-  taker = books.default_owner else return identical(after, before)
-  owners.is_defaulted(chart, charge, taker, before, after)
+  name = books.default_owner else return identical(after, before)
+  owners.is_defaulted(chart, charge, name, before, after)
 }
 
 proof fn default_comes_last(books: Books, plain: Books) {
@@ -70,7 +70,7 @@ proof fn charge_follows_default(
   without: ChargeOutcome,
   outcome: ChargeOutcome,
 ) {
-  require is_chart_of(books, organization.chart) and outcome.posted == without.posted
+  require is_organization_of(books, organization) and outcome.posted == without.posted
   require owners.is_allocation_of(organization, charge, before)
   require is_default_applied(books, organization.chart, charge, before, after)
   require without.is_just_enough(organization.chart, charge, before)

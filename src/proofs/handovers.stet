@@ -19,6 +19,27 @@ spec fn Chart.has_recorded(self, change: Change) -> Bool {
   }
 }
 
+spec fn Chart.lists(self, name: Text, step: Step) -> Bool {
+  @histories.get(name) is some(history) and history.steps.has(step)
+}
+
+// Says that the change splits or ends the department `name`, and makes any handover that this does.
+spec fn Step.comes_from(self, change: Change, name: Text) -> Bool {
+  is_split = change is :split(split) and split.from == name and split.on == @on
+  (is_split or has_ended(change, name, @on))
+    and if @successors is [heir] and heir.department != name {
+      is_handover(change, name, Handover { on: @on, to: heir.department })
+    }
+}
+
+spec fn Chart.has_only_steps_of(self, changes: [Change]) -> Bool {
+  every name: Text, step: Step {
+    if @lists(name, step) {
+      any change in changes { step.comes_from(change, name) }
+    }
+  }
+}
+
 spec fn History.is_sorted(self) -> Bool {
   every j in 0..@steps.size {
     every i in 0..j { @steps[i].on <= @steps[j].on }
@@ -41,7 +62,20 @@ pub spec fn Chart.knows_handovers(self, changes: [Change]) -> Bool {
   opaque
 
   changes.all(change => @has_recorded(change))
+    and @has_only_steps_of(changes)
     and every _, history in @histories { history.is_in_order() }
+}
+
+// Says that mergers lead from `name` to `last` by `day`, and to no other department that exists
+// then.
+pub spec fn Chart.is_end_of_trail(self, name: Text, last: Text, day: Date) -> Bool {
+  every changes: List<Change> {
+    if @knows_handovers(changes) {
+      is_carried(changes, name, none, last, day) and every to: Text {
+        if is_carried(changes, name, none, to, day) and @exists(to, day) { to == last }
+      }
+    }
+  }
 }
 
 // Until a department hands over, its next step is a spin-off or else that handover.
@@ -101,4 +135,21 @@ proof fn trail_goes_on(chart: Chart, changes: [Change], position: Position, to: 
   } by {
     next_step_leads_on(chart, changes, name, since, next)
   }
+}
+
+// Whoever takes their department's next step is still on the trail that the changes lay down.
+proof fn step_is_on_trail(
+  chart: Chart,
+  changes: [Change],
+  position: Position,
+  step: Step,
+  next: Text,
+  to: Text,
+  day: Date,
+) {
+  require chart.knows_handovers(changes) and chart.lists(position.department, step)
+  require is_after(step.on, position.since) and step.on <= day
+  require next == position.department or step.makes(Handover { on: step.on, to: next })
+  require is_carried(changes, next, step.on, to, day)
+  claim position.leads_to(changes, to, day)
 }
