@@ -5,7 +5,9 @@ part of mailroom
 data Decision { organization: Organization, charges: List<Allocation>, budgets: List<Portions> }
 
 fn decide(books: Books) -> Decision {
-  claim if succeeds { is_decision_of(books, result) }
+  claim if succeeds {
+    is_decision_of(books, result) and are_valid_bills(books, result.charges)
+  }
 
   organization = organization_of(books)
   validate_charges(books.charges)
@@ -58,6 +60,9 @@ fn validate_owners(chart: Chart, charges: [Charge]) {
 // An unknown department is probably misspelled. If its charge were moved, nobody would notice, and
 // the cost would miss the budget that it was meant for.
 fn validate_bills(books: Books, allocations: [Allocation]) {
+  proved require allocations.size == books.charges.size
+  claim if succeeds { are_valid_bills(books, allocations) }
+
   for at, charge in books.charges {
     if not books.departments.has(charge.department)
         and charge.owner is none

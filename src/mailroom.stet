@@ -9,7 +9,7 @@ part adjustments
 part rules
 part proofs/costs
 part proofs/passes
-part proofs/totals, proofs/reruns, proofs/defaults
+part proofs/totals, proofs/reruns, proofs/defaults, proofs/bills
 
 import json { Json }
 import time { Date, YearMonth }
@@ -217,6 +217,17 @@ pub fn correct(books: Books) -> Corrections
     keeps_cover(books, corrections, books.budgets[at])
   } by {
     cover_is_kept(books, decision, corrections, at)
+  }
+
+  prove every at in 0..books.charges.size {
+    charge = books.charges[at]
+    outcome = charge_outcome(books, corrections, charge.id)
+    keeps_right_bill(books, charge, outcome) and lists_unknown_bill(books, charge, outcome)
+  } by {
+    charge = books.charges[at]
+    outcome = charge_outcome(books, corrections, charge.id)
+    right_bill_is_kept(books, decision.organization, charge, decision.charges[at], outcome)
+    unknown_bill_is_listed(books, decision.organization, charge, decision.charges[at], outcome)
   }
 
   corrections

@@ -25,11 +25,28 @@ pub BadMove is Shown {
   }
 }
 
+// Says that nobody has two moves on one day that disagree.
+pub spec fn are_consistent(all_moves: Moves) -> Bool {
+  opaque
+
+  every _, moves in all_moves {
+    every move in moves {
+      every other in moves { move.on != other.on or move.to == other.to }
+    }
+  }
+}
+
 // A move may be to a department that has ended, since its end may have been backdated.
 pub fn validate(chart: Chart, all_moves: Moves) fails BadMove {
+  claim if succeeds { are_consistent(all_moves) }
+
   for mover, moves in all_moves {
     var destinations = Map<Date, Name?>()
-    for move in moves {
+    for done, move in moves {
+      invariant every earlier in moves[..done] {
+        destinations.has(earlier.on) and destinations[earlier.on] == earlier.to
+      }
+
       if move.to is some(department)
           and chart.absence(department, move.on) is some(absence)
           and absence != :ended {
@@ -80,6 +97,12 @@ pub fn locate(chart: Chart, all_moves: Moves, mover: Name?, day: Date) -> Positi
         and moved_to(changes, all_moves, mover, department, day)
         and chart.exists(department, day) {
       result is some(position) and position.department == department
+    }
+  }
+
+  claim every changes: List<Change> {
+    if chart.knows_handovers(changes) and are_consistent(all_moves) and result is some(position) {
+      moved_to(changes, all_moves, mover, position.department, day)
     }
   }
 

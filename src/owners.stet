@@ -90,10 +90,16 @@ pub spec fn is_allocation_of(
     if portions.has(:nobody(name, absence)) { not chart.exists(name, charge.date) }
   }
 
+  stays_as_billed = if goes_by_bill(organization, charge)
+      and not chart.has_change(Position { department: charge.department }, charge.date) {
+    has_only(portions, charge.department, charge.amount)
+  }
+
   is_whole
     and have_existed
     and were_absent
     and (charge.owner is none or not has_ownerless(portions))
+    and stays_as_billed
     and every changes: List<Change>, basis: Basis, name: Text {
       if is_placed_by(organization, changes, charge, basis, name) {
         allocation.basis == basis and is_all_for(portions, name, charge.amount)
@@ -118,6 +124,31 @@ pub spec fn is_placed_by(
         and moves.moved_to(changes, organization.projects, charge.project, name, charge.date)
       :shares | :owner | :default_owner => false
     }
+}
+
+// Says that the billed department existed, and that neither the sender nor the project can be
+// placed.
+pub spec fn goes_by_bill(organization: Organization, charge: Charge) -> Bool {
+  opaque
+
+  (chart, day) = (organization.chart, charge.date)
+  chart.exists(charge.department, day)
+    and moves.are_consistent(organization.staff)
+    and moves.are_consistent(organization.projects)
+    and any changes: List<Change> {
+      chart.knows_handovers(changes) and every name: Text {
+        if chart.exists(name, day) {
+          not moves.moved_to(changes, organization.staff, charge.sender, name, day)
+            and not moves.moved_to(changes, organization.projects, charge.project, name, day)
+        }
+      }
+    }
+}
+
+pub spec fn has_only(portions: Portions, name: Text, amount: Money) -> Bool {
+  every owner: Owner {
+    portion_of(portions, owner) == if owner == :department(name) { amount } else { 0 }
+  }
 }
 
 pub spec fn has_valid_owner(chart: Chart, charge: Charge) -> Bool {
@@ -296,6 +327,9 @@ pub fn has_ownerless(portions: Portions) -> Bool {
 }
 
 pub fn has_owned(portions: Portions) -> Bool {
+  claim result == any name: Text { portion_of(portions, :department(name)) != 0 }
+  claim result or unowned_total(portions) == portions.values().sum()
+
   portions.any((owner, part) => owner is :department(_) and part != 0)
 }
 
@@ -365,10 +399,17 @@ pub fn by_shares(
     if result.has(:nobody(name, absence)) { not chart.exists(name, day) }
   }
 
+  claim if chart.exists(start.department, day) and not chart.has_change(start, day) {
+    has_only(result, start.department, amount)
+  }
+
   var portions = Map<Owner, Money>()
   held = chart.share_out(start, amount, day, edit tallies)
   for name, part in held {
     invariant portions.values().sum() + _rest.entry_list().sum(entry => entry.value) == amount
+    invariant if chart.exists(start.department, day) and not chart.has_change(start, day) {
+      has_only(portions, start.department, if _rest.has(start.department) { 0 } else { amount })
+    }
 
     owner: Owner = match chart.absence(name, day) {
       none => :department(name)

@@ -181,14 +181,17 @@ spec fn can_be_placed(books: Books, all_moves: Moves, mover: Name?, day: Date) -
   any name: Text { was_in(books, all_moves, mover, name, day) }
 }
 
-spec fn keeps_right_bill(books: Books, charge: Charge, outcome: ChargeOutcome) -> Bool {
-  opaque
-
-  is_right = existed(books, charge.department, charge.date)
+spec fn is_right_bill(books: Books, charge: Charge) -> Bool {
+  existed(books, charge.department, charge.date)
     and not chart.has_split(books.changes, charge.department, charge.date)
     and not can_be_placed(books, books.staff, charge.sender, charge.date)
     and not can_be_placed(books, books.projects, charge.project, charge.date)
-  if is_right {
+}
+
+spec fn keeps_right_bill(books: Books, charge: Charge, outcome: ChargeOutcome) -> Bool {
+  opaque
+
+  if is_right_bill(books, charge) {
     outcome.unowned.size == 0
       and (outcome.posted.size > 0 or outcome.entries.size == 0)
       and every name: Text {

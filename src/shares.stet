@@ -37,6 +37,11 @@ pub fn Chart.share_out(
 ) -> Map<Text, Money> {
   claim result.values().sum() == amount
   claim every _, part in result { money.has_sign_of(part, amount) }
+  claim if not @has_change(start, day) {
+    every name: Text {
+      (result.get(name) else 0) == if name == start.department { amount } else { 0 }
+    }
+  }
 
   var flow = Flow { waiting: SortedMap.new(), held: Map() }
   @hand_to(edit flow, start.department, start.since, amount, day)
@@ -44,6 +49,10 @@ pub fn Chart.share_out(
   // Earliest first, so that all of a department's parts are added up before it divides them.
   while flow.waiting.pop_first() is some(due) {
     invariant flow.total() == amount and flow.has_sign_of(amount)
+    invariant @has_change(start, day)
+      or (flow.waiting.entries().size == 0 and every name: Text {
+        (flow.held.get(name) else 0) == if name == start.department { amount } else { 0 }
+      })
 
     (on, department) = due.key
     successors = @successors(department, on)

@@ -78,6 +78,13 @@ pub spec fn Chart.is_end_of_trail(self, name: Text, last: Text, day: Date) -> Bo
   }
 }
 
+pub proof fn change_is_split_or_end(chart: Chart, changes: [Change], name: Text, day: Date) {
+  require chart.knows_handovers(changes)
+  claim if chart.has_change(Position { department: name }, day) {
+    has_split(changes, name, day) or any change in changes { has_ended(change, name, day) }
+  }
+}
+
 // Until a department hands over, its next step is a spin-off or else that handover.
 proof fn next_step_leads_on(
   chart: Chart,

@@ -10,6 +10,8 @@ spec fn is_organization_of(books: Books, organization: Organization) -> Bool {
     and organization.chart.knows_handovers(books.changes)
     and identical(organization.staff, books.staff)
     and identical(organization.projects, books.projects)
+    and moves.are_consistent(books.staff)
+    and moves.are_consistent(books.projects)
 }
 
 spec fn are_distinct_charges(charges: [Charge]) -> Bool {

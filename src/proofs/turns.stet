@@ -17,6 +17,8 @@ spec fn is_trail_of(organization: Organization, charge: Charge, trail: Trail) ->
   opaque
 
   (trail.basis == :shares or organization.chart.exists(trail.start.department, charge.date))
+    and (not goes_by_bill(organization, charge)
+      or trail == Trail { basis: :shares, start: Position { department: charge.department } })
     and every changes: List<Change>, basis: Basis, name: Text {
       if is_placed_by(organization, changes, charge, basis, name) {
         trail.basis == basis and trail.start.department == name
