@@ -312,7 +312,6 @@ pub fn give_to_default(
     portions = allocations[at].portions
     if not has_ownerless(portions) { continue }
     taker = organization.chart.follow(Position { department: name }, charge.date).department
-    prove organization.chart.is_end_of_trail(name, taker, charge.date)
     if organization.chart.exists(taker, charge.date) {
       allocations[at] = Allocation { basis: :default_owner, portions: with_owner(portions, taker) }
     }

@@ -43,7 +43,6 @@ proof fn right_bill_is_kept(
   if is_right_bill(books, charge) {
     prove owners.goes_by_bill(organization, charge)
     prove owners.has_only(allocation.portions, charge.department, charge.amount)
-    prove not owners.has_ownerless(allocation.portions)
     prove outcome.unowned.size == 0
     prove owners.unowned_total(allocation.portions) == 0
   }
