@@ -80,20 +80,22 @@ check(
     lambda transfer: transfer["month"] + "-01",
 )
 
-# A default owner takes all that was listed, and no other charge's entry changes.
 listed = {part["charge"] for part in corrections["unowned_charges"]}
 assert listed
-books["default_owner"] = new[-1]
-output = subprocess.check_output([os.environ["PROGRAM"]], input=json.dumps(books).encode())
-defaulted = json.loads(output, parse_float=Decimal)
-assert not defaulted["unowned_charges"]
-check(defaulted["entries"], [], charged, lambda entry: entry["date"])
-taken = {entry["charge"] for entry in defaulted["entries"] if entry["basis"] == "default_owner"}
-assert taken == listed
 
 
 def other_entries(run):
     return [entry for entry in run["entries"] if entry["charge"] not in listed]
 
 
-assert other_entries(defaulted) == other_entries(corrections)
+# A default owner takes all that was listed, and no other charge's entry changes. The second one
+# merges into the first during the year.
+for default_owner in [new[-1], new[299]]:
+    books["default_owner"] = default_owner
+    output = subprocess.check_output([os.environ["PROGRAM"]], input=json.dumps(books).encode())
+    defaulted = json.loads(output, parse_float=Decimal)
+    assert not defaulted["unowned_charges"]
+    check(defaulted["entries"], [], charged, lambda entry: entry["date"])
+    taken = {entry["charge"] for entry in defaulted["entries"] if entry["basis"] == "default_owner"}
+    assert taken == listed
+    assert other_entries(defaulted) == other_entries(corrections)
