@@ -90,8 +90,8 @@ fn main() {
 
 It holds everything in memory. The command takes about 2 seconds and 1.1 GB for a million charges
 that each go to a few departments. Both grow with the number of lines, so 200,000 charges that are
-each shared out over 200 departments take about 8 seconds and 4 GB. Running that million again, with
-each charge posted once, takes about as much time and memory as the first run.
+for 10.00 each, and so reach all of 200 departments, take about 18 seconds and 8 GB. Running that
+million again, with each charge posted once, takes about as much time and memory as the first run.
 
 ## What's proved
 These hold whenever `correct` accepts the books. That it accepts valid ones, such as a rerun's, is only
