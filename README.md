@@ -20,7 +20,7 @@ themselves, with 2 for a wrong option or an unreadable file, and with 3 if outpu
 |-|-|
 | `first_open_month` | Every earlier month is closed. |
 | `departments` | Old and new ones, by name. A new one has the day that it `opened`. |
-| `changes` | Each has a `type`, and takes effect `on` a day. A `split` goes `from` one department `into` percentages that add up to 100. A `merge` goes `from` a list `into` one. A `close` names a `department`. A department ends unless it's among its own successors. |
+| `changes` | Each has a `type`, and takes effect `on` a day. A `split` goes `from` one department `into` percentages that add up to 100. A `merge` goes `from` a list `into` one. A `close` names a `department`. A department ends unless it's among its own successors. A successor with 0% still counts as one. |
 | `staff`, `projects` | Each one's moves: from the day `on`, it's in the department `to`, or if that has ended, wherever its end took those who were in it. A move with no `to`, or a null one, means that the person has left or the project is over. |
 | `charges` | Each has an `id`, a `date`, the `department` that was billed and an `amount`, and may have a `sender`, a `project` and an `owner`. A refund is negative. |
 | `budgets` | Each has a `department`, a `month` and an `amount`. |
@@ -50,6 +50,10 @@ A charge goes, as things stood on its own date:
    led to, and the entry's `basis` is `default_owner`. If that hadn't opened by the charge's date, or had
    closed or split up, the part is still listed.
 
+A split into `{"North": 100}` is a merger, and takes people, projects and the default owner along. One
+into `{"North": 100, "South": 0}` has two successors, so it doesn't. And if Sales splits into
+`{"North": 100, "Sales": 0}`, it carries on, and they stay there.
+
 The books are refused if any of that would give a department part of a charge that has no `owner`, and
 was billed to a name that isn't among `departments`, even if its entry is already posted. The message
 names the first such charge. One that's wholly ownerless is listed, and one for 0.00 is accepted.
@@ -68,6 +72,11 @@ if it goes by the shares with no ownerless part, and each department that's off 
 existed on its date. One adjustment for each billed department and month makes up those cents instead.
 It has the form of a budget transfer, but moves **costs**. A charge that its `owner` or the
 `default_owner` takes anything of gets its entry even for one cent.
+
+**To mend a posted charge's date or department,** don't change those, or the books are refused, as its
+posted entry no longer fits. Keep the charge with its `id`, `date` and `department`, and make its
+`amount` 0.00. Then add the right one with a new `id`. The next run undoes the first and places the
+second.
 
 ## The library
 `mailroom.correct`, in [src/mailroom.stet](src/mailroom.stet), takes `Books` and returns

@@ -1,6 +1,6 @@
 import ./chart { Percent }
 import ./samples {
-  charge, close, day, departments, merge, month, moves_of, sales_split, shown, split,
+  charge, close, day, departments, merge, month, moves_of, output_of, sales_split, shown, split,
 }
 
 fn books_of(changes: List<Change>, charges: List<Charge>) -> Books {
@@ -201,6 +201,21 @@ test "a late hire misses the spin-offs before the end, and meets the changes aft
   }
 
   expect shown(correct(books).entries[0].lines) == "Sales -10.00, Legal 4.00, North 6.00"
+}
+
+test "a successor with 0% counts as one" {
+  var books = Books {
+    ..books_of([], [Charge { ..charge("1", "03-10", "Print", 10, "bo"), project: "expo" }]),
+    staff: moves_of([("bo", "01-01", "Sales")]),
+    projects: moves_of([("expo", "01-01", "Audit")]),
+  }
+
+  books.changes = [split("02-01", "Sales", [("North", 100)])]
+  expect output_of(books) == ["1 by sender: Print -10.00, North 10.00"]
+  books.changes = [split("02-01", "Sales", [("North", 100), ("South", 0)])]
+  expect output_of(books) == ["1 by project: Print -10.00, Audit 10.00"]
+  books.changes = [split("02-01", "Sales", [("North", 100), ("Sales", 0)])]
+  expect output_of(books) == ["1 by sender: Print -10.00, Sales 10.00"]
 }
 
 fn owned(by: Name, billed: Charge) -> Charge { Charge { ..billed, owner: by } }

@@ -164,6 +164,16 @@ test "a charge or a budget of 0.00 undoes what was posted for it" {
   ]
 }
 
+test "a posted charge's date is mended by making it 0.00, and adding it with a new id" {
+  var books = after_posting(Books { ..first_books(), budgets: [] })
+  books.charges[1].amount = 0
+  books.charges.push(charge("c2 mended", "06-20", "Sales", 10))
+  expect to_post(books) == [
+    "c2 by shares in 2026-06: Sales 10.00, North -6.00, South -4.00",
+    "c2 mended by shares in 2026-06: Sales -10.00, North 6.00, South 4.00",
+  ]
+}
+
 test "posted amounts that are too large to add up are refused" {
   twice: List<(Str, Money)> = [("Sales", -most), ("North", most), ("Sales", -most), ("North", most)]
   expect entry_refusal("c2", "02-20", twice)
