@@ -99,7 +99,8 @@ None.
   listed. A change or a move that names one is refused, as is a move to a department that hasn't opened
   by that day.
 - Whether a department would get any of a charge to an unknown one is judged after rounding. If such a
-  charge has an `owner`, it's placed like any other, so its sender or project still comes first.
+  charge has an `owner`, it's placed like any other, so its sender or project still comes first. If it's
+  for 0.00, the one-cent rule holds as usual, so an adjustment may take back stray posted cents.
 - These are refused too: a repeated charge id, two budgets for one department and month, two moves
   on one day that disagree, a negative budget, an unknown JSON field, and charges whose sizes add up
   to more than 92,233,720,368,547,758.07.

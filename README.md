@@ -124,10 +124,17 @@ in [src/mailroom.stet](src/mailroom.stet), and most of their terms in [src/rules
   was posted for it.
 - **Projects.** A charge follows its project in the same way if it has no sender, or one who isn't in
   `staff`, has no move yet or has left.
-- **Default owner.** It takes just the parts of charges that would be listed without it, if it existed
-  on their date. Those are no longer listed, any entry for them has the `basis` `default_owner`, and no
-  other department's part changes. Every other charge has exactly the entry and the listed parts that it
-  would have with no default owner. A default owner that isn't among the departments is refused.
+- **Right bills.** If neither a charge's sender nor its project can be placed in that way, and the billed
+  department existed on its date and had spun nothing off, the charge stays there and isn't listed. It
+  gets no entry unless something was posted for it, and then ends up there to within the odd cents below.
+- **Unknown departments.** A charge that was billed to one, and has no `owner`, is listed in full, and no
+  department ends up with any of it. That's because the rule is checked on every call, and the books are
+  refused otherwise. For a charge of 0.00, stray posted cents may be left to an adjustment.
+- **Default owner.** Follow it through any mergers up to a charge's date. If that leads to a department
+  that existed then, that takes just the parts that would be listed without a default owner. Those are no
+  longer listed, any entry for them has the `basis` `default_owner`, and no other department's part
+  changes. Every other charge has exactly the entry and the listed parts that it would have with no
+  default owner. A default owner that isn't among the departments is refused.
 - **Owner.** A charge with its own `owner` is never listed, and a default owner doesn't change its entry.
 - **Cover.** If a budget was enough for the costs billed against it, each department ends up with enough
   of it for the costs that it ends up with, adjustments included. One department's refunds don't offset
@@ -154,10 +161,11 @@ changes and openings during a month, a year's end and a leap day. Some have up t
 with late moves, amended maps, other default owners, and lost, repeated or stray lines.
 
 - Who gets how much by the shares: that a charge meets the right splits, with their percentages and
-  its own month's tallies, who gets each odd cent, and that a charge which nothing touches stays where
-  it is. [src/fairness.tests](src/fairness.tests) checks fair shares on the output too.
+  its own month's tallies, and who gets each odd cent. [src/fairness.tests](src/fairness.tests) checks
+  fair shares on the output too.
 - What happens when a sender's department has split up or closed: the project comes next, and then the
-  shares.
+  shares. If the billed department existed, the whole output is the same as with no such sender or
+  project, even where its spin-offs divide the charge.
 - That a charge's `owner` takes its ownerless parts and nothing else, the `basis` that results, and that
   such a charge gets its entry even for one cent.
 - How an overspent budget is divided, how much is listed for each ownerless cost, and how the unspent
@@ -166,9 +174,9 @@ with late moves, amended maps, other default owners, and lost, repeated or stray
   that the department it's traced to didn't exist on the charge's date, or on some day of the budget's
   month.
 - The order of the output, and that a department's month gets at most one adjustment.
-- Which books are refused, and that valid ones aren't. That's compared with a plain statement of the
-  rules on random books, except for bad shares, too large a total and what's wrong in `posted`, which
-  have examples.
+- Which books are refused, that valid ones aren't, and which misspelled charge is named. That's compared
+  with a plain statement of the rules on random books, except for bad shares, too large a total and
+  what's wrong in `posted`, which have examples.
 - That it always finishes without a crash. Overflow and the like are checked at run time, where the
   compiler hasn't ruled them out.
 - That changes on many different days don't slow it down ([test/speed.py](test/speed.py)), and nor
