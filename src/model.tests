@@ -4,7 +4,7 @@ import time { Date, YearMonth }
 import ./budgets { Budget }
 import ./chart { Absence, Name }
 import ./journal { Line }
-import ./mailroom { Books, Corrections, Entry, Transfer }
+import ./mailroom { Books, Corrections, Entry, Transfer, UnownedBudget, UnownedCharge }
 import ./money { Money }
 import ./moves { Moves }
 import ./owners { Basis, Charge }
@@ -144,19 +144,36 @@ fn by_shares_alone(books: Books, start: Str, cents: Int, last: Date) -> Map<Text
   by_shares(books, start, cents, none, last, edit divided)
 }
 
-// Returns what decides the charge, and the cents that end up with each department. It goes through
-// the month's earlier charges first.
-fn holders(books: Books, charge: Charge) -> (Basis, Map<Text, Int>) {
-  var divided: Divided? = Map()
-  same_month = books.charges.filter(other => other.date.year_month() == charge.date.year_month())
-  for other in same_month.sorted_by(other => (other.date, other.id[..])) {
-    if other.id == charge.id { break }
-    _ = next_holders(books, other, edit divided)
-  }
+// Cents by department, and by why it can't own them, if it can't.
+type Holdings = Map<(Text, Absence?), Int>
 
-  next_holders(books, charge, edit divided)
+fn add_holders(edit holdings: Holdings, books: Books, held: Map<Text, Int>, date: Date) {
+  for name, cents in held {
+    holdings.get_or_insert((name, absence(books, name, date)), 0) += cents
+  }
 }
 
+// What decides a charge, and where its cents end up.
+data Verdict { basis: Basis, holdings: Holdings }
+
+// By the charge's id.
+type Verdicts = Map<Name, Verdict>
+
+// Takes the charges by date and then by id, and starts afresh in each month.
+fn verdicts_of(books: Books) -> Verdicts {
+  var verdicts: Verdicts = Map(), months = Map<YearMonth, Divided?>()
+  for charge in books.charges.sorted_by(charge => (charge.date, charge.id[..])) {
+    edit divided = months.get_or_insert(charge.date.year_month(), some(Map()))
+    (basis, held) = next_holders(books, charge, edit divided)
+    var holdings: Holdings = Map()
+    add_holders(edit holdings, books, held, charge.date)
+    verdicts[charge.id] = Verdict { basis, holdings }
+  }
+
+  verdicts
+}
+
+// Returns what decides the charge, and the cents that end up with each department.
 fn next_holders(books: Books, charge: Charge, edit divided: Divided?) -> (Basis, Map<Text, Int>) {
   cents = charge.amount.units
   sender = whereabouts(books, books.staff, charge.sender, charge.date)
@@ -182,72 +199,17 @@ fn next_holders(books: Books, charge: Charge, edit divided: Divided?) -> (Basis,
   (if charge.owner is none { :default_owner } else { :owner }, held)
 }
 
-// Cents by department, and by why it can't own them, if it can't.
-type Holdings = Map<(Text, Absence?), Int>
-
-fn add_holders(edit holdings: Holdings, books: Books, held: Map<Text, Int>, date: Date) {
-  for name, cents in held {
-    holdings.get_or_insert((name, absence(books, name, date)), 0) += cents
-  }
-}
-
-// Expects just the lines that move the holdings from `source`, in one posting or none.
-fn expect_posted(postings: [List<Line>], source: Str, holdings: Holdings) {
-  var received = List<(Text, Int)>()
-  for (name, reason), cents in holdings {
-    if reason is none and name != source and cents != 0 { received.push((name, cents)) }
-  }
-
-  expect postings.size == min(received.size, 1)
-  for lines in postings {
-    expect lines[0] == Line { department: source, amount: Money.units(-received.sum(to => to.1)) }
-    expect lines[1..].map(line => (line.department, line.amount.units)) == received.sorted()
-  }
-}
-
-fn expect_listed(parts: [(Text, Absence, Money)], holdings: Holdings) {
-  reasons: List<Absence> = [:not_listed, :not_open_yet, :ended]
-  var listed = List<(Text, Absence, Money)>()
-  for name in Set.of(holdings.map((holder, _) => holder.0)).keys().sorted() {
-    for reason in reasons {
-      if holdings.get((name, reason)) is some(cents) and cents != 0 {
-        listed.push((name, reason, Money.units(cents)))
-      }
-    }
-  }
-
-  expect parts == listed
-}
-
-fn expect_charge_as_modeled(books: Books, corrections: Corrections, charge: Charge) {
-  (basis, held) = holders(books, charge)
-  var holdings: Holdings = Map()
-  add_holders(edit holdings, books, held, charge.date)
-
-  entries = corrections.entries.filter(entry => entry.charge == charge.id)
-  expect_posted(entries.map(entry => entry.lines), charge.department, holdings)
-  for entry in entries {
-    expect entry.basis == basis
-    expect entry.posted_in == [charge.date.year_month(), books.first_open_month].max()
-  }
-
-  listed = corrections.unowned_charges.filter(part => part.charge == charge.id)
-  expect_listed(listed.map(part => (part.traced_to, part.reason, part.amount)), holdings)
-}
-
-test "every charge is corrected as the model says" (seed: u64) {
-  books = books_from(seed)
-  corrections = mailroom.correct(books)
-  for charge in books.charges { expect_charge_as_modeled(books, corrections, charge) }
+test "every charge and every budget is corrected as the model says" (seed: u64) {
+  expect_as_modeled(books_from(seed))
 }
 
 // Returns who has which costs against the budget, by name and with owners first. The ownerless
 // ones share their net cost.
-fn needs_of(books: Books, budget: Budget) -> List<((Text, Absence?), Int)> {
+fn needs_of(books: Books, verdicts: Verdicts, budget: Budget) -> List<((Text, Absence?), Int)> {
   var costs: Holdings = Map()
   for charge in books.charges {
     if charge.department == budget.department and charge.date.year_month() == budget.month {
-      add_holders(edit costs, books, holders(books, charge).1, charge.date)
+      for holder, cents in verdicts[charge.id].holdings { costs.get_or_insert(holder, 0) += cents }
     }
   }
 
@@ -284,9 +246,9 @@ fn runs_of(books: Books, budget: Budget) -> List<List<Date>> {
   runs
 }
 
-fn budget_holdings(books: Books, budget: Budget) -> Holdings {
+fn budget_holdings(books: Books, verdicts: Verdicts, budget: Budget) -> Holdings {
   var holdings: Holdings = Map()
-  needs = needs_of(books, budget)
+  needs = needs_of(books, verdicts, budget)
   spent = min(needs.sum(need => need.1), budget.amount.units)
   for at, part in divide(spent, needs.map(need => need.1)) { holdings[needs[at].0] = part }
 
@@ -299,42 +261,17 @@ fn budget_holdings(books: Books, budget: Budget) -> Holdings {
   holdings
 }
 
-fn expect_budget_as_modeled(books: Books, corrections: Corrections, budget: Budget) {
-  (source, month) = (budget.department, budget.month)
-  holdings = budget_holdings(books, budget)
-
-  transfers = corrections.budget_transfers.filter(
-    transfer => transfer.month == month and transfer.lines[0].department == source
-  )
-  expect_posted(transfers.map(transfer => transfer.lines), source, holdings)
-  for transfer in transfers {
-    expect transfer.posted_in == [month, books.first_open_month].max()
-  }
-
-  listed =
-    corrections.unowned_budgets.filter(part => part.month == month and part.given_to == source)
-  expect_listed(listed.map(part => (part.traced_to, part.reason, part.amount)), holdings)
-}
-
-test "every budget is moved as the model says" (seed: u64) {
-  books = books_from(seed)
-  corrections = mailroom.correct(books)
-  for budget in books.budgets { expect_budget_as_modeled(books, corrections, budget) }
-}
-
 test "charges that meet at the splits, and their budgets, go as the model says" (seed: u64) {
-  books = crowded_books_from(seed)
-  corrections = mailroom.correct(books)
-  for charge in books.charges { expect_charge_as_modeled(books, corrections, charge) }
-  for budget in books.budgets { expect_budget_as_modeled(books, corrections, budget) }
+  expect_as_modeled(crowded_books_from(seed))
 }
 
 test "the random books reach every kind of budget" {
   var kinds = Set<Text>()
   for seed in 0..20 {
     books = books_from(u64(seed))
+    verdicts = verdicts_of(books)
     for budget in books.budgets.filter(budget => budget.amount >= 1) {
-      needs = needs_of(books, budget)
+      needs = needs_of(books, verdicts, budget)
       runs = runs_of(books, budget)
       if needs.sum(need => need.1) > budget.amount.units {
         if needs.size > 2 { kinds.add("overspent by several owners") }
@@ -379,7 +316,8 @@ test "the random books have default owners that take charges after one merger, a
   for seed in 0..100 {
     books = books_from(u64(seed))
     name = books.default_owner else continue
-    for charge in books.charges.filter(charge => holders(books, charge).0 == :default_owner) {
+    verdicts = verdicts_of(books)
+    for charge in books.charges.filter(charge => verdicts[charge.id].basis == :default_owner) {
       days = calendar.filter(on => on <= charge.date)
       homes = Set.of([Text(name)] + days.map(on => place_on_joining(books, name, on).0))
       merger_counts.add(homes.size - 1)
@@ -418,7 +356,7 @@ test "the random books have every kind of merger, and changes on the calendar's 
 }
 
 // Returns what each department has once the lines are posted on top of `amount` at `source`.
-fn after_posting(source: Str, amount: Money, lines: [Line]) -> Map<Text, Int> {
+fn balances_after(source: Str, amount: Money, lines: [Line]) -> Map<Text, Int> {
   var balances = Map.of_pairs([(Text(source), amount.units)])
   for line in lines {
     balances.get_or_insert(line.department, 0) += line.amount.units
@@ -427,12 +365,12 @@ fn after_posting(source: Str, amount: Money, lines: [Line]) -> Map<Text, Int> {
   balances
 }
 
-fn expect_fair_budget(books: Books, corrections: Corrections, budget: Budget) {
+fn expect_fair_budget(books: Books, verdicts: Verdicts, corrections: Corrections, budget: Budget) {
   (source, month) = (budget.department, budget.month)
   lines = corrections.budget_transfers
     .filter(transfer => transfer.month == month and transfer.lines[0].department == source)
     .flat_map(transfer => transfer.lines)
-  var owned = after_posting(source, budget.amount, lines)
+  var owned = balances_after(source, budget.amount, lines)
   owned[source] -= corrections.unowned_budgets
     .filter(part => part.month == month and part.given_to == source)
     .sum(part => part.amount.units)
@@ -447,8 +385,8 @@ fn expect_fair_budget(books: Books, corrections: Corrections, budget: Budget) {
   var costs = Map<Text?, Int>()
   for charge in books.charges {
     if charge.department != source or charge.date.year_month() != month { continue }
-    for name, cents in holders(books, charge).1 {
-      costs.get_or_insert(if existed(books, name, charge.date) { name } else { none }, 0) += cents
+    for (name, reason), cents in verdicts[charge.id].holdings {
+      costs.get_or_insert(if reason is none { name } else { none }, 0) += cents
     }
   }
 
@@ -458,21 +396,24 @@ fn expect_fair_budget(books: Books, corrections: Corrections, budget: Budget) {
   }
 }
 
+fn expect_fair_budgets(books: Books) {
+  (verdicts, corrections) = (verdicts_of(books), mailroom.correct(books))
+  for budget in books.budgets { expect_fair_budget(books, verdicts, corrections, budget) }
+}
+
 test "a budget goes only to departments that existed, and covers the costs that it did" (
   seed: u64,
 ) {
   books = books_from(seed)
-  corrections = mailroom.correct(books)
-  for budget in books.budgets { expect_fair_budget(books, corrections, budget) }
+  expect_fair_budgets(books)
 }
 
 test "a budget covers its costs with the ownerless ones netted, wherever they're traced" (
   seed: u64,
 ) {
   books = ownerless_books_from(seed)
-  corrections = mailroom.correct(books)
-  expect_fair_budget(books, corrections, books.budgets[0])
-  expect_budget_as_modeled(books, corrections, books.budgets[0])
+  expect_fair_budgets(books)
+  expect_as_modeled(books)
 }
 
 test "those books often have ownerless costs to net" {
@@ -498,11 +439,8 @@ test "those books often have ownerless costs to net" {
 test "a budget whose ownerless costs have one name and two reasons" {
   var books = books_without_late_moves(655420)
   leave_unknown_bills_unplaced(edit books)
-  corrections = mailroom.correct(books)
-  for budget in books.budgets {
-    expect_fair_budget(books, corrections, budget)
-    expect_budget_as_modeled(books, corrections, budget)
-  }
+  expect_fair_budgets(books)
+  expect_as_modeled(books)
 }
 
 fn is_lost(books: Books, all_moves: Moves, mover: Name?, date: Date) -> Bool {
@@ -571,10 +509,14 @@ fn are_moves_valid(books: Books, all_moves: Moves) -> Bool {
   }))
 }
 
-fn is_misspelled(books: Books, charge: Charge) -> Bool {
-  not books.departments.has(charge.department)
-    and charge.owner is none
-    and charge_holdings(books, charge).any((holder, cents) => holder.1 is none and cents != 0)
+// Returns the charges to unknown departments for which the books are refused.
+fn misspelled_charges(books: Books) -> List<Charge> {
+  verdicts = verdicts_of(books)
+  books.charges.filter(
+    charge => not books.departments.has(charge.department)
+      and charge.owner is none
+      and verdicts[charge.id].holdings.any((holder, cents) => holder.1 is none and cents != 0)
+  )
 }
 
 // This leaves out the two refusals that no random books earn: bad shares, and too large a total.
@@ -589,7 +531,7 @@ fn is_valid(books: Books) -> Bool {
     and Set.of(books.charges.map(charge => charge.id)).size == books.charges.size
     and Set.of(books.budgets.map(budget => (budget.department, budget.month))).size
       == books.budgets.size
-    and not books.charges.any(charge => is_misspelled(books, charge))
+    and misspelled_charges(books).is_empty()
 }
 
 test "books are refused just if they contradict themselves" (seed: u64) {
@@ -600,8 +542,7 @@ test "books are refused just if they contradict themselves" (seed: u64) {
   }
 
   expect is_valid(books)
-  for charge in books.charges { expect_charge_as_modeled(books, corrections, charge) }
-  for budget in books.budgets { expect_budget_as_modeled(books, corrections, budget) }
+  expect corrections == modeled_run(books)
 }
 
 // Cents by department.
@@ -616,7 +557,7 @@ fn add_rightful(edit balances: Balances, source: Str, holdings: Holdings) {
 
 // Returns the lines that take `source`'s amount from where `posted` left it to `rightful`.
 fn lines_toward(take rightful: Balances, source: Str, amount: Money, posted: [Line]) -> List<Line> {
-  for name, cents in after_posting(source, amount, posted) {
+  for name, cents in balances_after(source, amount, posted) {
     rightful.get_or_insert(name, 0) -= cents
   }
 
@@ -628,19 +569,13 @@ fn lines_toward(take rightful: Balances, source: Str, amount: Money, posted: [Li
   })
 }
 
-fn charge_holdings(books: Books, charge: Charge) -> Holdings {
-  var holdings: Holdings = Map()
-  add_holders(edit holdings, books, holders(books, charge).1, charge.date)
-  holdings
-}
-
 fn open_month(books: Books, month: YearMonth) -> YearMonth {
   if month < books.first_open_month { books.first_open_month } else { month }
 }
 
-fn modeled_entry(books: Books, charge: Charge) -> Entry? {
+fn modeled_entry(books: Books, charge: Charge, verdict: Verdict) -> Entry? {
   posted = books.posted.flat_map(run => run.entries.filter(entry => entry.charge == charge.id))
-  (basis, holdings) = (holders(books, charge).0, charge_holdings(books, charge))
+  (basis, holdings) = (verdict.basis, verdict.holdings)
   var rightful: Balances = Map()
   add_rightful(edit rightful, charge.department, holdings)
   lines =
@@ -663,10 +598,10 @@ fn lines_out_of(transfers: [Transfer], source: Str, month: YearMonth) -> List<Li
     .flat_map(transfer => transfer.lines)
 }
 
-fn modeled_transfer(books: Books, budget: Budget) -> Transfer? {
+fn modeled_transfer(books: Books, budget: Budget, holdings: Holdings) -> Transfer? {
   (source, month) = (budget.department, budget.month)
   var rightful: Balances = Map()
-  add_rightful(edit rightful, source, budget_holdings(books, budget))
+  add_rightful(edit rightful, source, holdings)
   posted = lines_out_of(books.posted.flat_map(run => run.budget_transfers), source, month)
   lines = lines_toward(rightful, source, budget.amount, posted)
   if lines.is_empty() {
@@ -677,12 +612,18 @@ fn modeled_transfer(books: Books, budget: Budget) -> Transfer? {
 }
 
 // `entries` are the posted and the new ones.
-fn modeled_adjustment(books: Books, entries: [Entry], source: Str, month: YearMonth) -> Transfer? {
+fn modeled_adjustment(
+  books: Books,
+  verdicts: Verdicts,
+  entries: [Entry],
+  source: Str,
+  month: YearMonth,
+) -> Transfer? {
   var rightful: Balances = Map(), billed: Money = 0
   var posted = lines_out_of(books.posted.flat_map(run => run.adjustments), source, month)
   for charge in books.charges {
     if charge.department != source or charge.date.year_month() != month { continue }
-    add_rightful(edit rightful, source, charge_holdings(books, charge))
+    add_rightful(edit rightful, source, verdicts[charge.id].holdings)
     billed += charge.amount
     posted += entries.filter(entry => entry.charge == charge.id).flat_map(entry => entry.lines)
   }
@@ -695,34 +636,85 @@ fn modeled_adjustment(books: Books, entries: [Entry], source: Str, month: YearMo
   }
 }
 
-test "a run after posting corrects the difference, as the model says" (seed: u64) {
-  books = posted_books_from(seed)
-  corrections = mailroom.correct(books)
-  expect corrections.entries == books.charges.filter_map(charge => modeled_entry(books, charge))
-  expect corrections.budget_transfers
-    == books.budgets.filter_map(budget => modeled_transfer(books, budget))
+// Returns the parts that have no owner, by name and then by reason.
+fn ownerless_parts(holdings: Holdings) -> List<(Text, Absence, Money)> {
+  reasons: List<Absence> = [:not_listed, :not_open_yet, :ended]
+  var parts = List<(Text, Absence, Money)>()
+  for name in Set.of(holdings.map((holder, _) => holder.0)).keys().sorted() {
+    for reason in reasons {
+      if holdings.get((name, reason)) is some(cents) and cents != 0 {
+        parts.push((name, reason, Money.units(cents)))
+      }
+    }
+  }
 
-  entries = books.posted.flat_map(run => run.entries) + corrections.entries
+  parts
+}
+
+// Returns all that a run should, whether or not anything has been posted.
+fn modeled_run(books: Books) -> Corrections {
+  verdicts = verdicts_of(books)
+  var run = Corrections {}
+  for charge in books.charges {
+    verdict = verdicts[charge.id]
+    if modeled_entry(books, charge, verdict) is some(entry) { run.entries.push(entry) }
+    for (traced_to, reason, amount) in ownerless_parts(verdict.holdings) {
+      run.unowned_charges.push(UnownedCharge {
+        charge: charge.id,
+        date: charge.date,
+        billed_to: charge.department,
+        amount,
+        traced_to,
+        reason,
+      })
+    }
+  }
+
+  for budget in books.budgets {
+    holdings = budget_holdings(books, verdicts, budget)
+    if modeled_transfer(books, budget, holdings) is some(transfer) {
+      run.budget_transfers.push(transfer)
+    }
+
+    for (traced_to, reason, amount) in ownerless_parts(holdings) {
+      run.unowned_budgets.push(UnownedBudget {
+        month: budget.month,
+        given_to: budget.department,
+        amount,
+        traced_to,
+        reason,
+      })
+    }
+  }
+
+  entries = books.posted.flat_map(earlier => earlier.entries) + run.entries
   billed = Set.of(books.charges.map(charge => (charge.date.year_month(), Text(charge.department))))
-  expect corrections.adjustments == billed.keys()
+  run.adjustments = billed.keys()
     .sorted()
-    .filter_map(((month, source)) => modeled_adjustment(books, entries, source, month))
+    .filter_map(((month, source)) => modeled_adjustment(books, verdicts, entries, source, month))
+  run
+}
+
+fn expect_as_modeled(books: Books) { expect mailroom.correct(books) == modeled_run(books) }
+
+test "a run after posting corrects the difference, as the model says" (seed: u64) {
+  expect_as_modeled(posted_books_from(seed))
 }
 
 test "a charge to an unknown department is refused just if somebody would get any of it" (
   seed: u64,
 ) {
   books = misspelled_books_from(seed)
-  first = books.charges.first_where(charge => is_misspelled(books, charge))
+  misspelled = misspelled_charges(books)
   corrections = mailroom.correct(books) catch e {
-    expect "{e}" == first.map(
+    expect "{e}" == misspelled.first().map(
       charge => "charge {charge.id} was billed to {charge.department}, which isn't among the departments"
     )
     return
   }
 
-  expect first is none
-  expect corrections.entries == books.charges.filter_map(charge => modeled_entry(books, charge))
+  expect misspelled.is_empty()
+  expect corrections == modeled_run(books)
 }
 
 test "the misspelled books are refused for every reason, and accepted for every reason" {
@@ -730,10 +722,10 @@ test "the misspelled books are refused for every reason, and accepted for every 
   for seed in 0..100 {
     books = misspelled_books_from(u64(seed))
     unknown = books.charges.filter(charge => not books.departments.has(charge.department))
-    refused = unknown.filter(charge => is_misspelled(books, charge))
+    refused = misspelled_charges(books)
     if refused.size > 1 { kinds.add("several") }
     if refused.first() is some(charge) {
-      kinds.add("refused by {holders(books, charge).0.name}")
+      kinds.add("refused by {verdicts_of(books)[charge.id].basis.name}")
       continue
     }
 
