@@ -3,7 +3,7 @@ import ./budgets { Budget }
 import ./chart { Change, Department, Name }
 import ./mailroom { BadBooks, Books, correct }
 import ./owners { Charge }
-import ./random_books { leave_unknown_bills_unplaced, posted_books_from }
+import ./random_books { posted_books_from, with_default_owner }
 import ./samples { charge, close, day, merge, month, moves_of, output_of, split }
 
 fn books_of(default_owner: Name?, changes: List<Change>, charges: List<Charge>) -> Books {
@@ -206,9 +206,8 @@ test "once it's removed, what it took goes back and is listed" {
 }
 
 test "a charge with no ownerless part gets the entry that it would without it" (seed: u64) {
-  var books = posted_books_from(seed)
-  books.default_owner = books.departments.keys()[each(0..8)]
-  leave_unknown_bills_unplaced(edit books)
+  drawn = posted_books_from(seed)
+  books = with_default_owner(drawn, drawn.departments.keys()[each(0..8)])
   plain = correct(Books { ..books, default_owner: none })
   listed = Set.of(plain.unowned_charges.map(part => part.charge))
   expect books.charges.all(billed => billed.owner is none or not listed.has(billed.id))

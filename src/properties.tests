@@ -8,8 +8,7 @@ import ./model {
 }
 import ./moves { Moves }
 import ./random_books {
-  books_from, books_without_late_moves, crowded_books_from, leave_unknown_bills_unplaced,
-  ownerless_books_from, posted_books_from,
+  books_from, crowded_books_from, ownerless_books_from, posted_books_from, simple_books_from,
 }
 
 fn expect_fair_budget(books: Books, verdicts: Verdicts, corrections: Corrections, budget: Budget) {
@@ -60,10 +59,22 @@ test "a budget covers its costs with the ownerless ones netted, wherever they're
 
 // D opens and ends in one month, with a charge from before and a refund from after.
 test "a budget whose ownerless costs have one name and two reasons" {
-  var books = books_without_late_moves(655420)
-  leave_unknown_bills_unplaced(edit books)
+  books = simple_books_from(655420)
+  corrections = mailroom.correct(books)
+
+  // If the random books change, this seed may no longer give that case.
+  expect books.budgets.any(budget => budget.department == "D" and "{budget.month}" == "2028-02")
+  expect corrections.unowned_charges
+      .filter(
+        part => part.billed_to == "D"
+          and part.traced_to == "D"
+          and "{part.date.year_month()}" == "2028-02"
+      )
+      .map(part => "{part.amount} {part.reason.name}")
+    == ["34.29 not_open_yet", "-4.16 ended"]
+
   expect_fair_budgets(books)
-  expect mailroom.correct(books) == modeled_run(books)
+  expect corrections == modeled_run(books)
 }
 
 fn is_lost(books: Books, all_moves: Moves, mover: Name?, date: Date) -> Bool {

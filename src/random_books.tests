@@ -1,4 +1,5 @@
-// Makes valid books from a seed. There are few names and days, so that things often coincide.
+// Makes books from a seed, which are valid unless their function says otherwise. There are few
+// names and days, so that things often coincide.
 import random
 import time { Date }
 import ./budgets { Budget }
@@ -91,55 +92,9 @@ fn add_moves(edit rng: random.Rng, edit all_moves: Moves, on: Date, existing: [N
   }
 }
 
-pub fn books_from(seed: u64) -> Books {
-  var books = books_with_unknown_bills(seed)
-  leave_unknown_bills_unplaced(edit books)
-  books
-}
-
-// Some of the moves are to departments that have already ended, and some charges have an owner.
-fn books_with_unknown_bills(seed: u64) -> Books {
-  var books = books_without_late_moves(seed), rng = random.new(seed +% 1)
-  add_late_moves(edit rng, edit books.staff, books.departments)
-  add_late_moves(edit rng, edit books.projects, books.departments)
-  add_owners(edit rng, edit books)
-  books
-}
-
-// Gives about a quarter of the charges an owner that existed on their date, and the others none.
-// Half of the books get a default owner, which may exist on only some of the dates.
-fn add_owners(edit rng: random.Rng, edit books: Books) {
-  chart = Chart.new(books.departments, books.changes) catch _ { panic("the changes are valid") }
-  for edit charge in books.charges {
-    name = pick(edit rng, names)
-    charge.owner = if rng.below(3) == 0 and chart.exists(name, charge.date) { name } else { none }
-  }
-
-  books.default_owner = if rng.below(2) == 0 { pick(edit rng, names) } else { none }
-}
-
-// The books are refused if a department would get a charge to an unknown one that has no owner.
-// `misspelled_books_from` makes those.
-pub fn leave_unknown_bills_unplaced(edit books: Books) {
-  for edit charge in books.charges {
-    if books.departments.has(charge.department) or charge.owner is not none { continue }
-    if books.default_owner is none {
-      (charge.sender, charge.project) = (none, none)
-    } else {
-      charge.amount = 0
-    }
-  }
-}
-
-fn add_late_moves(edit rng: random.Rng, edit all_moves: Moves, listed: Map<Name, Department>) {
-  for _, edit moves in all_moves {
-    (on, to) = (pick(edit rng, calendar), pick(edit rng, names))
-    has_opened = not (listed[to].opened is some(opened) and on < opened)
-    if has_opened and moves.all(move => move.on != on) { moves.push(Move { on, to }) }
-  }
-}
-
-pub fn books_without_late_moves(seed: u64) -> Books {
+// These aren't valid books until `with_default_owner` has dealt with the charges to "unlisted". No
+// charge has an owner, and every move is to a department that exists.
+fn draft_from(seed: u64) -> Books {
   var rng = random.new(seed)
   months = Set.of(calendar.map(date => date.year_month())).keys()
   var books = Books { first_open_month: pick(edit rng, months), departments: Map() }
@@ -185,10 +140,62 @@ pub fn books_without_late_moves(seed: u64) -> Books {
   books
 }
 
+// Gives most people and projects one more move, which may be to a department that has ended.
+fn add_moves_to_ended(edit rng: random.Rng, edit books: Books) {
+  add_one_move_each(edit rng, edit books.staff, books.departments)
+  add_one_move_each(edit rng, edit books.projects, books.departments)
+}
+
+fn add_one_move_each(edit rng: random.Rng, edit all_moves: Moves, listed: Map<Name, Department>) {
+  for _, edit moves in all_moves {
+    (on, to) = (pick(edit rng, calendar), pick(edit rng, names))
+    has_opened = not (listed[to].opened is some(opened) and on < opened)
+    if has_opened and moves.all(move => move.on != on) { moves.push(Move { on, to }) }
+  }
+}
+
+// Gives about a quarter of the charges an owner that existed on their date, and the others none.
+// Half of the books get a default owner, which may exist on only some of the dates.
+fn with_random_owners(edit rng: random.Rng, take books: Books) -> Books {
+  chart = Chart.new(books.departments, books.changes) catch _ { panic("the changes are valid") }
+  for edit charge in books.charges {
+    name = pick(edit rng, names)
+    charge.owner = if rng.below(3) == 0 and chart.exists(name, charge.date) { name } else { none }
+  }
+
+  with_default_owner(books, if rng.below(2) == 0 { pick(edit rng, names) } else { none })
+}
+
+// Returns valid books with that default owner. No department may get a charge to an unknown one
+// that has no owner, so such a charge loses its sender and project, or else is made 0.00.
+pub fn with_default_owner(take books: Books, default_owner: Name?) -> Books {
+  for edit charge in books.charges {
+    if books.departments.has(charge.department) or charge.owner is not none { continue }
+    if default_owner is none {
+      (charge.sender, charge.project) = (none, none)
+    } else {
+      charge.amount = 0
+    }
+  }
+
+  Books { ..books, default_owner }
+}
+
+// There's no owner of either kind, and every move is to a department that exists.
+pub fn simple_books_from(seed: u64) -> Books { with_default_owner(draft_from(seed), none) }
+
+// These have some of everything that a first run can meet.
+pub fn books_from(seed: u64) -> Books {
+  var books = draft_from(seed), rng = random.new(seed +% 1)
+  add_moves_to_ended(edit rng, edit books)
+  with_random_owners(edit rng, books)
+}
+
 // Most charges go by the shares, and all are billed to two departments in February or March. So
 // many of them meet at each split.
 pub fn crowded_books_from(seed: u64) -> Books {
-  var books = books_with_unknown_bills(seed), rng = random.new(seed +% 2)
+  var books = draft_from(seed), move_rng = random.new(seed +% 1), rng = random.new(seed +% 2)
+  add_moves_to_ended(edit move_rng, edit books)
   days = calendar.filter(date => 2 <= date.month <= 3)
   billed = [pick(edit rng, names), pick(edit rng, names)]
   books.charges.truncate(30)
@@ -199,8 +206,7 @@ pub fn crowded_books_from(seed: u64) -> Books {
     if rng.below(3) > 0 { charge.sender = none }
   }
 
-  add_owners(edit rng, edit books)
-  books
+  with_random_owners(edit rng, books)
 }
 
 // Up to three runs have been posted, each on what was known at the time, and not always faithfully.
@@ -235,9 +241,7 @@ fn earlier_books(edit rng: random.Rng, take books: Books) -> Books {
     }
   }
 
-  add_owners(edit rng, edit books)
-  leave_unknown_bills_unplaced(edit books)
-  books
+  with_random_owners(edit rng, books)
 }
 
 // Loses some of the run and repeats some, and moves a few cents between any two departments.
