@@ -56,7 +56,7 @@ fn adjustments_for(books: Books, take odd_cents: LinesByAccount, posted: Posted)
     }
 
     invariant every other: Account, name: Text {
-      moved_to(adjustments, other, name)
+      net_transferred(adjustments, other, name)
         == if _rest.has(other) {
           0
         } else {

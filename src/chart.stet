@@ -1,7 +1,7 @@
 // The organization chart over time: which departments exist on each day, and what becomes of them.
 pub module
 
-part shares, proofs/handovers
+part shares, proofs/steps
 
 import json { Json }
 import sorted { SortedMap }
@@ -136,7 +136,7 @@ pub fn Chart.new(departments: Map<Name, Department>, changes: [Change]) -> Chart
     }
   }
 
-  claim if succeeds { result.knows_handovers(changes) }
+  claim if succeeds { result.is_made_from(changes) }
 
   var chart = Chart { histories: Map() }
   for name, department in departments {

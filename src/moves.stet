@@ -93,7 +93,7 @@ pub spec fn is_unknown(all_moves: Moves, mover: Name?, day: Date) -> Bool {
 // closed since. Returns none for someone who has no move yet, or has left.
 pub fn locate(chart: Chart, all_moves: Moves, mover: Name?, day: Date) -> Position? {
   claim every changes: List<Change>, department: Text {
-    if chart.knows_handovers(changes)
+    if chart.is_made_from(changes)
         and moved_to(changes, all_moves, mover, department, day)
         and chart.exists(department, day) {
       result is some(position) and position.department == department
@@ -101,7 +101,7 @@ pub fn locate(chart: Chart, all_moves: Moves, mover: Name?, day: Date) -> Positi
   }
 
   claim every changes: List<Change> {
-    if chart.knows_handovers(changes) and are_consistent(all_moves) and result is some(position) {
+    if chart.is_made_from(changes) and are_consistent(all_moves) and result is some(position) {
       moved_to(changes, all_moves, mover, position.department, day)
     }
   }

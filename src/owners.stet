@@ -116,7 +116,7 @@ pub spec fn is_placed_by(
   basis: Basis,
   name: Text,
 ) -> Bool {
-  organization.chart.knows_handovers(changes)
+  organization.chart.is_made_from(changes)
     and organization.chart.exists(name, charge.date)
     and match basis {
       :sender => moves.moved_to(changes, organization.staff, charge.sender, name, charge.date)
@@ -136,7 +136,7 @@ pub spec fn goes_by_bill(organization: Organization, charge: Charge) -> Bool {
     and moves.are_consistent(organization.staff)
     and moves.are_consistent(organization.projects)
     and any changes: List<Change> {
-      chart.knows_handovers(changes) and every name: Text {
+      chart.is_made_from(changes) and every name: Text {
         if chart.exists(name, day) {
           not moves.moved_to(changes, organization.staff, charge.sender, name, day)
             and not moves.moved_to(changes, organization.projects, charge.project, name, day)

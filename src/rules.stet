@@ -332,7 +332,8 @@ spec fn cost_before_adjustments(
   )
 }
 
-spec fn moved_to(transfers: [Transfer], account: Account, name: Text) -> Money {
+// How much the transfers out of the account add to a department.
+spec fn net_transferred(transfers: [Transfer], account: Account, name: Text) -> Money {
   transfers
     .filter(transfer => is_out_of(transfer, account))
     .sum(transfer => journal.net(transfer.lines, name))
@@ -344,7 +345,7 @@ spec fn cost_of(books: Books, corrections: Corrections, account: Account, owner:
   :department(name) = owner else return cost
   cost
     + journal.net(posted_adjustments(books.posted, account), name)
-    + moved_to(corrections.adjustments, account, name)
+    + net_transferred(corrections.adjustments, account, name)
 }
 
 spec fn are_totals(

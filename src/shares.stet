@@ -103,32 +103,32 @@ fn Chart.hand_to(self, edit flow: Flow, department: Str, since: Date?, part: Mon
 pub fn Chart.follow(self, start: Position, day: Date) -> Position {
   claim if @exists(start.department, day) { result == start }
   claim every changes: List<Change>, to: Text {
-    if @knows_handovers(changes) and start.leads_to(changes, to, day) and @exists(to, day) {
+    if @is_made_from(changes) and start.leads_to(changes, to, day) and @exists(to, day) {
       result.department == to
     }
   }
 
   claim every changes: List<Change> {
-    if @knows_handovers(changes) { start.leads_to(changes, result.department, day) }
+    if @is_made_from(changes) { start.leads_to(changes, result.department, day) }
   }
 
   var position = start
   while not @exists(position.department, day) {
     invariant every changes: List<Change>, to: Text {
-      if @knows_handovers(changes) and position.leads_to(changes, to, day) {
+      if @is_made_from(changes) and position.leads_to(changes, to, day) {
         start.leads_to(changes, to, day)
       }
     }
 
     invariant every changes: List<Change>, to: Text {
-      if @knows_handovers(changes) and start.leads_to(changes, to, day) and @exists(to, day) {
+      if @is_made_from(changes) and start.leads_to(changes, to, day) and @exists(to, day) {
         position.leads_to(changes, to, day)
       }
     }
 
     // So neither `break` is reached while a merger has yet to carry them on.
     prove every changes: List<Change>, to: Text {
-      if @knows_handovers(changes) and position.leads_to(changes, to, day) and @exists(to, day) {
+      if @is_made_from(changes) and position.leads_to(changes, to, day) and @exists(to, day) {
         @steps_toward(changes, position, to, day)
       }
     } by {
@@ -146,7 +146,7 @@ pub fn Chart.follow(self, start: Position, day: Date) -> Position {
 
     position.since = step.on
     prove every changes: List<Change>, to: Text {
-      if @knows_handovers(changes) and position.leads_to(changes, to, day) {
+      if @is_made_from(changes) and position.leads_to(changes, to, day) {
         before.leads_to(changes, to, day)
       }
     } by {
@@ -155,7 +155,7 @@ pub fn Chart.follow(self, start: Position, day: Date) -> Position {
   }
 
   prove every changes: List<Change>, to: Text {
-    if @knows_handovers(changes)
+    if @is_made_from(changes)
         and position.leads_to(changes, to, day)
         and @exists(position.department, day) {
       position.department == to

@@ -7,7 +7,7 @@ spec fn is_chart_of(books: Books, chart: Chart) -> Bool {
 
 spec fn is_organization_of(books: Books, organization: Organization) -> Bool {
   is_chart_of(books, organization.chart)
-    and organization.chart.knows_handovers(books.changes)
+    and organization.chart.is_made_from(books.changes)
     and identical(organization.staff, books.staff)
     and identical(organization.projects, books.projects)
     and moves.are_consistent(books.staff)

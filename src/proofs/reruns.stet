@@ -63,7 +63,8 @@ spec fn has_entries(
 // Says that the adjustment changes one of its account's totals.
 spec fn is_needed(adjustment: Transfer, adjustments: [Transfer]) -> Bool {
   adjustment.lines.size >= 2
-    and moved_to(adjustments, transfer_account(adjustment), adjustment.lines[1].department) != 0
+    and net_transferred(adjustments, transfer_account(adjustment), adjustment.lines[1].department)
+      != 0
 }
 
 spec fn is_run_of(books: Books, decision: Decision, run: Corrections) -> Bool {
@@ -78,7 +79,8 @@ spec fn is_next(books: Books, run: Corrections, next: Books) -> Bool {
 }
 
 proof fn lines_move_as_much(transfers: [Transfer], account: Account, name: Text) {
-  claim journal.net(transfer_lines(transfers, account), name) == moved_to(transfers, account, name)
+  claim journal.net(transfer_lines(transfers, account), name)
+    == net_transferred(transfers, account, name)
 }
 
 proof fn entry_is_not_repeated(
@@ -153,7 +155,7 @@ proof fn adjustment_is_not_repeated(
       == charge_outcome(books, run, charge.id).left_with(charge, name)
   }
 
-  claim moved_to(again.adjustments, account, name) == 0
+  claim net_transferred(again.adjustments, account, name) == 0
 
   prove cost_before_adjustments(next, books.charges, again, account, :department(name))
     == cost_before_adjustments(books, books.charges, run, account, :department(name))
@@ -200,7 +202,9 @@ proof fn nothing_is_repeated(
     transfer_is_not_repeated(books, run, next, again, books.budgets[at], a.budgets[at])
   }
 
-  prove every account: Account, name: Text { moved_to(again.adjustments, account, name) == 0 } by {
+  prove every account: Account, name: Text {
+    net_transferred(again.adjustments, account, name) == 0
+  } by {
     adjustment_is_not_repeated(books, run, next, again, account, name)
   }
 }

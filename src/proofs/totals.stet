@@ -60,7 +60,7 @@ spec fn has_appended(
 spec fn makes_up(books: Books, adjustments: [Transfer], odd_cents: LinesByAccount) -> Bool {
   every account: Account, name: Text {
     journal.net(posted_adjustments(books.posted, account), name)
-        + moved_to(adjustments, account, name)
+        + net_transferred(adjustments, account, name)
       == journal.net(lines_of(odd_cents, account), name)
   }
 }

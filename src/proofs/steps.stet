@@ -1,4 +1,4 @@
-// Ties the steps in a chart to the mergers that it was made from.
+// Ties the steps in a chart to the changes that it was made from.
 part of chart
 
 spec fn Step.makes(self, handover: Handover) -> Bool {
@@ -58,7 +58,9 @@ spec fn History.is_in_order(self) -> Bool {
   }
 }
 
-pub spec fn Chart.knows_handovers(self, changes: [Change]) -> Bool {
+// Says that the chart has a step for each handover in `changes`, that each of its steps comes from
+// one of them, and that each department's steps are in order.
+pub spec fn Chart.is_made_from(self, changes: [Change]) -> Bool {
   opaque
 
   changes.all(change => @has_recorded(change))
@@ -70,7 +72,7 @@ pub spec fn Chart.knows_handovers(self, changes: [Change]) -> Bool {
 // then.
 pub spec fn Chart.is_end_of_trail(self, name: Text, last: Text, day: Date) -> Bool {
   every changes: List<Change> {
-    if @knows_handovers(changes) {
+    if @is_made_from(changes) {
       is_carried(changes, name, none, last, day) and every to: Text {
         if is_carried(changes, name, none, to, day) and @exists(to, day) { to == last }
       }
@@ -79,7 +81,7 @@ pub spec fn Chart.is_end_of_trail(self, name: Text, last: Text, day: Date) -> Bo
 }
 
 pub proof fn change_is_split_or_end(chart: Chart, changes: [Change], name: Text, day: Date) {
-  require chart.knows_handovers(changes)
+  require chart.is_made_from(changes)
   claim if chart.has_change(Position { department: name }, day) {
     has_split(changes, name, day) or any change in changes { has_ended(change, name, day) }
   }
@@ -93,7 +95,7 @@ proof fn next_step_leads_on(
   since: Date?,
   handover: Handover,
 ) {
-  require chart.knows_handovers(changes) and is_after(handover.on, since)
+  require chart.is_made_from(changes) and is_after(handover.on, since)
   require changes.any(change => is_handover(change, name, handover))
   claim every day: Date {
     if handover.on <= day { not chart.exists(name, day) }
@@ -125,7 +127,7 @@ spec fn Chart.steps_toward(
 // Someone whom the mergers have yet to carry to `to` is in a department that has ended, and the
 // next step keeps them on their way.
 proof fn trail_goes_on(chart: Chart, changes: [Change], position: Position, to: Text, day: Date) {
-  require chart.knows_handovers(changes) and position.leads_to(changes, to, day)
+  require chart.is_made_from(changes) and position.leads_to(changes, to, day)
   claim position.department == to
     or (not chart.exists(position.department, day)
       and chart.steps_toward(changes, position, to, day))
@@ -154,7 +156,7 @@ proof fn step_is_on_trail(
   to: Text,
   day: Date,
 ) {
-  require chart.knows_handovers(changes) and chart.lists(position.department, step)
+  require chart.is_made_from(changes) and chart.lists(position.department, step)
   require is_after(step.on, position.since) and step.on <= day
   require next == position.department or step.makes(Handover { on: step.on, to: next })
   require is_carried(changes, next, step.on, to, day)
