@@ -7,9 +7,9 @@ part charge_pass
 part budget_pass
 part adjustments
 part rules
-part proofs/costs
-part proofs/passes
-part proofs/totals, proofs/reruns, proofs/defaults, proofs/bills
+part proofs/decision, proofs/costs, proofs/posted
+part proofs/charges, proofs/budgets, proofs/totals
+part proofs/runs, proofs/reruns, proofs/default_owner
 
 import json { Json }
 import time { Date, YearMonth }

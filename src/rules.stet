@@ -77,6 +77,32 @@ spec fn is_posted_when_due(books: Books, month: YearMonth, posted_in: YearMonth)
   posted_in == if month < books.first_open_month { books.first_open_month } else { month }
 }
 
+spec fn is_sound_entry(books: Books, entry: Entry) -> Bool {
+  entry.lines.sum(line => line.amount) == 0
+    and entry.posted_in >= books.first_open_month
+    and entry_receivers_existed(books, entry)
+}
+
+spec fn is_sound_transfer(books: Books, transfer: Transfer) -> Bool {
+  transfer.lines.sum(line => line.amount) == 0
+    and transfer.posted_in >= books.first_open_month
+    and receivers_existed(
+      books,
+      transfer,
+      posted_transfers(books.posted, transfer_account(transfer)),
+    )
+}
+
+spec fn is_sound_adjustment(books: Books, adjustment: Transfer) -> Bool {
+  adjustment.lines.sum(line => line.amount) == 0
+    and is_posted_when_due(books, adjustment.month, adjustment.posted_in)
+    and receivers_existed(
+      books,
+      adjustment,
+      posted_adjustments(books.posted, transfer_account(adjustment)),
+    )
+}
+
 // What was posted for one charge, and all that the corrections say about it.
 spec data ChargeOutcome { posted: List<Line>, entries: List<Entry>, unowned: List<UnownedCharge> }
 
@@ -115,6 +141,34 @@ spec fn ChargeOutcome.is_for(self, charge: Charge, first_open: YearMonth) -> Boo
 // A posted charge that gets no new entry may be off by a cent, which an adjustment makes up.
 spec fn ChargeOutcome.is_odd_cent(self, off: Money) -> Bool {
   @posted.size > 0 and @entries.size == 0 and -0.01 <= off <= 0.01
+}
+
+// How much a department is off by, given the lines that were posted for the charge.
+spec fn off_by(charge: Charge, portions: Portions, posted: [Line], name: Text) -> Money {
+  kept = if name == charge.department { owners.unowned_total(portions) - charge.amount } else { 0 }
+  owners.portion_of(portions, :department(name)) + kept - journal.net(posted, name)
+}
+
+// Says that nothing is off, or that the charge meets the one-cent rule. `allocation` is what a
+// first run decides.
+spec fn needs_no_entry(
+  chart: Chart,
+  charge: Charge,
+  allocation: Allocation,
+  posted: [Line],
+) -> Bool {
+  portions = allocation.portions
+  is_exact = every name: Text { off_by(charge, portions, posted, name) == 0 }
+  is_close = every name: Text {
+    off = off_by(charge, portions, posted, name)
+    off == 0 or (-0.01 <= off <= 0.01 and chart.exists(name, charge.date))
+  }
+
+  is_exact
+    or (is_close
+      and posted.size > 0
+      and allocation.basis == :shares
+      and not owners.has_ownerless(portions))
 }
 
 spec fn is_settled(books: Books, charge: Charge, outcome: ChargeOutcome) -> Bool {

@@ -58,6 +58,21 @@ spec fn covers(portions: Portions, budget: Budget, spent: Portions) -> Bool {
   }
 }
 
+// Says that the owners existed during the month, and that the other trails end where nobody was.
+spec fn fits_month(chart: Chart, portions: Portions, month: YearMonth) -> Bool {
+  have_existed = every name: Text {
+    if portions.has(:department(name)) {
+      any day: Date { day.year_month() == month and chart.exists(name, day) }
+    }
+  }
+
+  have_existed and every name: Text, absence: Absence {
+    if portions.has(:nobody(name, absence)) {
+      any day: Date { day.year_month() == month and not chart.exists(name, day) }
+    }
+  }
+}
+
 // Says that the portions are all of the budget, and cover its costs if it was enough for them.
 spec fn is_division_of(
   chart: Chart,

@@ -1,79 +1,6 @@
 // Shows that a run's own output leaves the next run nothing to post.
 part of mailroom
 
-// How much a department is off by, given the lines that were posted for the charge.
-spec fn off_by(charge: Charge, portions: Portions, posted: [Line], name: Text) -> Money {
-  kept = if name == charge.department { owners.unowned_total(portions) - charge.amount } else { 0 }
-  owners.portion_of(portions, :department(name)) + kept - journal.net(posted, name)
-}
-
-// The ticket's rule, from the posted lines alone: nothing is off, or only odd cents are.
-spec fn needs_no_entry(
-  chart: Chart,
-  charge: Charge,
-  allocation: Allocation,
-  posted: [Line],
-) -> Bool {
-  portions = allocation.portions
-  is_exact = every name: Text { off_by(charge, portions, posted, name) == 0 }
-  is_close = every name: Text {
-    off = off_by(charge, portions, posted, name)
-    off == 0 or (-0.01 <= off <= 0.01 and chart.exists(name, charge.date))
-  }
-
-  is_exact
-    or (is_close
-      and posted.size > 0
-      and allocation.basis == :shares
-      and not owners.has_ownerless(portions))
-}
-
-spec fn ChargeOutcome.is_just_enough(
-  self,
-  chart: Chart,
-  charge: Charge,
-  allocation: Allocation,
-) -> Bool {
-  opaque
-
-  @entries.size <= 1
-    and (@entries.size == 0) == needs_no_entry(chart, charge, allocation, @posted)
-    and @unowned.sum(part => part.amount) == owners.unowned_total(allocation.portions)
-    and every entry in @entries {
-      every name: Text {
-        journal.net(entry.lines, name) == off_by(charge, allocation.portions, @posted, name)
-      }
-    }
-}
-
-spec fn has_entries(
-  books: Books,
-  decision: Decision,
-  count: Int,
-  corrections: Corrections,
-) -> Bool {
-  count <= books.charges.size and count <= decision.charges.size and every at in 0..count {
-    charge = books.charges[at]
-    outcome = charge_outcome(books, corrections, charge.id)
-    outcome.is_just_enough(decision.organization.chart, charge, decision.charges[at])
-      and outcome.is_written_from(charge, decision.charges[at], books.first_open_month)
-  }
-}
-
-// Says that the adjustment changes one of its account's totals.
-spec fn is_needed(adjustment: Transfer, adjustments: [Transfer]) -> Bool {
-  adjustment.lines.size >= 2
-    and net_transferred(adjustments, transfer_account(adjustment), adjustment.lines[1].department)
-      != 0
-}
-
-spec fn is_run_of(books: Books, decision: Decision, run: Corrections) -> Bool {
-  has_totals(books, decision, run)
-    and has_budgets(books, decision, books.budgets.size, run)
-    and has_entries(books, decision, books.charges.size, run)
-    and every adjustment in run.adjustments { is_needed(adjustment, run.adjustments) }
-}
-
 spec fn is_next(books: Books, run: Corrections, next: Books) -> Bool {
   identical(next, Books { ..books, posted: next.posted }) and next.posted == books.posted + [run]
 }

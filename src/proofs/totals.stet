@@ -27,16 +27,10 @@ spec fn has_totals(books: Books, decision: Decision, corrections: Corrections) -
   }
 }
 
-spec fn has_budgets(
-  books: Books,
-  decision: Decision,
-  count: Int,
-  corrections: Corrections,
-) -> Bool {
-  count <= books.budgets.size and count <= decision.budgets.size and every at in 0..count {
-    budget = books.budgets[at]
-    budget_outcome(books, corrections, budget)
-      .carries_out(budget, decision.budgets[at], books.first_open_month)
+// Says that the lines balance, and only change what departments have that existed that month.
+spec fn are_odd_cents(books: Books, lines: [Line], month: YearMonth) -> Bool {
+  lines.sum(line => line.amount) == 0 and every name: Text {
+    journal.net(lines, name) == 0 or existed_in(books, name, month)
   }
 }
 
@@ -63,6 +57,13 @@ spec fn makes_up(books: Books, adjustments: [Transfer], odd_cents: LinesByAccoun
         + net_transferred(adjustments, account, name)
       == journal.net(lines_of(odd_cents, account), name)
   }
+}
+
+// Says that the adjustment changes one of its account's totals.
+spec fn is_needed(adjustment: Transfer, adjustments: [Transfer]) -> Bool {
+  adjustment.lines.size >= 2
+    and net_transferred(adjustments, transfer_account(adjustment), adjustment.lines[1].department)
+      != 0
 }
 
 proof fn cost_is_same(
@@ -129,37 +130,4 @@ proof fn totals_are_kept(
   require final.entries == charged.entries and final.unowned_charges == charged.unowned_charges
   require makes_up(books, final.adjustments, odd_cents)
   claim has_totals(books, decision, final)
-}
-
-proof fn cover_is_kept(books: Books, decision: Decision, final: Corrections, at: Int) {
-  require is_decision_of(books, decision) and 0 <= at < books.budgets.size
-  require has_totals(books, decision, final)
-  require budget_outcome(books, final, books.budgets[at])
-    .carries_out(books.budgets[at], decision.budgets[at], books.first_open_month)
-  claim keeps_cover(books, final, books.budgets[at])
-
-  budget = books.budgets[at]
-  prove every spent: Portions {
-    if are_allotted(
-      spent,
-      books.charges,
-      decision.charges,
-      books.charges.size,
-      budget_account(budget),
-    ) and covers(decision.budgets[at], budget, spent) {
-      are_totals(spent, books, final, budget_account(budget))
-        and budget_outcome(books, final, budget).covers(budget, spent)
-    }
-  }
-}
-
-spec fn is_same_decision(a: Decision, b: Decision) -> Bool {
-  identical(a.organization.chart, b.organization.chart)
-    and identical(a.charges, b.charges)
-    and identical(a.budgets, b.budgets)
-}
-
-proof fn posted_is_not_decisive(books: Books, other: Books) {
-  require identical(other, Books { ..books, posted: other.posted })
-  claim if decide(books) returns a and decide(other) returns b { is_same_decision(a, b) }
 }

@@ -1,27 +1,6 @@
 // Compares a run that has a default owner with one that hasn't.
 part of mailroom
 
-// Says that the allocation and the posted lines fix the outcome, down to the order of its lines.
-spec fn ChargeOutcome.is_written_from(
-  self,
-  charge: Charge,
-  allocation: Allocation,
-  first_open: YearMonth,
-) -> Bool {
-  opaque
-
-  portions = allocation.portions
-  @is_for(charge, first_open)
-    and @unowned == unowned_charges(charge, portions)
-    and @posted.size <= Size.max_items()
-    and @posted.sum(line => line.amount) == 0
-    and every entry in @entries {
-      entry.charge == charge.id
-        and entry.basis == allocation.basis
-        and journal.lines_after(charge.department, portions, @posted) == entry.lines
-    }
-}
-
 spec fn is_default_applied(
   books: Books,
   chart: Chart,
@@ -46,19 +25,6 @@ proof fn default_comes_last(books: Books, plain: Books) {
       )
     }
   }
-}
-
-proof fn ownerless_is_listed(
-  charge: Charge,
-  allocation: Allocation,
-  first_open: YearMonth,
-  outcome: ChargeOutcome,
-) {
-  require outcome.is_written_from(charge, allocation, first_open)
-  claim (outcome.unowned.size > 0) == owners.has_ownerless(allocation.portions)
-
-  prove outcome.unowned.size == 0
-    or is_unowned_part(outcome.unowned[0], charge, allocation.portions)
 }
 
 proof fn charge_follows_default(
