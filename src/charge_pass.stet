@@ -73,8 +73,8 @@ fn correct_charges(
       posted.entries.get(charge.id) else [],
     )
     spec outcome = charge_outcome(books, corrections, charge.id)
-    proof charge_is_settled(books, organization, charge, allocation, outcome, left)
-    proof charge_follows_mover(books, organization, charge, allocation, outcome, left)
+    proof charge_is_settled(books, organization, charge, allocation, outcome)
+    proof charge_follows_mover(books, organization, charge, allocation, outcome)
     add_odd_cents(edit odd_cents, charge, left)
     proof totals_grow(books, decision, done, was, corrections, were, odd_cents, left)
   }
@@ -101,18 +101,16 @@ fn Corrections.add_charge(
     and posted.sum(line => line.amount) == 0
   proved require charge_outcome(books, self, charge.id).is_empty()
   proved require allocation.portions.values().sum() == charge.amount
+  proved require is_chart_of(books, chart)
   claim if succeeds {
-    charge_outcome(books, self, charge.id).carries_out(books, chart, charge, allocation, result)
+    charge_outcome(books, self, charge.id).carries_out(books, charge, allocation)
   }
 
   claim if succeeds {
-    charge_outcome(books, self, charge.id).is_just_enough(chart, charge, allocation)
+    charge_outcome(books, self, charge.id).has_portions(charge, allocation.portions, result)
   }
 
-  claim if succeeds {
-    charge_outcome(books, self, charge.id)
-      .is_written_from(charge, allocation, books.first_open_month)
-  }
+  claim if succeeds { are_odd_cents(books, result, charge.date.year_month()) }
 
   claim every id: Text {
     id == charge.id or charge_outcome(books, self, id) == charge_outcome(books, old self, id)

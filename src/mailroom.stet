@@ -200,6 +200,19 @@ pub fn correct(books: Books) -> Corrections
 
   claim if succeeds and books.default_owner is some(name) { books.departments.has(name) }
 
+  // A charge gets no entry if nothing is off, or if it meets the one-cent rule. Otherwise its entry
+  // makes up the whole difference from what a first run decides.
+  claim if succeeds {
+    decide(books) returns decided and every at, charge in books.charges {
+      corrects_difference(
+        books,
+        charge,
+        decided.charges[at],
+        charge_outcome(books, result, charge.id),
+      )
+    }
+  }
+
   // The output carries out the decision. The proofs below put that in a caller's terms.
   claim if succeeds {
     decide(books) returns decided and is_run_of(books, decided, result)

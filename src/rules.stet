@@ -143,34 +143,6 @@ spec fn ChargeOutcome.is_odd_cent(self, off: Money) -> Bool {
   @posted.size > 0 and @entries.size == 0 and -0.01 <= off <= 0.01
 }
 
-// How much a department is off by, given the lines that were posted for the charge.
-spec fn off_by(charge: Charge, portions: Portions, posted: [Line], name: Text) -> Money {
-  kept = if name == charge.department { owners.unowned_total(portions) - charge.amount } else { 0 }
-  owners.portion_of(portions, :department(name)) + kept - journal.net(posted, name)
-}
-
-// Says that nothing is off, or that the charge meets the one-cent rule. `allocation` is what a
-// first run decides.
-spec fn needs_no_entry(
-  chart: Chart,
-  charge: Charge,
-  allocation: Allocation,
-  posted: [Line],
-) -> Bool {
-  portions = allocation.portions
-  is_exact = every name: Text { off_by(charge, portions, posted, name) == 0 }
-  is_close = every name: Text {
-    off = off_by(charge, portions, posted, name)
-    off == 0 or (-0.01 <= off <= 0.01 and chart.exists(name, charge.date))
-  }
-
-  is_exact
-    or (is_close
-      and posted.size > 0
-      and allocation.basis == :shares
-      and not owners.has_ownerless(portions))
-}
-
 spec fn is_settled(books: Books, charge: Charge, outcome: ChargeOutcome) -> Bool {
   opaque
 
@@ -186,6 +158,49 @@ spec fn is_settled(books: Books, charge: Charge, outcome: ChargeOutcome) -> Bool
       and money.has_sign_of(part.amount, charge.amount)
       and not existed(books, part.traced_to, charge.date)
   }
+}
+
+// How much a department is off by, given the lines that were posted for the charge.
+spec fn off_by(charge: Charge, portions: Portions, posted: [Line], name: Text) -> Money {
+  kept = if name == charge.department { owners.unowned_total(portions) - charge.amount } else { 0 }
+  owners.portion_of(portions, :department(name)) + kept - journal.net(posted, name)
+}
+
+// Says that nothing is off, or that the charge meets the one-cent rule.
+spec fn needs_no_entry(
+  books: Books,
+  charge: Charge,
+  allocation: Allocation,
+  posted: [Line],
+) -> Bool {
+  portions = allocation.portions
+  is_exact = every name: Text { off_by(charge, portions, posted, name) == 0 }
+  is_close = every name: Text {
+    off = off_by(charge, portions, posted, name)
+    off == 0 or (-0.01 <= off <= 0.01 and existed(books, name, charge.date))
+  }
+
+  is_exact
+    or (is_close
+      and posted.size > 0
+      and allocation.basis == :shares
+      and not owners.has_ownerless(portions))
+}
+
+// Says that the charge gets an entry just if it needs one, and that this makes up the whole
+// difference. `allocation` is what a first run decides.
+spec fn corrects_difference(
+  books: Books,
+  charge: Charge,
+  allocation: Allocation,
+  outcome: ChargeOutcome,
+) -> Bool {
+  (outcome.entries.size == 0) == needs_no_entry(books, charge, allocation, outcome.posted)
+    and every entry in outcome.entries {
+      every name: Text {
+        journal.net(entry.lines, name) == off_by(charge, allocation.portions, outcome.posted, name)
+      }
+    }
 }
 
 spec fn follows_mover(books: Books, charge: Charge, outcome: ChargeOutcome) -> Bool {

@@ -39,27 +39,11 @@ proof fn charge_follows_default(
   require is_organization_of(books, organization) and outcome.posted == without.posted
   require owners.is_allocation_of(organization, charge, before)
   require is_default_applied(books, organization.chart, charge, before, after)
-  require without.is_just_enough(organization.chart, charge, before)
-    and without.is_written_from(charge, before, books.first_open_month)
-  require outcome.is_just_enough(organization.chart, charge, after)
-    and outcome.is_written_from(charge, after, books.first_open_month)
+  require without.carries_out(books, charge, before) and outcome.carries_out(books, charge, after)
   claim follows_default(books, charge, without, outcome)
 
-  prove (without.unowned.size > 0) == owners.has_ownerless(before.portions) by {
-    ownerless_is_listed(charge, before, books.first_open_month, without)
-  }
-
-  prove (outcome.unowned.size > 0) == owners.has_ownerless(after.portions)
-
-  prove every name: Text {
-    if owners.has_ownerless(before.portions) {
-      without.left_with(charge, name) == owners.portion_of(before.portions, :department(name))
-    }
-  }
-
-  prove every name: Text {
-    if after.basis != :shares {
-      outcome.left_with(charge, name) == owners.portion_of(after.portions, :department(name))
-    }
-  }
+  ownerless_is_listed(books, charge, before, without)
+  ownerless_is_listed(books, charge, after, outcome)
+  portions_are_given(books, charge, before, without)
+  portions_are_given(books, charge, after, outcome)
 }

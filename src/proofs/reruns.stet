@@ -15,13 +15,12 @@ proof fn entry_is_not_repeated(
   run: Corrections,
   next: Books,
   again: Corrections,
-  chart: Chart,
   charge: Charge,
   allocation: Allocation,
 ) {
   require is_next(books, run, next)
-  require charge_outcome(books, run, charge.id).is_just_enough(chart, charge, allocation)
-  require charge_outcome(next, again, charge.id).is_just_enough(chart, charge, allocation)
+  require charge_outcome(books, run, charge.id).carries_out(books, charge, allocation)
+  require charge_outcome(next, again, charge.id).carries_out(next, charge, allocation)
   claim charge_outcome(next, again, charge.id).entries.size == 0
   claim every name: Text {
     charge_outcome(next, again, charge.id).left_with(charge, name)
@@ -42,7 +41,7 @@ proof fn entry_is_not_repeated(
     }
   }
 
-  prove needs_no_entry(chart, charge, allocation, second.posted)
+  prove needs_no_entry(next, charge, allocation, second.posted)
 }
 
 proof fn transfer_is_not_repeated(
@@ -112,15 +111,7 @@ proof fn nothing_is_repeated(
         == charge_outcome(books, run, charge.id).left_with(charge, name)
     }
   } by {
-    entry_is_not_repeated(
-      books,
-      run,
-      next,
-      again,
-      a.organization.chart,
-      books.charges[at],
-      a.charges[at],
-    )
+    entry_is_not_repeated(books, run, next, again, books.charges[at], a.charges[at])
   }
 
   prove every at in 0..books.budgets.size {

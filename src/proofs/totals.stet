@@ -1,6 +1,24 @@
 // Shows that the entries and the adjustments add up to the totals that were decided.
 part of mailroom
 
+spec fn net_for(lines: [Line], owner: Owner) -> Money {
+  if owner is :department(name) { journal.net(lines, name) } else { 0 }
+}
+
+// Says that the outcome gives each owner just its portion, but for the lines that were `left` out.
+spec fn ChargeOutcome.has_portions(self, charge: Charge, portions: Portions, left: [Line]) -> Bool {
+  every owner: Owner {
+    @portion_of(charge, owner) + net_for(left, owner) == owners.portion_of(portions, owner)
+  }
+}
+
+spec fn is_within_a_cent(chart: Chart, day: Date, lines: [Line]) -> Bool {
+  every name: Text {
+    off = journal.net(lines, name)
+    off == 0 or (-0.01 <= off <= 0.01 and chart.exists(name, day))
+  }
+}
+
 // Says that the entries for the first `count` charges fall short of the decision by `odd_cents`.
 spec fn falls_short_by(
   books: Books,
