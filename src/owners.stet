@@ -38,17 +38,18 @@ fn allocate(
   proved require has_valid_owner(organization.chart, charge)
   claim is_allocation_of(organization, charge, result)
 
-  if trail.basis != :shares {
-    return all_for(trail.start.department, charge.amount, trail.basis)
-  }
+  match trail {
+    :whole(basis, department) => all_for(department, charge.amount, basis)
+    :shares(start) => {
+      edit tallies = months.get_or_insert(charge.date.year_month(), Map())
+      portions = by_shares(organization.chart, start, charge.amount, charge.date, edit tallies)
+      if charge.owner is some(name) and has_ownerless(portions) {
+        return Allocation { basis: :owner, portions: with_owner(portions, name) }
+      }
 
-  edit tallies = months.get_or_insert(charge.date.year_month(), Map())
-  portions = by_shares(organization.chart, trail.start, charge.amount, charge.date, edit tallies)
-  if charge.owner is some(name) and has_ownerless(portions) {
-    return Allocation { basis: :owner, portions: with_owner(portions, name) }
+      Allocation { basis: :shares, portions }
+    }
   }
-
-  Allocation { basis: :shares, portions }
 }
 
 fn all_for(name: Str, amount: Money, basis: Basis) -> Allocation {

@@ -21,7 +21,7 @@ pub fn allocate_all(organization: Organization, charges: [Charge]) -> List<Alloc
     }
 
     trail = trail_of(organization, charge)
-    if trail.basis == :shares and organization.chart.has_change(trail.start, charge.date) {
+    if trail is :shares(start) and organization.chart.has_change(start, charge.date) {
       turns.push(Turn { date: charge.date, id: charge.id, at, trail })
       allocations.push(none)
     } else {

@@ -79,13 +79,11 @@ pub spec fn goes_by_bill(organization: Organization, charge: Charge) -> Bool {
 spec fn is_trail_of(organization: Organization, charge: Charge, trail: Trail) -> Bool {
   opaque
 
-  (trail.basis == :shares or organization.chart.exists(trail.start.department, charge.date))
+  (if trail is :whole(_, name) { organization.chart.exists(name, charge.date) })
     and (not goes_by_bill(organization, charge)
-      or trail == Trail { basis: :shares, start: Position { department: charge.department } })
+      or trail == :shares(Position { department: charge.department }))
     and every changes: List<Change>, basis: Basis, name: Text {
-      if is_placed_by(organization, changes, charge, basis, name) {
-        trail.basis == basis and trail.start.department == name
-      }
+      if is_placed_by(organization, changes, charge, basis, name) { trail == :whole(basis, name) }
     }
 }
 
