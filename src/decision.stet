@@ -12,12 +12,12 @@ fn decide(books: Books) -> Decision {
   organization = organization_of(books)
   validate_charges(books.charges)
   validate_owners(organization.chart, books.charges)
-  var allocations = owners.allocate_all(organization, books.charges)
-  if books.default_owner is some(name) {
-    if not books.departments.has(name) { fail BadBooks.unknown_default_owner(name) }
-    owners.give_to_default(organization, books.charges, edit allocations, name)
+  if books.default_owner is some(name) and not books.departments.has(name) {
+    fail BadBooks.unknown_default_owner(name)
   }
 
+  var allocations = owners.allocate_all(organization, books.charges)
+  owners.apply_fallbacks(organization, books.charges, books.default_owner, edit allocations)
   validate_bills(books, allocations)
   portions = allocate_budgets(organization, books.budgets, books.charges, allocations)
   Decision { organization, charges: allocations, budgets: portions }
@@ -108,7 +108,7 @@ fn allocate_budgets(
   charges: [Charge],
   allocations: [Allocation],
 ) -> List<Portions> {
-  proved require are_allocations(organization, charges, allocations)
+  proved require owners.are_allocations(organization, charges, allocations)
   claim if succeeds { are_distinct_budgets(all_budgets) }
   claim if succeeds {
     result.size == all_budgets.size and every at in 0..result.size {

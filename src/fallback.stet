@@ -5,62 +5,61 @@ pub spec fn has_valid_owner(chart: Chart, charge: Charge) -> Bool {
   if charge.owner is some(name) { chart.exists(name, charge.date) }
 }
 
-// Says that `after` is what the default owner `name` makes of the allocation `before`.
-pub spec fn is_defaulted(
-  chart: Chart,
-  charge: Charge,
-  name: Text,
-  before: Allocation,
-  after: Allocation,
-) -> Bool {
-  opaque
-
-  if not has_ownerless(before.portions) { return identical(after, before) }
-  any taker: Text {
-    chart.is_end_of_trail(name, taker, charge.date)
-      and if chart.exists(taker, charge.date) {
-        after.basis == :default_owner and has_taken(taker, before.portions, after.portions)
-      } else {
-        identical(after, before)
-      }
-  }
-}
-
-// Gives whatever the charges' allocations leave with no owner to the department `name`, or to the
-// one that its mergers have led to. A charge from a day on which that didn't exist is left as it
-// is.
-pub fn give_to_default(
+// Gives what the shares left with no owner to each charge's own `owner`, or else to the default
+// owner. This comes after every charge has had its turn, so neither can change a tally.
+pub fn apply_fallbacks(
   organization: Organization,
   charges: [Charge],
+  default_owner: Name?,
   edit allocations: List<Allocation>,
-  name: Text,
 ) {
-  proved require allocations.size == charges.size
-    and every at in 0..charges.size { is_allocation_of(organization, charges[at], allocations[at]) }
-
-  claim allocations.size == charges.size
-  claim every at in 0..charges.size { is_allocation_of(organization, charges[at], allocations[at]) }
-
+  proved require are_allocations(organization, charges, allocations)
+  proved require every charge in charges { has_valid_owner(organization.chart, charge) }
+  claim are_allocations(organization, charges, allocations)
   claim every at in 0..charges.size {
-    is_defaulted(organization.chart, charges[at], name, (old allocations)[at], allocations[at])
+    has_fallen_back(
+      organization.chart,
+      charges[at],
+      default_owner,
+      (old allocations)[at],
+      allocations[at],
+    )
   }
 
   for at, charge in charges {
-    invariant allocations.size == charges.size
-      and every i in 0..charges.size { is_allocation_of(organization, charges[i], allocations[i]) }
+    invariant are_allocations(organization, charges, allocations)
 
     // The earlier allocations are done, and the later ones are as they were given.
     invariant every i in 0..at {
-      is_defaulted(organization.chart, charges[i], name, (old allocations)[i], allocations[i])
+      has_fallen_back(
+        organization.chart,
+        charges[i],
+        default_owner,
+        (old allocations)[i],
+        allocations[i],
+      )
     }
 
     invariant every i in at..charges.size { identical(allocations[i], (old allocations)[i]) }
 
+    // Most charges have neither, and it's quicker not to look at their portions.
+    if charge.owner is none and default_owner is none { continue }
     portions = allocations[at].portions
     if not has_ownerless(portions) { continue }
-    taker = organization.chart.follow(Position { department: name }, charge.date).department
-    if organization.chart.exists(taker, charge.date) {
-      allocations[at] = Allocation { basis: :default_owner, portions: with_owner(portions, taker) }
-    }
+    (basis, taker) = fallback_for(organization.chart, charge, default_owner) else continue
+    taken = Allocation { basis, portions: with_owner(portions, taker) }
+    prove is_allocation_of(organization, charge, taken)
+    allocations[at] = taken
   }
+}
+
+// Returns who takes the charge's ownerless parts. The default owner goes along with mergers, and
+// takes nothing on a day when that leads to no department.
+fn fallback_for(chart: Chart, charge: Charge, default_owner: Name?) -> (Basis, Text)? {
+  proved require has_valid_owner(chart, charge)
+  claim if result is some((_, name)) { chart.exists(name, charge.date) }
+
+  if charge.owner is some(name) { return (:owner, name) }
+  taker = chart.follow(Position { department: try default_owner }, charge.date).department
+  if chart.exists(taker, charge.date) { (:default_owner, taker) } else { none }
 }

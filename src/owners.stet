@@ -35,7 +35,6 @@ fn allocate(
   edit months: Map<YearMonth, Tallies>,
 ) -> Allocation {
   proved require is_trail_of(organization, charge, trail)
-  proved require has_valid_owner(organization.chart, charge)
   claim is_allocation_of(organization, charge, result)
 
   match trail {
@@ -43,10 +42,6 @@ fn allocate(
     :shares(start) => {
       edit tallies = months.get_or_insert(charge.date.year_month(), Map())
       portions = by_shares(organization.chart, start, charge.amount, charge.date, edit tallies)
-      if charge.owner is some(name) and has_ownerless(portions) {
-        return Allocation { basis: :owner, portions: with_owner(portions, name) }
-      }
-
       Allocation { basis: :shares, portions }
     }
   }

@@ -7,15 +7,13 @@ data Turn { date: Date, id: Str, at: Int, trail: Trail }
 // Returns each charge's allocation, in the order given. Charges pass through the splits by date and
 // then by id, and each month has its own tallies.
 pub fn allocate_all(organization: Organization, charges: [Charge]) -> List<Allocation> {
-  proved require every charge in charges { has_valid_owner(organization.chart, charge) }
-  claim result.size == charges.size
-  claim every at in 0..charges.size { is_allocation_of(organization, charges[at], result[at]) }
+  claim are_allocations(organization, charges, result)
 
   var allocations = List<Allocation?>(), turns = List<Turn>(), months = Map<YearMonth, Tallies>()
 
   // On large books it's much faster to sort only the charges whose order can matter.
   for at, charge in charges {
-    invariant allocations.size == at and are_allocations_of(organization, charges, allocations)
+    invariant allocations.size == at and are_allocations_so_far(organization, charges, allocations)
     invariant every turn in turns {
       turn.at < at and is_trail_of(organization, charges[turn.at], turn.trail)
     }
@@ -32,7 +30,7 @@ pub fn allocate_all(organization: Organization, charges: [Charge]) -> List<Alloc
   turns.sort_by(turn => (turn.date, turn.id))
   for turn in turns {
     invariant allocations.size == charges.size
-      and are_allocations_of(organization, charges, allocations)
+      and are_allocations_so_far(organization, charges, allocations)
 
     allocations[turn.at] = allocate(organization, charges[turn.at], turn.trail, edit months)
   }

@@ -29,7 +29,6 @@ pub spec fn is_allocation_of(
   is_whole
     and have_existed
     and were_absent
-    and (charge.owner is none or not has_ownerless(portions))
     and stays_as_billed
     and every changes: List<Change>, basis: Basis, name: Text {
       if is_placed_by(organization, changes, charge, basis, name) {
@@ -76,6 +75,44 @@ pub spec fn goes_by_bill(organization: Organization, charge: Charge) -> Bool {
     }
 }
 
+pub spec fn are_allocations(
+  organization: Organization,
+  charges: [Charge],
+  allocations: [Allocation],
+) -> Bool {
+  allocations.size == charges.size
+    and every at in 0..charges.size { is_allocation_of(organization, charges[at], allocations[at]) }
+}
+
+// Says that `after` is what the charge's own owner, or else the default one, makes of `before`.
+pub spec fn has_fallen_back(
+  chart: Chart,
+  charge: Charge,
+  default_owner: Name?,
+  before: Allocation,
+  after: Allocation,
+) -> Bool {
+  opaque
+
+  if not has_ownerless(before.portions) { return identical(after, before) }
+  if charge.owner is some(owner) {
+    // The last part fixes the portions' order too, so that two runs can be compared.
+    return after.basis == :owner
+      and has_taken(owner, before.portions, after.portions)
+      and identical(after.portions, with_owner(before.portions, owner))
+  }
+
+  name = default_owner else return identical(after, before)
+  any taker: Text {
+    chart.is_end_of_trail(name, taker, charge.date)
+      and if chart.exists(taker, charge.date) {
+        after.basis == :default_owner and has_taken(taker, before.portions, after.portions)
+      } else {
+        identical(after, before)
+      }
+  }
+}
+
 spec fn is_trail_of(organization: Organization, charge: Charge, trail: Trail) -> Bool {
   opaque
 
@@ -88,7 +125,7 @@ spec fn is_trail_of(organization: Organization, charge: Charge, trail: Trail) ->
 }
 
 // A charge that still waits for its turn has none.
-spec fn are_allocations_of(
+spec fn are_allocations_so_far(
   organization: Organization,
   charges: [Charge],
   allocations: [Allocation?],

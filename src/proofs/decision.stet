@@ -41,21 +41,11 @@ spec fn are_valid_bills(books: Books, allocations: [Allocation]) -> Bool {
     and every at in 0..allocations.size { is_valid_bill(books, books.charges[at], allocations[at]) }
 }
 
-spec fn are_allocations(
-  organization: Organization,
-  charges: [Charge],
-  allocations: [Allocation],
-) -> Bool {
-  allocations.size == charges.size and every at in 0..charges.size {
-    owners.is_allocation_of(organization, charges[at], allocations[at])
-  }
-}
-
 spec fn is_decision_of(books: Books, decision: Decision) -> Bool {
   is_organization_of(books, decision.organization)
     and are_distinct_charges(books.charges)
     and are_distinct_budgets(books.budgets)
-    and are_allocations(decision.organization, books.charges, decision.charges)
+    and owners.are_allocations(decision.organization, books.charges, decision.charges)
     and decision.budgets.size == books.budgets.size
     and every at in 0..books.budgets.size {
       is_division_of(

@@ -1,6 +1,7 @@
 // Compares a run that has a default owner with one that hasn't.
 part of mailroom
 
+// Says that `before` and `after` come from one allocation, without the default owner and with it.
 spec fn is_default_applied(
   books: Books,
   chart: Chart,
@@ -8,8 +9,10 @@ spec fn is_default_applied(
   before: Allocation,
   after: Allocation,
 ) -> Bool {
-  name = books.default_owner else return identical(after, before)
-  owners.is_defaulted(chart, charge, name, before, after)
+  any shared: Allocation {
+    owners.has_fallen_back(chart, charge, none, shared, before)
+      and owners.has_fallen_back(chart, charge, books.default_owner, shared, after)
+  }
 }
 
 proof fn default_comes_last(books: Books, plain: Books) {
