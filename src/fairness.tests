@@ -23,7 +23,7 @@ fn random_weights(edit rng: random.Rng) -> List<Int> {
 }
 
 // One department is split, and is billed for a few amounts over and over, in no order.
-fn books_of(edit rng: random.Rng, weights: [Int]) -> Books {
+fn one_split_books(edit rng: random.Rng, weights: [Int]) -> Books {
   var books = Books { first_open_month: calendar[0].year_month(), departments: Map() }
   var into = Map<Name, Percent>()
   for at, weight in weights {
@@ -54,7 +54,7 @@ test "each part is its exact share rounded, and equal shares pay within a cent a
   var rng = random.new(seed)
   weights = random_weights(edit rng)
   var totals = Map<YearMonth, List<Int>>()
-  for entry in mailroom.correct(books_of(edit rng, weights)).entries {
+  for entry in mailroom.correct(one_split_books(edit rng, weights)).entries {
     edit paid = totals.get_or_insert(entry.date.year_month(), List.filled(weights.size, 0))
     whole = -entry.lines[0].amount.units
     for at, weight in weights {

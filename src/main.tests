@@ -10,7 +10,7 @@ fn with_tool(scene: fn()) {
 }
 
 // Runs the example with one mistake in it, and returns the message.
-fn refusal(right: Str, wrong: Str) -> Text {
+fn message_for(right: Str, wrong: Str) -> Text {
   outcome = run_command("", input: example.replace(right, wrong))
   expect outcome.exit_code == 1 and outcome.stdout == ""
   outcome.stderr.trim_prefix("mailroom: ").trim_end()
@@ -48,55 +48,55 @@ test "a null default owner is none, and a named one can be read back as a basis"
 
 test "books that contradict themselves are refused" with scenarios {
   with_tool(() => {
-    expect refusal(`"North": 60`, `"North": 59`)
+    expect message_for(`"North": 60`, `"North": 59`)
       == "the change on 2026-01-01 can't be made: Sales is split into shares that don't add up to 100"
-    expect refusal(`"2026-01-01", "to": "South"`, `"2025-12-02", "to": "South"`)
+    expect message_for(`"2026-01-01", "to": "South"`, `"2025-12-02", "to": "South"`)
       == "the move of ann on 2025-12-02 can't be made: South hasn't opened yet"
-    expect refusal(`"North": 60`, `"Print": 60`)
+    expect message_for(`"North": 60`, `"Print": 60`)
       == "the change on 2026-01-01 can't be made: Print has ended by then"
-    expect refusal(`"to": "North"`, `"to": "Nort"`)
+    expect message_for(`"to": "North"`, `"to": "Nort"`)
       == "the move of expo on 2026-01-01 can't be made: Nort isn't among the departments"
-    expect refusal(`"c2"`, `"c1"`) == "charge c1 is listed twice"
-    expect refusal(
+    expect message_for(`"c2"`, `"c1"`) == "charge c1 is listed twice"
+    expect message_for(
       `"changes": [`,
       `"changes": [{"type": "close", "on": "2026-01-01", "department": "Sales"},`,
     ) == "the change on 2026-01-01 can't be made: Sales has more than one change that day"
-    expect refusal(`"to": "South"`, `"to": "South"}, {"on": "2026-01-01", "to": null`)
+    expect message_for(`"to": "South"`, `"to": "South"}, {"on": "2026-01-01", "to": null`)
       == "the move of ann on 2026-01-01 can't be made: another move that day disagrees"
-    expect refusal(
+    expect message_for(
       `"budgets": [`,
       `"budgets": [{"department": "Sales", "month": "2026-01", "amount": 1},`,
     ) == "Sales has two budgets for 2026-01"
-    expect refusal(`"sender": "ann"`, `"sender": "ann", "owner": "Print"`)
+    expect message_for(`"sender": "ann"`, `"sender": "ann", "owner": "Print"`)
       == "charge c1 can't have that owner: Print has ended by then"
-    expect refusal(`"Sales", "amount": 80.00`, `"Slaes", "amount": 80.00`)
+    expect message_for(`"Sales", "amount": 80.00`, `"Slaes", "amount": 80.00`)
       == "charge c1 was billed to Slaes, which isn't among the departments"
-    expect refusal(`"budgets": [`, `"default_owner": "Finanse", "budgets": [`)
+    expect message_for(`"budgets": [`, `"default_owner": "Finanse", "budgets": [`)
       == "the default owner Finanse isn't among the departments"
-    expect refusal(
+    expect message_for(
       `"budgets": [`,
       `"posted": [{"budget_transfers": [{"month": "2026-01", "posted_in": "2026-05"}]}], "budgets": [`,
     ) == "a posted transfer for 2026-01 has no lines"
-    expect refusal("10.01", "92233720368547758.07")
+    expect message_for("10.01", "92233720368547758.07")
       == "the charges add up to more than 92233720368547758.07"
   })
 }
 
 test "malformed books are refused, with the place of the mistake" with scenarios {
   with_tool(() => {
-    expect refusal(`"sender"`, `"sendr"`)
+    expect message_for(`"sender"`, `"sendr"`)
       == `"charges[0]": line 16: sendr isn't allowed here. Did you mean sender?`
-    expect refusal("10.01", "10.015")
+    expect message_for("10.01", "10.015")
       == `"charges[2].amount": must have at most 2 digits after the point`
-    expect refusal("2026-04-30", "2026-04-31")
+    expect message_for("2026-04-30", "2026-04-31")
       == `"charges[3].date": must be a date, such as 2026-01-02`
-    expect refusal(`"North": 60`, `"North": 101`)
+    expect message_for(`"North": 60`, `"North": 101`)
       == `"changes[0].into.*, line 10": must be 0 to 100`
-    expect refusal(`"Print": {}`, `"Sales": {}`) == `"departments.*, line 5": appears twice`
-    expect refusal(`"c1"`, `""`) == `"charges[0].id": can't be blank`
-    expect refusal(`"budgets": [`, `"default_owner": "", "budgets": [`)
+    expect message_for(`"Print": {}`, `"Sales": {}`) == `"departments.*, line 5": appears twice`
+    expect message_for(`"c1"`, `""`) == `"charges[0].id": can't be blank`
+    expect message_for(`"budgets": [`, `"default_owner": "", "budgets": [`)
       == `"default_owner": can't be blank`
-    expect refusal(`"first_open_month": "2026-05",`, "") == `"first_open_month": is needed`
+    expect message_for(`"first_open_month": "2026-05",`, "") == `"first_open_month": is needed`
   })
 }
 

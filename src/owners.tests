@@ -1,9 +1,5 @@
 import ./chart { Change }
-import ./samples { chart_of, close, day, merge, moves_of, sales_split, shown_portions }
-
-fn charge(date: Str, department: Str, sender: Name? = none, project: Name? = none) -> Charge {
-  Charge { id: "1", date: day(date), department, amount: 10, sender, project }
-}
+import ./samples { charge, chart_of, close, merge, moves_of, sales_split, shown_portions }
 
 // Ann goes to South, Bo never gets a new department, and Cy leaves.
 fn owners_of(billed: Charge, later_changes: List<Change> = []) -> Text {
@@ -23,37 +19,38 @@ fn owners_of(billed: Charge, later_changes: List<Change> = []) -> Text {
 }
 
 test "the sender comes first, then the project, then the shares" {
-  expect owners_of(charge("02-10", "Sales", "ann", "expo")) == "sender: South 10.00"
-  expect owners_of(charge("02-10", "Sales", none, "expo")) == "project: North 10.00"
-  expect owners_of(charge("02-10", "Sales")) == "shares: North 6.00, South 4.00"
+  expect owners_of(charge("1", "02-10", "Sales", 10, "ann", "expo")) == "sender: South 10.00"
+  expect owners_of(charge("1", "02-10", "Sales", 10, project: "expo")) == "project: North 10.00"
+  expect owners_of(charge("1", "02-10", "Sales", 10)) == "shares: North 6.00, South 4.00"
 }
 
 test "a sender who can't be placed is passed over" {
   sender: Name = each("bo", "cy", "stranger")
-  expect owners_of(charge("02-10", "Sales", sender, "expo")) == "project: North 10.00"
-  expect owners_of(charge("02-10", "Sales", sender)) == "shares: North 6.00, South 4.00"
+  expect owners_of(charge("1", "02-10", "Sales", 10, sender, "expo")) == "project: North 10.00"
+  expect owners_of(charge("1", "02-10", "Sales", 10, sender)) == "shares: North 6.00, South 4.00"
 }
 
 test "a charge from before the reorganization stays" {
-  expect owners_of(charge("01-31", "Sales", "ann", "expo")) == "shares: Sales 10.00"
+  expect owners_of(charge("1", "01-31", "Sales", 10, "ann", "expo")) == "shares: Sales 10.00"
 }
 
 test "only a sender who can be placed takes a charge out of a department that didn't change" {
-  expect owners_of(charge("02-10", "Legal", "ann")) == "sender: South 10.00"
-  expect owners_of(charge("02-10", "Legal", "bo")) == "shares: Legal 10.00"
+  expect owners_of(charge("1", "02-10", "Legal", 10, "ann")) == "sender: South 10.00"
+  expect owners_of(charge("1", "02-10", "Legal", 10, "bo")) == "shares: Legal 10.00"
 }
 
 test "a sender is followed through a later merger" {
-  expect owners_of(charge("03-01", "Sales", "ann"), [merge("03-01", ["South"], "Legal")])
+  expect owners_of(charge("1", "03-01", "Sales", 10, "ann"), [merge("03-01", ["South"], "Legal")])
     == "sender: Legal 10.00"
 }
 
 test "what reaches no department has no owner" {
   closure = close("03-01", "South")
-  expect owners_of(charge("03-01", "Sales"), [closure])
+  expect owners_of(charge("1", "03-01", "Sales", 10), [closure])
     == "shares: North 6.00, nobody 4.00 (South ended)"
-  expect owners_of(charge("03-01", "Sales", "ann"), [closure])
+  expect owners_of(charge("1", "03-01", "Sales", 10, "ann"), [closure])
     == "shares: nobody 10.00 (South ended)"
-  expect owners_of(charge("01-31", "North")) == "shares: nobody 10.00 (North not_open_yet)"
-  expect owners_of(charge("01-31", "Nowhere")) == "shares: nobody 10.00 (Nowhere not_listed)"
+  expect owners_of(charge("1", "01-31", "North", 10)) == "shares: nobody 10.00 (North not_open_yet)"
+  expect owners_of(charge("1", "01-31", "Nowhere", 10))
+    == "shares: nobody 10.00 (Nowhere not_listed)"
 }

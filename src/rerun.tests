@@ -1,13 +1,12 @@
 // Runs again on books that have been posted.
-import ./budgets { Budget }
 import ./chart { Change }
 import ./mailroom { Books, Corrections, correct }
 import ./money { Money }
 import ./owners { Charge }
 import ./random_books { posted_books_from }
 import ./samples {
-  charge, close, day, departments, entry, merge, month, moves_of, sales_split, shown, split,
-  transfer,
+  after_posting, budget, charge, close, departments, entry, merge, month, moves_of, output_of,
+  refusal, sales_split, split, transfer,
 }
 
 const most: Money = Money.units(Int.max_value())
@@ -23,22 +22,16 @@ fn first_books() -> Books {
       charge("c2", "02-20", "Sales", 10),
       charge("c3", "03-03", "Print", 7.5),
     ],
-    budgets: [
-      Budget { department: "Sales", month: month("02"), amount: 100 },
-      Budget { department: "Sales", month: month("03"), amount: 50 },
-      Budget { department: "Print", month: month("03"), amount: 30 },
-    ],
+    budgets: [budget("Sales", "02", 100), budget("Sales", "03", 50), budget("Print", "03", 30)],
   }
 }
 
-// Returns why the first books are refused with `run` posted, or else "".
-fn refusal(run: Corrections) -> Text {
-  _ = correct(Books { ..first_books(), posted: [Corrections {}, run] }) catch e { return "{e}" }
-  ""
+fn first_books_with(run: Corrections) -> Books {
+  Books { ..first_books(), posted: [Corrections {}, run] }
 }
 
 fn entry_refusal(id: Str, date: Str, amounts: [(Str, Money)]) -> Text {
-  refusal(Corrections { entries: [entry(id, date, amounts)] })
+  refusal(first_books_with(Corrections { entries: [entry(id, date, amounts)] }))
 }
 
 test "a posted entry has to balance, and to fit its charge" {
@@ -57,7 +50,7 @@ test "a posted entry has to balance, and to fit its charge" {
 }
 
 fn transfer_refusal(number: Str, amounts: [(Str, Money)]) -> Text {
-  refusal(Corrections { budget_transfers: [transfer(number, amounts)] })
+  refusal(first_books_with(Corrections { budget_transfers: [transfer(number, amounts)] }))
 }
 
 test "a posted transfer has to balance, and to have a budget" {
@@ -70,7 +63,7 @@ test "a posted transfer has to balance, and to have a budget" {
 }
 
 fn adjustment_refusal(number: Str, amounts: [(Str, Money)]) -> Text {
-  refusal(Corrections { adjustments: [transfer(number, amounts)] })
+  refusal(first_books_with(Corrections { adjustments: [transfer(number, amounts)] }))
 }
 
 test "a posted adjustment has to balance, and to have a charge" {
@@ -82,28 +75,20 @@ test "a posted adjustment has to balance, and to have a charge" {
     == "a posted adjustment for Sales in 2026-03 has no charge billed to that department that month"
 }
 
-// Posts what a run on the books returns, and closes May.
-fn after_posting(take books: Books) -> Books {
-  books.posted.push(correct(books))
-  books.first_open_month = month("06")
-  books
-}
-
-fn to_post(books: Books) -> List<Text> {
-  run = correct(books)
-  run.entries.map(new => "{new.charge} by {new.basis.name} in {new.posted_in}: {shown(new.lines)}")
-    + run.budget_transfers.map(new => "budget {new.month} in {new.posted_in}: {shown(new.lines)}")
-    + run.adjustments.map(new => "adjust {new.month} in {new.posted_in}: {shown(new.lines)}")
-}
+// Print's charge and budget are listed in every run of the first books.
+const listed_charge: Str = "c3 has no owner: 7.50 Print ended"
+const listed_budget: Str = "budget 2026-03 has no owner: 30.00 Print ended"
 
 test "a late move and a late charge are all that a second run posts, and a third has nothing" {
   var books = after_posting(first_books())
   books.staff = moves_of([("ann", "02-01", "South")])
   books.charges.push(charge("c4", "02-28", "Sales", 5))
-  expect to_post(books) == [
+  expect output_of(books) == [
     "c1 by sender in 2026-06: Sales 0.00, North -48.00, South 48.00",
     "c4 by shares in 2026-06: Sales -5.00, North 3.00, South 2.00",
+    listed_charge,
     "budget 2026-02 in 2026-06: Sales 0.00, North -48.00, South 48.00",
+    listed_budget,
   ]
 
   third = correct(after_posting(books))
@@ -125,20 +110,21 @@ test "what has lost its owner goes back, even from a department that's no longer
       charge("b", "02-04", "Legal", -6),
       charge("c", "03-05", "Legal", 12),
     ],
-    budgets: [Budget { department: "Legal", month: month("02"), amount: 50 }],
+    budgets: [budget("Legal", "02", 50)],
   })
 
   books.departments.retain((name, _) => name != "Audit")
   books.changes = [close("01-01", "Legal")]
   books.charges[2].owner = "Print"
-  expect to_post(books) == [
+  expect output_of(books) == [
     "a by shares in 2026-06: Legal 40.00, Audit -40.00",
     "b by shares in 2026-06: Legal -6.00, Audit 6.00",
     "c by owner in 2026-06: Legal 0.00, Audit -12.00, Print 12.00",
+    "a has no owner: 40.00 Legal ended",
+    "b has no owner: -6.00 Legal ended",
     "budget 2026-02 in 2026-06: Legal 50.00, Audit -50.00",
+    "budget 2026-02 has no owner: 50.00 Legal ended",
   ]
-  expect correct(books).unowned_charges.map(part => part.amount) == [40, -6]
-  expect correct(books).unowned_budgets.map(part => part.amount) == [50]
 }
 
 test "what's posted twice counts twice" {
@@ -148,9 +134,11 @@ test "what's posted twice counts twice" {
     budget_transfers: [books.posted[0].budget_transfers[1]],
   })
 
-  expect to_post(books) == [
+  expect output_of(books) == [
     "c2 by shares in 2026-06: Sales 10.00, North -6.00, South -4.00",
+    listed_charge,
     "budget 2026-03 in 2026-06: Sales 50.00, North -30.00, South -20.00",
+    listed_budget,
   ]
 }
 
@@ -158,9 +146,11 @@ test "a charge or a budget of 0.00 undoes what was posted for it" {
   var books = after_posting(first_books())
   books.charges[1].amount = 0
   books.budgets[1].amount = 0
-  expect to_post(books) == [
+  expect output_of(books) == [
     "c2 by shares in 2026-06: Sales 10.00, North -6.00, South -4.00",
+    listed_charge,
     "budget 2026-03 in 2026-06: Sales 50.00, North -30.00, South -20.00",
+    listed_budget,
   ]
 }
 
@@ -168,9 +158,10 @@ test "a posted charge's date is mended by making it 0.00, and adding it with a n
   var books = after_posting(Books { ..first_books(), budgets: [] })
   books.charges[1].amount = 0
   books.charges.push(charge("c2 mended", "06-20", "Sales", 10))
-  expect to_post(books) == [
+  expect output_of(books) == [
     "c2 by shares in 2026-06: Sales 10.00, North -6.00, South -4.00",
     "c2 mended by shares in 2026-06: Sales -10.00, North 6.00, South 4.00",
+    listed_charge,
   ]
 }
 
@@ -188,12 +179,12 @@ test "the largest charge and budget can be posted, moved and posted again" {
   var books = after_posting(Books {
     ..first_books(),
     charges: [charge("c1", "02-12", "Sales", most, "ann")],
-    budgets: [Budget { department: "Sales", month: month("02"), amount: most }],
+    budgets: [budget("Sales", "02", most)],
   })
 
   books.staff = moves_of([("ann", "02-01", "Legal")])
-  expect to_post(books).size == 2
-  expect to_post(after_posting(books)) == []
+  expect output_of(books).size == 2
+  expect output_of(after_posting(books)) == []
 }
 
 // Seven letters are posted by even shares, and then the sender of each month's first is placed.
@@ -206,7 +197,7 @@ fn letters() -> Books {
       + ["b", "c", "d"].map(id => charge(id, "02-06", "Sales", 0.73))
       + [charge("e", "03-05", "Sales", 0.73, "ann")]
       + ["f", "g"].map(id => charge(id, "03-06", "Sales", 0.73)),
-    budgets: [Budget { department: "Sales", month: month("02"), amount: 10 }],
+    budgets: [budget("Sales", "02", 10)],
   })
 
   books.staff = moves_of([("ann", "02-01", "South")])
@@ -214,20 +205,20 @@ fn letters() -> Books {
 }
 
 test "the odd cents that a late move shifts make one adjustment, or cancel out" {
-  expect to_post(letters()) == [
+  expect output_of(letters()) == [
     "a by sender in 2026-06: Sales 0.00, North -0.37, South 0.37",
     "e by sender in 2026-06: Sales 0.00, North -0.37, South 0.37",
     "budget 2026-02 in 2026-06: Sales 0.00, North -0.36, South 0.36",
     "adjust 2026-02 in 2026-06: Sales 0.00, North 0.01, South -0.01",
   ]
-  expect to_post(after_posting(letters())) == []
+  expect output_of(after_posting(letters())) == []
 }
 
 test "an adjustment is taken back once its charges get entries of their own" {
   var books = after_posting(letters())
   books.posted.push(Corrections { entries: [books.posted[1].entries[1]] })
   books.changes = [sales_split()]
-  expect to_post(books) == [
+  expect output_of(books) == [
     "b by shares in 2026-06: Sales 0.00, North 0.08, South -0.08",
     "c by shares in 2026-06: Sales 0.00, North 0.07, South -0.07",
     "d by shares in 2026-06: Sales 0.00, North 0.07, South -0.07",
@@ -280,9 +271,9 @@ test "a cent that was never posted gets an entry" {
     charges: [charge("1", "02-01", "Sales", 0.02)],
   }
 
-  expect to_post(books) == ["1 by shares in 2026-05: Sales -0.01, Legal 0.01"]
+  expect output_of(books) == ["1 by shares in 2026-05: Sales -0.01, Legal 0.01"]
   nothing_moved = Corrections { entries: [entry("1", "02-01", [("Sales", 0)])] }
-  expect to_post(Books { ..books, posted: [nothing_moved] })
+  expect output_of(Books { ..books, posted: [nothing_moved] })
     == ["adjust 2026-02 in 2026-05: Sales -0.01, Legal 0.01"]
 }
 
@@ -297,7 +288,7 @@ test "adjustments come by month and then by name, and an open month's is posted 
     }),
   }
 
-  expect to_post(books) == [
+  expect output_of(books) == [
     "adjust 2026-02 in 2026-05: Audit 5.00, Print -5.00",
     "adjust 2026-02 in 2026-05: Legal 5.00, Print -5.00",
     "adjust 2026-06 in 2026-06: Audit 5.00, Print -5.00",
