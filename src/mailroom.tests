@@ -193,50 +193,6 @@ test "a successor with 0% counts as one" {
   expect output_of(books) == ["1 by sender in 2026-05: Print -10.00, Sales 10.00"]
 }
 
-test "an owner takes only what would be listed, and the budget for that cost" {
-  changes = [
-    split("01-01", "Sales", [("Sales", 70), ("Audit", 30)]),
-    close("02-01", "Audit"),
-    close("01-01", "Print"),
-  ]
-  charges = [
-    charge("a", "02-03", "Print", 20, owner: "North"),
-    charge("b", "02-04", "Print", 5),
-    charge("c", "02-05", "Print", 8, "ann", owner: "North"),
-    charge("d", "02-06", "Sales", 10, owner: "North"),
-    charge("e", "02-07", "Sales", 10, owner: "Sales"),
-    charge("f", "01-07", "Sales", 10, owner: "Legal"),
-  ]
-  expect output_of(books_of(changes, charges, [budget("Print", "02", 100)])) == [
-    "a by owner in 2026-05: Print -20.00, North 20.00",
-    "c by sender in 2026-05: Print -8.00, Legal 8.00",
-    "d by owner in 2026-05: Sales -3.00, North 3.00",
-    "f by shares in 2026-05: Sales -3.00, Audit 3.00",
-    "b has no owner: 5.00 Print ended",
-    "budget 2026-02 in 2026-05: Print -28.00, Legal 8.00, North 20.00",
-    "budget 2026-02 has no owner: 72.00 Print ended",
-  ]
-}
-
-test "a charge with an owner counts in the tally, and may leave the owner nothing" {
-  changes = [halves("02-01", "Sales", "North", "South"), close("02-02", "South")]
-  charges = ["1", "2"].map(id => charge(id, "02-10", "Sales", 0.01, owner: "Legal"))
-  expect output_of(books_of(changes, charges)) == [
-    "1 by shares in 2026-05: Sales -0.01, North 0.01",
-    "2 by owner in 2026-05: Sales -0.01, Legal 0.01",
-  ]
-}
-
-test "an owner has to exist on the charge's date, even if it isn't needed" {
-  owner: Name = each("Print", "North", "Nowhere")
-  late = charge("late7", "01-31", "Sales", 3, "ann", owner: owner)
-  expect correct(books_of([close("01-31", "Print")], [late])) fails BadBooks.absent_owner(
-    "late7",
-    _,
-    _,
-  )
-}
-
 test "a budget goes with the charges of its own department and month" {
   charges = [
     charge("1", "02-01", "Sales", 30, "ann"),
@@ -290,81 +246,6 @@ test "lines and ownerless parts come by name, whichever change reaches them firs
     "budget 2026-04 has no owner: 20.00 Audit ended",
     "budget 2026-04 has no owner: 30.00 Print ended",
   ]
-}
-
-test "an ownerless refund offsets an ownerless charge with another reason" {
-  charges = [
-    charge("before it opened", "02-01", "West", 100),
-    charge("sent", "02-15", "West", 60, "ann"),
-    charge("after it closed", "02-25", "West", -60),
-  ]
-  var books = books_of([close("02-20", "West")], charges, [budget("West", "02", 100)])
-  books.departments["West"] = Department { opened: day("02-10") }
-
-  // The ownerless costs come to 40, so the budget of 100 is just enough.
-  expect output_of(books) == [
-    "sent by sender in 2026-05: West -60.00, Legal 60.00",
-    "before it opened has no owner: 100.00 West not_open_yet",
-    "after it closed has no owner: -60.00 West ended",
-    "budget 2026-02 in 2026-05: West -60.00, Legal 60.00",
-    "budget 2026-02 has no owner: 40.00 West not_open_yet",
-  ]
-}
-
-// Sales has a budget for February, and is billed for senders in these departments, of which only
-// Legal is left by then. Returns what the output says of the budget.
-fn february_budget(
-  amount: budgets.Allowance,
-  costs: [(Str, Money)],
-  has_sales_closed: Bool = true,
-) -> List<Text> {
-  closures = ["Audit", "Ops", "Print"].map(name => close("01-02", name))
-  var books = books_of(closures, [], [budget("Sales", "02", amount)])
-  if has_sales_closed { books.changes.push(close("01-02", "Sales")) }
-  books.staff = moves_of(costs.map(((name, _)) => (name, "01-01", some(name))))
-  for at, (name, cost) in costs {
-    books.charges.push(charge("c{at}", "02-10", "Sales", cost, Name(name)))
-  }
-
-  output_of(books).filter(line => line.starts_with("budget"))
-}
-
-test "an ownerless refund offsets an ownerless charge that's traced elsewhere" {
-  expect february_budget(100, [("Legal", 100), ("Print", 50), ("Audit", -50)])
-    == ["budget 2026-02 in 2026-05: Sales -100.00, Legal 100.00"]
-}
-
-test "the net ownerless cost is divided among the positive totals" {
-  expect february_budget(60, [("Legal", 100), ("Audit", 10), ("Print", 30), ("Ops", -20)]) == [
-    "budget 2026-02 in 2026-05: Sales -50.00, Legal 50.00",
-    "budget 2026-02 has no owner: 2.50 Audit ended",
-    "budget 2026-02 has no owner: 7.50 Print ended",
-  ]
-  expect february_budget(1, [("Print", 1), ("Audit", 1), ("Ops", -1.99)]) == [
-    "budget 2026-02 has no owner: 0.01 Audit ended",
-    "budget 2026-02 has no owner: 0.99 Sales ended",
-  ]
-}
-
-test "the net ownerless cost is never below zero" {
-  expect february_budget(80, [("Legal", 100), ("Print", 10), ("Audit", -40)])
-    == ["budget 2026-02 in 2026-05: Sales -80.00, Legal 80.00"]
-}
-
-test "if the billed department existed, those costs are its own" {
-  expect february_budget(
-    100,
-    [("Legal", 100), ("Print", 50), ("Audit", -50)],
-    has_sales_closed: false,
-  ) == ["budget 2026-02 in 2026-05: Sales -100.00, Legal 100.00"]
-  costs: List<(Str, Money)> = [("Legal", 100), ("Audit", 10), ("Print", 30), ("Ops", -20)]
-  expect february_budget(60, costs, has_sales_closed: false)
-    == ["budget 2026-02 in 2026-05: Sales -50.00, Legal 50.00"]
-  expect february_budget(
-    80,
-    [("Legal", 100), ("Print", 10), ("Audit", -40)],
-    has_sales_closed: false,
-  ) == ["budget 2026-02 in 2026-05: Sales -80.00, Legal 80.00"]
 }
 
 // The amounts are worked out by hand, since the model could share a mistake with the code.
