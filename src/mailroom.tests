@@ -1,7 +1,7 @@
 import ./chart { Percent }
 import ./samples {
   books_of, budget, charge, close, day, departments, halves, merge, month, moves_of, output_of,
-  sales_split, split,
+  refusal, sales_split, split,
 }
 
 test "a closed month is corrected in the first open one, and an open month in itself" {
@@ -178,6 +178,38 @@ test "a late hire misses the spin-offs before the end, and meets the changes aft
   expect output_of(books) == ["1 by shares in 2026-05: Sales -10.00, Legal 4.00, North 6.00"]
 }
 
+test "a sender or a project counts from the day of each move, until they leave or it's over" {
+  books = Books {
+    ..books_of(
+      [sales_split()],
+      [
+        charge("c1", "03-09", "Sales", 10, "cy", "expo"),
+        charge("c2", "03-10", "Sales", 10, "cy", "expo"),
+        charge("c3", "03-20", "Sales", 10, "cy", "expo"),
+        charge("c4", "03-14", "Sales", 25, "ann"),
+        charge("c5", "03-15", "Sales", -25, "ann"),
+        charge("c6", "03-16", "Sales", 5, "Ann"),
+      ],
+    ),
+    staff: moves_of([
+      ("ann", "03-15", "North"),
+      ("ann", "02-01", "South"),
+      ("cy", "01-01", "Ops"),
+      ("cy", "03-10", none),
+    ]),
+    projects: moves_of([("expo", "01-01", "Finance"), ("expo", "03-20", none)]),
+  }
+
+  expect output_of(books) == [
+    "c1 by sender in 2026-05: Sales -10.00, Ops 10.00",
+    "c2 by project in 2026-05: Sales -10.00, Finance 10.00",
+    "c3 by shares in 2026-05: Sales -10.00, North 6.00, South 4.00",
+    "c4 by sender in 2026-05: Sales -25.00, South 25.00",
+    "c5 by sender in 2026-05: Sales 25.00, North -25.00",
+    "c6 by shares in 2026-05: Sales -5.00, North 3.00, South 2.00",
+  ]
+}
+
 test "a successor with 0% counts as one" {
   var books = Books {
     ..books_of([], [charge("1", "03-10", "Print", 10, "bo", project: "expo")]),
@@ -191,6 +223,48 @@ test "a successor with 0% counts as one" {
   expect output_of(books) == ["1 by project in 2026-05: Print -10.00, Audit 10.00"]
   books.changes = [split("02-01", "Sales", [("North", 100), ("Sales", 0)])]
   expect output_of(books) == ["1 by sender in 2026-05: Print -10.00, Sales 10.00"]
+}
+
+test "a successor with 0% gets nothing by the shares, even if it keeps its people" {
+  changes = [
+    split("02-01", "Sales", [("North", 100), ("South", 0)]),
+    split("02-01", "Print", [("North", 100), ("Print", 0)]),
+  ]
+  books = Books {
+    ..books_of(changes, [
+      charge("c1", "03-10", "Sales", 100, "ann", "expo"),
+      charge("c2", "03-10", "Sales", 100, "ann"),
+      charge("c3", "03-10", "Print", 100, "bo"),
+      charge("c4", "03-10", "Print", 100),
+    ]),
+    staff: moves_of([("ann", "01-01", "Sales"), ("bo", "01-01", "Print")]),
+    projects: moves_of([("expo", "01-01", "Ops")]),
+  }
+
+  expect output_of(books) == [
+    "c1 by project in 2026-05: Sales -100.00, Ops 100.00",
+    "c2 by shares in 2026-05: Sales -100.00, North 100.00",
+    "c4 by shares in 2026-05: Print -100.00, North 100.00",
+  ]
+}
+
+test "what merges on the day of a spin-off isn't divided by it" {
+  changes = [
+    merge("02-01", ["Print", "Sales", "Finance"], "Sales"),
+    split("02-01", "Sales", [("Sales", 60), ("South", 40)]),
+  ]
+  charges = [
+    charge("c1", "03-10", "Print", 100),
+    charge("c2", "03-10", "Finance", 30),
+    charge("c3", "03-10", "Sales", 100),
+    charge("c4", "01-31", "Print", 100),
+  ]
+  expect output_of(books_of(changes, charges, [budget("Finance", "06", 50)])) == [
+    "c1 by shares in 2026-05: Print -100.00, Sales 100.00",
+    "c2 by shares in 2026-05: Finance -30.00, Sales 30.00",
+    "c3 by shares in 2026-05: Sales -40.00, South 40.00",
+    "budget 2026-06 in 2026-06: Finance -50.00, Sales 50.00",
+  ]
 }
 
 test "a budget goes with the charges of its own department and month" {
@@ -208,6 +282,49 @@ test "a budget goes with the charges of its own department and month" {
     "4 by sender in 2026-05: Print -9.00, Legal 9.00",
     "budget 2026-02 in 2026-05: Sales -100.00, Legal 50.00, North 30.00, South 20.00",
     "budget 2026-06 in 2026-06: Sales -100.00, North 60.00, South 40.00",
+  ]
+}
+
+test "an unspent budget is divided by the days between changes, from the day that it opened" {
+  changes = [
+    halves("04-07", "Sales", "North", "South"),
+    close("04-19", "South"),
+    merge("04-26", ["Digital"], "Ops"),
+  ]
+  charges = [charge("c1", "04-06", "Sales", 20), charge("c2", "04-07", "Sales", 10)]
+  given = [budget("Sales", "04", 330), budget("Digital", "04", 100), budget("Digital", "03", 40)]
+  var books = books_of(changes, charges, given)
+  books.departments["Digital"] = Department { opened: day("04-11") }
+  expect output_of(books) == [
+    "c2 by shares in 2026-05: Sales -10.00, North 5.00, South 5.00",
+    "budget 2026-04 in 2026-05: Sales -190.00, North 125.00, South 65.00",
+    "budget 2026-04 in 2026-05: Digital -25.00, Ops 25.00",
+    "budget 2026-04 has no owner: 60.00 South ended",
+    "budget 2026-03 has no owner: 40.00 Digital not_open_yet",
+  ]
+}
+
+test "an overspent budget's tied cent goes by name, and a refund gets none of it" {
+  books = Books {
+    ..books_of(
+      [sales_split()],
+      [
+        charge("c1", "03-10", "Sales", 70, "South"),
+        charge("c2", "03-10", "Sales", 70, "Ops"),
+        charge("c3", "03-10", "Sales", 70, "North"),
+        charge("c4", "03-10", "Sales", -15, "Finance"),
+      ],
+    ),
+    staff: moves_of(["South", "Ops", "North", "Finance"].map(name => (name, "02-01", some(name)))),
+    budgets: [budget("Sales", "03", 100)],
+  }
+
+  expect output_of(books) == [
+    "c1 by sender in 2026-05: Sales -70.00, South 70.00",
+    "c2 by sender in 2026-05: Sales -70.00, Ops 70.00",
+    "c3 by sender in 2026-05: Sales -70.00, North 70.00",
+    "c4 by sender in 2026-05: Sales 15.00, Finance -15.00",
+    "budget 2026-03 in 2026-05: Sales -100.00, North 33.34, Ops 33.33, South 33.33",
   ]
 }
 
@@ -280,6 +397,12 @@ test "a merger on a leap day, in books that cross a year's end" {
 test "a repeated budget is refused" {
   books = books_of([], [], [budget("Sales", "02", 100), budget("Sales", "02", 100)])
   expect correct(books) fails BadBooks.repeated_budget("Sales", _)
+}
+
+test "a repeated budget is refused whatever its amount and its place" {
+  given = [budget("Ops", "03", 100), budget("Sales", "03", 100), budget("Ops", "03", 5)]
+  expect refusal(books_of([sales_split()], [charge("c1", "03-10", "Sales", 100)], given))
+    == "Ops has two budgets for 2026-03"
 }
 
 test "the largest budget, spent to the cent in the last month there is" {

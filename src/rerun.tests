@@ -5,8 +5,8 @@ import ./money { Money }
 import ./owners { Charge }
 import ./random_books { posted_books_from }
 import ./samples {
-  after_posting, budget, charge, close, departments, entry, merge, month, moves_of, output_of,
-  refusal, sales_split, split, transfer,
+  after_posting, books_of, budget, charge, close, departments, entry, merge, month, moves_of,
+  output_of, refusal, sales_split, split, transfer,
 }
 
 const most: Money = Money.units(Int.max_value())
@@ -162,6 +162,23 @@ test "a posted charge's date is mended by making it 0.00, and adding it with a n
     "c2 by shares in 2026-06: Sales 10.00, North -6.00, South -4.00",
     "c2 mended by shares in 2026-06: Sales -10.00, North 6.00, South 4.00",
     listed_charge,
+  ]
+}
+
+test "the budgets follow a charge that's mended into another month" {
+  given = [budget("Sales", "02", 100), budget("Sales", "03", 100)]
+  var books = after_posting(Books {
+    ..books_of([sales_split()], [charge("c1", "03-10", "Sales", 50, "ann")], given),
+    staff: moves_of([("ann", "02-01", "South")]),
+  })
+
+  books.charges[0].amount = 0
+  books.charges.push(charge("c1b", "02-10", "Sales", 50, "ann"))
+  expect output_of(books) == [
+    "c1 by sender in 2026-06: Sales 50.00, South -50.00",
+    "c1b by sender in 2026-06: Sales -50.00, South 50.00",
+    "budget 2026-02 in 2026-06: Sales 0.00, North -30.00, South 30.00",
+    "budget 2026-03 in 2026-06: Sales 0.00, North 30.00, South -30.00",
   ]
 }
 
