@@ -1,11 +1,12 @@
 // States plainly which books are refused, and compares that with the library on random books.
 import time { Date }
 import ./chart { Name }
-import ./mailroom { Books }
+import ./mailroom { Books, Corrections }
 import ./model { absence, ends, existed, modeled_run, verdicts_of }
 import ./moves { Moves }
 import ./owners { Charge }
 import ./random_books { calendar, meddled_books_from, misspelled_books_from }
+import ./samples { books_of, budget, charge, close, entry, moves_of, refusal }
 
 fn are_changes_valid(books: Books) -> Bool {
   var changed = List<(Name, Date)>(), successors = List<(Name, Date)>()
@@ -91,4 +92,27 @@ test "a charge to an unknown department is refused just if somebody would get an
 
   expect misspelled.is_empty()
   expect corrections == modeled_run(books)
+}
+
+// Each mistake that's added comes before all those that the books already have.
+test "books with several mistakes get the message for the first kind" {
+  var books = books_of([], [charge("c1", "03-10", "Sales", 10)], [budget("Sales", "03", 10)])
+  books.posted = [Corrections { entries: [entry("c1", "03-10", [])] }]
+  expect refusal(books) == "a posted entry for charge c1 has no lines"
+  books.budgets.push(budget("Sales", "03", 20))
+  expect refusal(books) == "Sales has two budgets for 2026-03"
+  books.charges.push(charge("c2", "03-10", "Slaes", 10, "ann"))
+  expect refusal(books) == "charge c2 was billed to Slaes, which isn't among the departments"
+  books.default_owner = "Finanse"
+  expect refusal(books) == "the default owner Finanse isn't among the departments"
+  books.charges.push(charge("c3", "03-10", "Sales", 10, owner: "Digital"))
+  expect refusal(books) == "charge c3 can't have that owner: Digital hasn't opened yet"
+  books.charges.push(charge("c1", "03-10", "Sales", 10))
+  expect refusal(books) == "charge c1 is listed twice"
+  books.projects = moves_of([("expo", "03-01", "Digital")])
+  expect refusal(books) == "the move of expo on 2026-03-01 can't be made: Digital hasn't opened yet"
+  books.staff = moves_of([("bo", "03-01", "Digital")])
+  expect refusal(books) == "the move of bo on 2026-03-01 can't be made: Digital hasn't opened yet"
+  books.changes = [close("03-01", "Digital")]
+  expect refusal(books) == "the change on 2026-03-01 can't be made: Digital hasn't opened yet"
 }
