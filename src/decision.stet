@@ -4,6 +4,7 @@ part of mailroom
 // The lists are in the order of the books' charges and budgets.
 data Decision { organization: Organization, charges: List<Allocation>, budgets: List<Portions> }
 
+// Books with several mistakes are refused for the first that this finds, so its order matters.
 fn decide(books: Books) -> Decision {
   claim if succeeds {
     is_decision_of(books, result) and are_valid_bills(books, result.charges)
@@ -12,13 +13,13 @@ fn decide(books: Books) -> Decision {
   organization = organization_of(books)
   validate_charges(books.charges)
   validate_owners(organization.chart, books.charges)
-  if books.default_owner is some(name) and not books.departments.has(name) {
-    fail BadBooks.unknown_default_owner(name)
-  }
+  validate_default_owner(books)
 
   var allocations = owners.allocate_all(organization, books.charges)
   owners.apply_fallbacks(organization, books.charges, books.default_owner, edit allocations)
   validate_bills(books, allocations)
+
+  validate_budgets(books.budgets)
   portions = allocate_budgets(organization, books.budgets, books.charges, allocations)
   Decision { organization, charges: allocations, budgets: portions }
 }
@@ -57,6 +58,12 @@ fn validate_owners(chart: Chart, charges: [Charge]) {
   }
 }
 
+fn validate_default_owner(books: Books) {
+  if books.default_owner is some(name) and not books.departments.has(name) {
+    fail BadBooks.unknown_default_owner(name)
+  }
+}
+
 // An unknown department is probably misspelled. If its charge were moved, nobody would notice, and
 // the cost would miss the budget that it was meant for.
 fn validate_bills(books: Books, allocations: [Allocation]) {
@@ -72,26 +79,28 @@ fn validate_bills(books: Books, allocations: [Allocation]) {
   }
 }
 
+fn validate_budgets(all_budgets: [Budget]) {
+  claim if succeeds { are_distinct_budgets(all_budgets) }
+
+  var accounts = Set<(Str, YearMonth)>()
+  for budget in all_budgets {
+    account = (budget.department[..], budget.month)
+    if accounts.has(account) {
+      fail BadBooks.repeated_budget(budget.department, budget.month)
+    }
+
+    accounts.add(account)
+  }
+}
+
 // Who owns the charges against each budget, by department and month.
 type Costs = Map<Account, Portions>
 
 fn empty_costs(all_budgets: [Budget]) -> Costs {
-  claim if succeeds {
-    every _, spent in result { spent.is_empty() }
-  }
-
-  claim if succeeds { are_distinct_budgets(all_budgets) }
+  claim every _, spent in result { spent.is_empty() }
 
   var costs = Map<Account, Portions>()
-  for budget in all_budgets {
-    key = budget_account(budget)
-    if costs.has(key) {
-      fail BadBooks.repeated_budget(budget.department, budget.month)
-    }
-
-    costs[key] = Map()
-  }
-
+  for budget in all_budgets { costs[budget_account(budget)] = Map() }
   costs
 }
 
@@ -109,11 +118,8 @@ fn allocate_budgets(
   allocations: [Allocation],
 ) -> List<Portions> {
   proved require owners.are_allocations(organization, charges, allocations)
-  claim if succeeds { are_distinct_budgets(all_budgets) }
-  claim if succeeds {
-    result.size == all_budgets.size and every at in 0..result.size {
-      is_division_of(organization.chart, charges, allocations, all_budgets[at], result[at])
-    }
+  claim result.size == all_budgets.size and every at in 0..result.size {
+    is_division_of(organization.chart, charges, allocations, all_budgets[at], result[at])
   }
 
   chart = organization.chart
