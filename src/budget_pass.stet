@@ -4,28 +4,12 @@ part of mailroom
 fn Corrections.add_budgets(edit self, books: Books, decision: Decision, posted: Posted) {
   proved require is_decision_of(books, decision) and posted.has_transfers_of(books.posted)
   proved require @budget_transfers.is_empty() and @unowned_budgets.is_empty()
-  claim if succeeds {
-    every transfer in @budget_transfers { is_sound_transfer(books, transfer) }
-  }
-
-  claim if succeeds {
-    every budget in books.budgets {
-      is_placed(books, budget, budget_outcome(books, self, budget))
-    }
-  }
-
   claim if succeeds { has_budgets(books, decision, books.budgets.size, self) }
   claim if succeeds { is_only_about_budgets(self, books.budgets) }
   claim @entries == old @entries and @unowned_charges == old @unowned_charges
 
   for done, budget in books.budgets {
-    invariant every transfer in @budget_transfers { is_sound_transfer(books, transfer) }
-
     // No two budgets share an account, so a later one can't add to an earlier one's outcome.
-    invariant every earlier in books.budgets[..done] {
-      is_placed(books, earlier, budget_outcome(books, self, earlier))
-    }
-
     invariant has_budgets(books, decision, done, self)
     invariant is_only_about_budgets(self, books.budgets[..done])
 
@@ -36,7 +20,6 @@ fn Corrections.add_budgets(edit self, books: Books, decision: Decision, posted: 
       decision.budgets[done],
       posted.transfers.get(budget_account(budget)) else [],
     )
-    proof budget_is_placed(books, decision, done, budget_outcome(books, self, budget))
   }
 }
 
@@ -52,7 +35,7 @@ fn Corrections.add_budget(
   proved require budget_outcome(books, self, budget).is_empty()
     and portions.values().sum() == budget.amount
   claim if succeeds {
-    budget_outcome(books, self, budget).carries_out(budget, portions, books.first_open_month)
+    budget_outcome(books, self, budget).carries_out(books, budget, portions)
   }
 
   claim every other: Budget {
@@ -77,7 +60,7 @@ fn Corrections.add_budget(
     outcome.transfers.size == 0
   }
 
-  prove outcome.is_for(budget, books.first_open_month)
+  prove outcome.is_for(books, budget)
   prove every name: Text {
     outcome.left_with(budget, name) == owners.portion_of(portions, :department(name))
   }

@@ -10,22 +10,6 @@ fn correct_charges(
 ) -> Corrections {
   proved require is_decision_of(books, decision) and posted.has_entries_of(books.posted)
   proved require odd_cents.is_empty()
-  claim if succeeds {
-    every entry in result.entries { is_sound_entry(books, entry) }
-  }
-
-  claim if succeeds {
-    every charge in books.charges {
-      follows_mover(books, charge, charge_outcome(books, result, charge.id))
-    }
-  }
-
-  claim if succeeds {
-    every charge in books.charges {
-      is_settled(books, charge, charge_outcome(books, result, charge.id))
-    }
-  }
-
   claim if succeeds { has_entries(books, decision, books.charges.size, result) }
   claim if succeeds { is_only_about_charges(result, books.charges) }
   claim if succeeds {
@@ -42,19 +26,9 @@ fn correct_charges(
     }
   }
 
-  organization = decision.organization
   var corrections = Corrections {}
   for done, charge in books.charges {
-    invariant every entry in corrections.entries { is_sound_entry(books, entry) }
-    invariant every earlier in books.charges[..done] {
-      follows_mover(books, earlier, charge_outcome(books, corrections, earlier.id))
-    }
-
     // No two charges share an id, so a later one can't add to an earlier one's outcome.
-    invariant every earlier in books.charges[..done] {
-      is_settled(books, earlier, charge_outcome(books, corrections, earlier.id))
-    }
-
     invariant has_entries(books, decision, done, corrections)
     invariant is_only_about_charges(corrections, books.charges[..done])
     invariant falls_short_by(books, decision, done, corrections, odd_cents)
@@ -67,14 +41,11 @@ fn correct_charges(
     prove charge_outcome(books, corrections, charge.id).is_empty()
     left = corrections.add_charge(
       books,
-      organization.chart,
+      decision.organization.chart,
       charge,
       allocation,
       posted.entries.get(charge.id) else [],
     )
-    spec outcome = charge_outcome(books, corrections, charge.id)
-    proof charge_is_settled(books, organization, charge, allocation, outcome)
-    proof charge_follows_mover(books, organization, charge, allocation, outcome)
     add_odd_cents(edit odd_cents, charge, left)
     proof totals_grow(books, decision, done, was, corrections, were, odd_cents, left)
   }
@@ -149,7 +120,7 @@ fn Corrections.add_charge(
   spec outcome = charge_outcome(books, self, charge.id)
   prove outcome.unowned == listed
   prove if made is some(entry) { outcome.entries == [entry] } else { outcome.entries.size == 0 }
-  prove outcome.is_for(charge, books.first_open_month)
+  prove outcome.is_for(books, charge)
   prove every name: Text {
     outcome.left_with(charge, name) == owners.portion_of(allocation.portions, :department(name))
   }

@@ -103,117 +103,37 @@ pub BadBooks is Shown {
 }
 
 // Fails with a BadChange, a BadMove, a BadPosting or BadBooks if the books contradict themselves.
+// rules.stet explains each term in the claims.
 pub fn correct(books: Books) -> Corrections
     fails BadBooks | BadPosting | chart.BadChange | moves.BadMove {
+  // All that's posted adds up to zero, in the right month, for departments that existed.
   claim if succeeds {
-    every entry in result.entries {
-      entry.lines.sum(line => line.amount) == 0 and entry.posted_in >= books.first_open_month
-    }
+    result.entries.all(entry => is_sound_entry(books, entry))
+      and result.budget_transfers.all(transfer => is_sound_transfer(books, transfer))
+      and result.adjustments.all(adjustment => is_sound_adjustment(books, adjustment))
   }
 
-  claim if succeeds {
-    every transfer in result.budget_transfers {
-      transfer.lines.sum(line => line.amount) == 0 and transfer.posted_in >= books.first_open_month
-    }
-  }
-
-  claim if succeeds {
-    every adjustment in result.adjustments {
-      adjustment.lines.sum(line => line.amount) == 0
-        and is_posted_when_due(books, adjustment.month, adjustment.posted_in)
-    }
-  }
-
-  // Apart from the first line, which is for the billed department, an entry names only departments
-  // that existed on the charge's date, or else takes back all that was posted to them.
-  claim if succeeds {
-    every entry in result.entries { entry_receivers_existed(books, entry) }
-  }
-
-  // Likewise, a budget or an adjustment goes only to departments that existed during its month.
-  claim if succeeds {
-    every transfer in result.budget_transfers {
-      receivers_existed(books, transfer, posted_transfers(books.posted, transfer_account(transfer)))
-    }
-  }
-
-  claim if succeeds {
-    every adjustment in result.adjustments {
-      receivers_existed(
-        books,
-        adjustment,
-        posted_adjustments(books.posted, transfer_account(adjustment)),
-      )
-    }
-  }
-
-  // A charge ends up whole with its known sender's department, or with no known sender, with its
-  // project's, whatever was posted. Both are followed through mergers, even from a department that
-  // had ended before they joined it.
   claim if succeeds {
     every charge in books.charges {
-      follows_mover(books, charge, charge_outcome(books, result, charge.id))
+      keeps_charge_rules(books, charge, charge_outcome(books, result, charge.id))
     }
   }
 
-  // With no sender or project that can be placed, a charge stays with the department that was
-  // billed, if that existed on its date and had spun nothing off.
-  claim if succeeds {
-    every charge in books.charges {
-      keeps_right_bill(books, charge, charge_outcome(books, result, charge.id))
-    }
-  }
-
-  // No department ends up with any of a charge that was billed to an unknown one, unless the charge
-  // has its own owner.
-  claim if succeeds {
-    every charge in books.charges {
-      lists_unknown_bill(books, charge, charge_outcome(books, result, charge.id))
-    }
-  }
-
-  // Each charge gets at most one entry, and all of it ends up either with departments that
-  // existed or listed as having no owner.
-  claim if succeeds {
-    every charge in books.charges {
-      is_settled(books, charge, charge_outcome(books, result, charge.id))
-    }
-  }
-
-  // Nothing is posted or listed for a charge that wasn't given.
-  claim if succeeds { is_only_about_charges(result, books.charges) }
-
-  // The same two rules hold of the budgets.
   claim if succeeds {
     every budget in books.budgets {
       is_placed(books, budget, budget_outcome(books, result, budget))
+        and keeps_cover(books, result, budget)
     }
   }
 
+  claim if succeeds { is_only_about_charges(result, books.charges) }
   claim if succeeds { is_only_about_budgets(result, books.budgets) }
-
-  // If a budget was enough for the costs billed against it, with the ownerless ones netted, each
-  // department is left with enough of it for the costs that it's left with.
-  claim if succeeds {
-    every budget in books.budgets { keeps_cover(books, result, budget) }
-  }
-
   claim if succeeds and books.default_owner is some(name) { books.departments.has(name) }
-
-  // A charge gets no entry if nothing is off, or if it meets the one-cent rule. Otherwise its entry
-  // makes up the whole difference from what a first run decides.
   claim if succeeds {
-    decide(books) returns decided and every at, charge in books.charges {
-      corrects_difference(
-        books,
-        charge,
-        decided.charges[at],
-        charge_outcome(books, result, charge.id),
-      )
-    }
+    decide(books) returns decided and corrects_differences(books, decided, result)
   }
 
-  // The output carries out the decision. The proofs below put that in a caller's terms.
+  // The proofs below compare two runs by way of this.
   claim if succeeds {
     decide(books) returns decided and is_run_of(books, decided, result)
   }
@@ -222,27 +142,10 @@ pub fn correct(books: Books) -> Corrections
   posted = posted_of(books)
   var odd_cents: LinesByAccount = Map()
   var corrections = correct_charges(books, decision, posted, edit odd_cents)
-  spec (charged, left) = (corrections, odd_cents)
   corrections.add_budgets(books, decision, posted)
+  spec left = odd_cents
   corrections.adjustments = adjustments_for(books, odd_cents, posted)
-  proof totals_are_kept(books, decision, charged, left, corrections)
-  prove every at in 0..books.budgets.size {
-    keeps_cover(books, corrections, books.budgets[at])
-  } by {
-    cover_is_kept(books, decision, corrections, at)
-  }
-
-  prove every at in 0..books.charges.size {
-    charge = books.charges[at]
-    outcome = charge_outcome(books, corrections, charge.id)
-    keeps_right_bill(books, charge, outcome) and lists_unknown_bill(books, charge, outcome)
-  } by {
-    charge = books.charges[at]
-    outcome = charge_outcome(books, corrections, charge.id)
-    right_bill_is_kept(books, decision.organization, charge, decision.charges[at], outcome)
-    unknown_bill_is_listed(books, decision.organization, charge, decision.charges[at], outcome)
-  }
-
+  proof run_keeps_rules(books, decision, left, corrections)
   corrections
 }
 
@@ -309,25 +212,6 @@ pub proof fn default_takes_only_ownerless(books: Books, plain: Books) {
       and decide(books) returns a
       and decide(plain) returns b {
     default_comes_last(books, plain)
-    prove every at in 0..books.charges.size {
-      charge = books.charges[at]
-      follows_default(
-        books,
-        charge,
-        charge_outcome(plain, without, charge.id),
-        charge_outcome(books, run, charge.id),
-      )
-    } by {
-      charge = books.charges[at]
-      charge_follows_default(
-        books,
-        a.organization,
-        charge,
-        b.charges[at],
-        a.charges[at],
-        charge_outcome(plain, without, charge.id),
-        charge_outcome(books, run, charge.id),
-      )
-    }
+    run_follows_default(books, run, a, plain, without, b)
   }
 }

@@ -55,6 +55,8 @@ spec fn undoes(line: Line, posted: [Line]) -> Bool {
   line.amount != 0 and line.amount == -journal.net(posted, line.department)
 }
 
+// Apart from the first line, which is for the billed department, an entry names only departments
+// that existed on the charge's date, or else takes back all that was posted to them.
 spec fn entry_receivers_existed(books: Books, entry: Entry) -> Bool {
   every at in 1..entry.lines.size {
     existed(books, entry.lines[at].department, entry.date)
@@ -62,6 +64,7 @@ spec fn entry_receivers_existed(books: Books, entry: Entry) -> Bool {
   }
 }
 
+// Likewise, a budget or an adjustment goes only to departments that existed during its month.
 spec fn receivers_existed(books: Books, transfer: Transfer, posted: [Line]) -> Bool {
   every at in 1..transfer.lines.size {
     existed_in(books, transfer.lines[at].department, transfer.month)
@@ -73,19 +76,22 @@ spec fn transfer_account(transfer: Transfer) -> Account {
   (transfer.lines.first()?.department else "", transfer.month)
 }
 
-spec fn is_posted_when_due(books: Books, month: YearMonth, posted_in: YearMonth) -> Bool {
-  posted_in == if month < books.first_open_month { books.first_open_month } else { month }
+// A closed month is corrected in the first open one, and an open month in itself.
+spec fn due_month(books: Books, month: YearMonth) -> YearMonth {
+  claim result >= books.first_open_month
+
+  if month < books.first_open_month { books.first_open_month } else { month }
 }
 
 spec fn is_sound_entry(books: Books, entry: Entry) -> Bool {
   entry.lines.sum(line => line.amount) == 0
-    and entry.posted_in >= books.first_open_month
+    and entry.posted_in == due_month(books, entry.date.year_month())
     and entry_receivers_existed(books, entry)
 }
 
 spec fn is_sound_transfer(books: Books, transfer: Transfer) -> Bool {
   transfer.lines.sum(line => line.amount) == 0
-    and transfer.posted_in >= books.first_open_month
+    and transfer.posted_in == due_month(books, transfer.month)
     and receivers_existed(
       books,
       transfer,
@@ -95,7 +101,7 @@ spec fn is_sound_transfer(books: Books, transfer: Transfer) -> Bool {
 
 spec fn is_sound_adjustment(books: Books, adjustment: Transfer) -> Bool {
   adjustment.lines.sum(line => line.amount) == 0
-    and is_posted_when_due(books, adjustment.month, adjustment.posted_in)
+    and adjustment.posted_in == due_month(books, adjustment.month)
     and receivers_existed(
       books,
       adjustment,
@@ -126,12 +132,11 @@ spec fn ChargeOutcome.left_with(self, charge: Charge, name: Text) -> Money {
 
 // Says that there's at most one entry, and that the dates and the billed department are the
 // charge's.
-spec fn ChargeOutcome.is_for(self, charge: Charge, first_open: YearMonth) -> Bool {
-  month = charge.date.year_month()
+spec fn ChargeOutcome.is_for(self, books: Books, charge: Charge) -> Bool {
   @entries.size <= 1
     and @entries.all(
       entry => entry.date == charge.date
-        and entry.posted_in == (if month < first_open { first_open } else { month })
+        and entry.posted_in == due_month(books, charge.date.year_month())
         and entry.lines.size >= 2
         and entry.lines[0].department == charge.department
     )
@@ -143,6 +148,15 @@ spec fn ChargeOutcome.is_odd_cent(self, off: Money) -> Bool {
   @posted.size > 0 and @entries.size == 0 and -0.01 <= off <= 0.01
 }
 
+spec fn keeps_charge_rules(books: Books, charge: Charge, outcome: ChargeOutcome) -> Bool {
+  is_settled(books, charge, outcome)
+    and follows_mover(books, charge, outcome)
+    and keeps_right_bill(books, charge, outcome)
+    and lists_unknown_bill(books, charge, outcome)
+}
+
+// A charge gets at most one entry, and all of it ends up either with departments that existed or
+// listed as having no owner.
 spec fn is_settled(books: Books, charge: Charge, outcome: ChargeOutcome) -> Bool {
   opaque
 
@@ -153,7 +167,7 @@ spec fn is_settled(books: Books, charge: Charge, outcome: ChargeOutcome) -> Bool
         and (money.has_sign_of(part, charge.amount) or outcome.is_odd_cent(part)))
   }
 
-  outcome.is_for(charge, books.first_open_month) and has_owners and every part in outcome.unowned {
+  outcome.is_for(books, charge) and has_owners and every part in outcome.unowned {
     part.amount != 0
       and money.has_sign_of(part.amount, charge.amount)
       and not existed(books, part.traced_to, charge.date)
@@ -203,6 +217,15 @@ spec fn corrects_difference(
     }
 }
 
+spec fn corrects_differences(books: Books, decision: Decision, run: Corrections) -> Bool {
+  decision.charges.size == books.charges.size and every at, charge in books.charges {
+    corrects_difference(books, charge, decision.charges[at], charge_outcome(books, run, charge.id))
+  }
+}
+
+// A charge ends up whole with its known sender's department, or with no known sender, with its
+// project's, whatever was posted. Both are followed through mergers, even from a department that
+// had ended before they joined it.
 spec fn follows_mover(books: Books, charge: Charge, outcome: ChargeOutcome) -> Bool {
   opaque
 
@@ -257,6 +280,8 @@ spec fn is_right_bill(books: Books, charge: Charge) -> Bool {
     and not can_be_placed(books, books.projects, charge.project, charge.date)
 }
 
+// With no sender or project that can be placed, a charge stays with the department that was billed,
+// if that existed on its date and had spun nothing off.
 spec fn keeps_right_bill(books: Books, charge: Charge, outcome: ChargeOutcome) -> Bool {
   opaque
 
@@ -271,6 +296,8 @@ spec fn keeps_right_bill(books: Books, charge: Charge, outcome: ChargeOutcome) -
   }
 }
 
+// No department ends up with any of a charge that was billed to an unknown one, unless the charge
+// has its own owner.
 spec fn lists_unknown_bill(books: Books, charge: Charge, outcome: ChargeOutcome) -> Bool {
   opaque
 
@@ -312,6 +339,7 @@ spec fn follows_default(
     }
 }
 
+// Nothing is posted or listed for a charge that wasn't given.
 spec fn is_only_about_charges(corrections: Corrections, charges: [Charge]) -> Bool {
   corrections.entries.all(entry => charges.any(charge => charge.id == entry.charge))
     and corrections.unowned_charges.all(part => charges.any(charge => charge.id == part.charge))
@@ -345,12 +373,14 @@ spec fn BudgetOutcome.left_with(self, budget: Budget, name: Text) -> Money {
   budget.amount + moved - @unowned.sum(part => part.amount)
 }
 
-spec fn BudgetOutcome.is_for(self, budget: Budget, first_open: YearMonth) -> Bool {
-  month = if budget.month < first_open { first_open } else { budget.month }
+spec fn BudgetOutcome.is_for(self, books: Books, budget: Budget) -> Bool {
+  month = due_month(books, budget.month)
   @transfers.size <= 1
     and @transfers.all(transfer => transfer.posted_in == month and transfer.lines.size >= 2)
 }
 
+// A budget gets at most one transfer, and all of it ends up either with departments that existed in
+// its month or listed as having no owner.
 spec fn is_placed(books: Books, budget: Budget, outcome: BudgetOutcome) -> Bool {
   opaque
 
@@ -359,11 +389,12 @@ spec fn is_placed(books: Books, budget: Budget, outcome: BudgetOutcome) -> Bool 
     part == 0 or (part > 0 and existed_in(books, name, budget.month))
   }
 
-  outcome.is_for(budget, books.first_open_month) and has_owners and every part in outcome.unowned {
+  outcome.is_for(books, budget) and has_owners and every part in outcome.unowned {
     part.amount > 0 and was_absent_in(books, part.traced_to, budget.month)
   }
 }
 
+// Nothing is posted or listed for a budget that wasn't given.
 spec fn is_only_about_budgets(corrections: Corrections, given: [Budget]) -> Bool {
   corrections.budget_transfers.all(
     transfer => given.any(budget => is_out_of(transfer, budget_account(budget)))
@@ -434,6 +465,9 @@ spec fn BudgetOutcome.covers(self, budget: Budget, costs: Portions) -> Bool {
   }
 }
 
+// If a budget was enough for the costs billed against it, with the ownerless ones netted, each
+// department is left with enough of it for the costs that it's left with.
+//
 // The `any` only names the totals, since any two differ just in their order and their zeros.
 spec fn keeps_cover(books: Books, corrections: Corrections, budget: Budget) -> Bool {
   opaque

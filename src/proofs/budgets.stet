@@ -2,12 +2,7 @@
 part of mailroom
 
 // Says that the outcome gives each owner just its portion.
-spec fn BudgetOutcome.carries_out(
-  self,
-  budget: Budget,
-  portions: Portions,
-  first_open: YearMonth,
-) -> Bool {
+spec fn BudgetOutcome.carries_out(self, books: Books, budget: Budget, portions: Portions) -> Bool {
   opaque
 
   has_owners = every name: Text {
@@ -18,7 +13,7 @@ spec fn BudgetOutcome.carries_out(
     transfer.month == budget.month and journal.is_correction(transfer.lines, budget.department)
   }
 
-  @is_for(budget, first_open) and has_owners and has_lines and every part in @unowned {
+  @is_for(books, budget) and has_owners and has_lines and every part in @unowned {
     part.amount != 0 and portions.get(:nobody(part.traced_to, part.reason)) == part.amount
   }
 }
@@ -31,14 +26,13 @@ spec fn has_budgets(
 ) -> Bool {
   count <= books.budgets.size and count <= decision.budgets.size and every at in 0..count {
     budget = books.budgets[at]
-    budget_outcome(books, corrections, budget)
-      .carries_out(budget, decision.budgets[at], books.first_open_month)
+    budget_outcome(books, corrections, budget).carries_out(books, budget, decision.budgets[at])
   }
 }
 
 proof fn budget_is_placed(books: Books, decision: Decision, at: Int, outcome: BudgetOutcome) {
   require is_decision_of(books, decision) and 0 <= at < books.budgets.size
-  require outcome.carries_out(books.budgets[at], decision.budgets[at], books.first_open_month)
+  require outcome.carries_out(books, books.budgets[at], decision.budgets[at])
   require outcome.posted == posted_transfers(books.posted, budget_account(books.budgets[at]))
   claim is_placed(books, books.budgets[at], outcome)
   claim every transfer in outcome.transfers { is_sound_transfer(books, transfer) }
@@ -50,7 +44,7 @@ proof fn cover_is_kept(books: Books, decision: Decision, final: Corrections, at:
   require is_decision_of(books, decision) and 0 <= at < books.budgets.size
   require has_totals(books, decision, final)
   require budget_outcome(books, final, books.budgets[at])
-    .carries_out(books.budgets[at], decision.budgets[at], books.first_open_month)
+    .carries_out(books, books.budgets[at], decision.budgets[at])
   claim keeps_cover(books, final, books.budgets[at])
 
   budget = books.budgets[at]

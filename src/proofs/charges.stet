@@ -12,7 +12,7 @@ spec fn ChargeOutcome.carries_out(
   opaque
 
   portions = allocation.portions
-  @is_for(charge, books.first_open_month)
+  @is_for(books, charge)
     and corrects_difference(books, charge, allocation, self)
     and @unowned == unowned_charges(charge, portions)
     and @posted.size <= Size.max_items()

@@ -53,8 +53,8 @@ proof fn transfer_is_not_repeated(
   portions: Portions,
 ) {
   require is_next(books, run, next)
-  require budget_outcome(books, run, budget).carries_out(budget, portions, books.first_open_month)
-  require budget_outcome(next, again, budget).carries_out(budget, portions, books.first_open_month)
+  require budget_outcome(books, run, budget).carries_out(books, budget, portions)
+  require budget_outcome(next, again, budget).carries_out(next, budget, portions)
   claim budget_outcome(next, again, budget).transfers.size == 0
 
   (first, second) = (budget_outcome(books, run, budget), budget_outcome(next, again, budget))

@@ -136,16 +136,3 @@ proof fn totals_grow(
         + if is_billed_to(charges[done], account) { net_for(left, owner) } else { 0 }
   }
 }
-
-proof fn totals_are_kept(
-  books: Books,
-  decision: Decision,
-  charged: Corrections,
-  odd_cents: LinesByAccount,
-  final: Corrections,
-) {
-  require falls_short_by(books, decision, books.charges.size, charged, odd_cents)
-  require final.entries == charged.entries and final.unowned_charges == charged.unowned_charges
-  require makes_up(books, final.adjustments, odd_cents)
-  claim has_totals(books, decision, final)
-}
