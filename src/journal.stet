@@ -21,8 +21,7 @@ pub spec fn net(lines: [Line], name: Text) -> Money {
 }
 
 // Returns the lines that move each portion from `source` to its owner, or no lines if nothing
-// moves. The first is for `source`, and the others are in order of name. A portion with no owner
-// stays where it is.
+// moves. A portion with no owner stays where it is.
 pub fn lines_for(source: Str, portions: Portions) -> List<Line> {
   claim result.sum(line => line.amount) == 0
   claim if result.size > 0 { result.size >= 2 and result[0].department == source }
@@ -94,15 +93,7 @@ pub fn lines_for(source: Str, portions: Portions) -> List<Line> {
       + owners.portion_of(portions, :department(source))
       + owners.unowned_total(portions)
 
-  if received.is_empty() { return [] }
-  received.sort_by(line => line.department[..])
-  given_up = Line { department: source, amount: -received.sum(line => line.amount) }
-  prove every name: Text {
-    net([given_up] + received, name)
-      == net(received, name) + if name == source { given_up.amount } else { 0 }
-  }
-
-  [given_up] + received
+  in_order(source, -received.sum(line => line.amount), received)
 }
 
 // Says that the lines add up to zero, that the first is for `source`, and that each of the others
@@ -150,12 +141,13 @@ pub fn lines_after(source: Str, portions: Portions, posted: [Line]) -> List<Line
   claim if posted.size == 0 { result is some(lines) and lines.size <= portions.size + 1 }
 
   due = lines_for(source, portions)
+
+  // `difference` would return the same lines, but would slow a first run by a Map for each charge.
   if posted.is_empty() { due } else { difference(source, due, posted) }
 }
 
 // Returns the lines that turn the effect of `posted` into that of `due`, or no lines if it's the
-// same. The first is for `source`, even at 0.00, and the others are nonzero and in order of name.
-// Returns none if the amounts are too large to add up.
+// same. Returns none if the amounts are too large to add up.
 pub fn difference(source: Str, due: [Line], posted: [Line]) -> List<Line>? {
   proved require due.sum(line => line.amount) == 0 and posted.sum(line => line.amount) == 0
   claim if result is some(lines) { is_correction(lines, source) and is_netted(lines) }
@@ -196,20 +188,32 @@ pub fn difference(source: Str, due: [Line], posted: [Line]) -> List<Line>? {
     if department != source and amount != 0 { others.push(Line { department, amount }) }
   }
 
-  if others.is_empty() { return [] }
-  others.sort_by(line => line.department[..])
-  first = Line { department: source, amount: left.get(source) else 0 }
   prove every name: Text {
     net(others, name) == if name == source { 0 } else { left.get(name) else 0 }
   }
 
-  prove every name: Text {
-    net([first] + others, name) == net(others, name) + if name == source { first.amount } else { 0 }
+  in_order(source, left.get(source) else 0, others)
+}
+
+// Returns a line for `source`, even at 0.00, and then the others in order of name. With no others,
+// nothing moves, and there are no lines.
+fn in_order(source: Str, amount: Money, take others: List<Line>) -> List<Line> {
+  claim result.size == if (old others).is_empty() { 0 } else { (old others).size + 1 }
+  claim if result.size > 0 { result[0] == Line { department: source, amount } }
+  claim every at in 1..result.size { (old others).has(result[at]) }
+  claim every line in old others { result.has(line) }
+  claim if result.size > 0 {
+    result.sum(line => line.amount) == amount + (old others).sum(line => line.amount)
   }
 
-  prove every name: Text { net([first] + others, name) == (left.get(name) else 0) }
-  prove every line in [first] + others { line.amount == net([first] + others, line.department) }
-  [first] + others
+  claim every name: Text {
+    net(result, name)
+      == net(old others, name) + if name == source and result.size > 0 { amount } else { 0 }
+  }
+
+  if others.is_empty() { return [] }
+  others.sort_by(line => line.department[..])
+  [Line { department: source, amount }] + others
 }
 
 pub fn is_balanced(lines: [Line]) -> Bool {
