@@ -65,33 +65,3 @@ fn Corrections.add_budget(
     outcome.left_with(budget, name) == owners.portion_of(portions, :department(name))
   }
 }
-
-fn transfer_for(month: YearMonth, take lines: List<Line>, first_open: YearMonth) -> Transfer? {
-  claim if result is some(transfer) { transfer.month == month }
-
-  if lines.is_empty() { return none }
-  Transfer { month, posted_in: journal.posting_month(month, first_open), lines }
-}
-
-fn unowned_budgets(budget: Budget, portions: Portions) -> List<UnownedBudget> {
-  claim result.sum(part => part.amount) == owners.unowned_total(portions)
-  claim every part in result {
-    part.month == budget.month
-      and part.given_to == budget.department
-      and part.amount != 0
-      and portions.get(:nobody(part.traced_to, part.reason)) == part.amount
-  }
-
-  parts = portions.filter_map((owner, amount) => match owner {
-    :nobody(traced_to, reason) if amount != 0 => UnownedBudget {
-      month: budget.month,
-      given_to: budget.department,
-      amount,
-      traced_to,
-      reason,
-    }
-    else => none
-  })
-
-  parts.sorted_by(part => (part.traced_to[..], Int(part.reason)))
-}

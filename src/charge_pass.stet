@@ -127,55 +127,3 @@ fn Corrections.add_charge(
 
   []
 }
-
-fn entry_for(
-  charge: Charge,
-  basis: Basis,
-  take lines: List<Line>,
-  first_open: YearMonth,
-) -> Entry? {
-  claim if result is some(entry) { entry.charge == charge.id and entry.date == charge.date }
-
-  if lines.is_empty() { return none }
-  posted_in = journal.posting_month(charge.date.year_month(), first_open)
-  Entry { charge: charge.id, date: charge.date, posted_in, basis, lines }
-}
-
-fn unowned_charges(charge: Charge, portions: Portions) -> List<UnownedCharge> {
-  claim result.sum(part => part.amount) == owners.unowned_total(portions)
-  claim every part in result { is_unowned_part(part, charge, portions) }
-  claim every name: Text, reason: Absence {
-    traced(result, name, reason) == owners.portion_of(portions, :nobody(name, reason))
-  }
-
-  var parts = List<UnownedCharge>()
-  for owner, amount in portions {
-    invariant every part in parts { is_unowned_part(part, charge, portions) }
-    invariant parts.sum(part => part.amount)
-        + _rest.entry_list()
-          .filter(portion => portion.key is :nobody(_, _))
-          .sum(portion => portion.value)
-      == owners.unowned_total(portions)
-    invariant every name: Text, reason: Absence {
-      traced(parts, name, reason)
-        == if _rest.has(:nobody(name, reason)) {
-          0
-        } else {
-          owners.portion_of(portions, :nobody(name, reason))
-        }
-    }
-
-    if owner is :nobody(traced_to, reason) and amount != 0 {
-      parts.push(UnownedCharge {
-        charge: charge.id,
-        date: charge.date,
-        billed_to: charge.department,
-        amount,
-        traced_to,
-        reason,
-      })
-    }
-  }
-
-  parts.sorted_by(part => (part.traced_to[..], Int(part.reason)))
-}

@@ -6,6 +6,7 @@ part posted
 part charge_pass
 part budget_pass
 part adjustments
+part records
 part rules
 part proofs/decision, proofs/costs, proofs/posted
 part proofs/charges, proofs/budgets, proofs/totals

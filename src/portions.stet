@@ -68,6 +68,52 @@ pub fn has_owned(portions: Portions) -> Bool {
   portions.any((owner, part) => owner is :department(_) and part != 0)
 }
 
+pub data OwnerlessPart { traced_to: Str, reason: Absence, amount: Money }
+
+// Returns the nonzero portions that have no owner, by name and then by reason.
+pub fn ownerless_parts(portions: Portions) -> List<OwnerlessPart> {
+  claim result.sum(part => part.amount) == unowned_total(portions)
+  claim every part in result {
+    part.amount != 0 and portions.get(:nobody(part.traced_to, part.reason)) == part.amount
+  }
+
+  claim every name: Text, reason: Absence {
+    amount_traced(result, name, reason) == portion_of(portions, :nobody(name, reason))
+  }
+
+  var parts = List<OwnerlessPart>()
+  for owner, amount in portions {
+    invariant every part in parts {
+      part.amount != 0 and portions.get(:nobody(part.traced_to, part.reason)) == part.amount
+    }
+
+    invariant parts.sum(part => part.amount)
+        + _rest.entry_list()
+          .filter(portion => portion.key is :nobody(_, _))
+          .sum(portion => portion.value)
+      == unowned_total(portions)
+    invariant every name: Text, reason: Absence {
+      amount_traced(parts, name, reason)
+        == if _rest.has(:nobody(name, reason)) {
+          0
+        } else {
+          portion_of(portions, :nobody(name, reason))
+        }
+    }
+
+    if owner is :nobody(traced_to, reason) and amount != 0 {
+      parts.push(OwnerlessPart { traced_to, reason, amount })
+    }
+  }
+
+  parts.sort_by(part => (part.traced_to, Int(part.reason)))
+  parts
+}
+
+pub spec fn amount_traced(parts: [OwnerlessPart], name: Text, reason: Absence) -> Money {
+  parts.filter(part => part.traced_to == name and part.reason == reason).sum(part => part.amount)
+}
+
 // Gives every ownerless portion to the department `name`.
 fn with_owner(portions: Portions, name: Text) -> Portions {
   claim has_taken(name, portions, result)
