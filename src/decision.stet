@@ -37,10 +37,10 @@ fn organization_of(books: Books) -> Organization {
 fn validate_charges(charges: [Charge]) {
   claim if succeeds { are_distinct_charges(charges) }
 
-  var ids = Set<Text>(), size: i128 = 0
+  var ids = Set<Str>(), size: i128 = 0
+  ids.reserve(charges.size)
   for charge in charges {
-    if ids.has(charge.id) { fail BadBooks.repeated_charge(charge.id) }
-    ids.add(charge.id)
+    if not ids.add(charge.id) { fail BadBooks.repeated_charge(charge.id) }
     size += i128(charge.amount.units).abs()
     if size > Int.max_value() { fail BadBooks.charges_too_large }
   }
@@ -83,13 +83,11 @@ fn validate_budgets(all_budgets: [Budget]) {
   claim if succeeds { are_distinct_budgets(all_budgets) }
 
   var accounts = Set<(Str, YearMonth)>()
+  accounts.reserve(all_budgets.size)
   for budget in all_budgets {
-    account = (budget.department[..], budget.month)
-    if accounts.has(account) {
+    if not accounts.add((budget.department[..], budget.month)) {
       fail BadBooks.repeated_budget(budget.department, budget.month)
     }
-
-    accounts.add(account)
   }
 }
 
@@ -100,6 +98,7 @@ fn empty_costs(all_budgets: [Budget]) -> Costs {
   claim every _, spent in result { spent.is_empty() }
 
   var costs = Map<Account, Portions>()
+  costs.reserve(all_budgets.size)
   for budget in all_budgets { costs[budget_account(budget)] = Map() }
   costs
 }
