@@ -15,6 +15,15 @@ pub spec fn owned_by_others(source: Str, portions: [MapEntry<Owner, Money>]) -> 
     .sum(portion => portion.value)
 }
 
+proof fn portions_add_up(source: Str, portions: Portions) {
+  claim portions.values().sum()
+    == owned_by_others(source, portions.entry_list())
+      + owners.portion_of(portions, :department(source))
+      + owners.unowned_total(portions)
+
+  owners.sum_is_portion(portions, :department(source))
+}
+
 // How much the lines add to a department.
 pub spec fn net(lines: [Line], name: Text) -> Money {
   lines.filter(line => line.department == name).sum(line => line.amount)
@@ -54,45 +63,33 @@ pub fn lines_for(source: Str, portions: Portions) -> List<Line> {
   claim portions.values().sum() + net(result, source)
     == owners.portion_of(portions, :department(source)) + owners.unowned_total(portions)
 
-  entries = portions.entry_list()
   var received = List<Line>()
-  for at, portion in entries {
-    invariant received.sum(line => line.amount) == owned_by_others(source, entries[..at])
+  for owner, amount in portions {
+    invariant received.sum(line => line.amount) + owned_by_others(source, _rest.entry_list())
+      == owned_by_others(source, portions.entry_list())
+    invariant received.size + _rest.size() <= portions.size
     invariant every line in received { portions.get(:department(line.department)) == line.amount }
-    invariant net(received, source) == 0
     invariant every name: Text {
-      if name != source {
-        net(received, name) == owners.sum_for(entries[..at], :department(name))
+      is_done = name != source and not _rest.has(:department(name))
+      net(received, name)
+        == if is_done { owners.portion_of(portions, :department(name)) } else { 0 }
+    }
+
+    invariant every name: Text {
+      if name != source
+          and not _rest.has(:department(name))
+          and portions.get(:department(name)) is some(part)
+          and part != 0 {
+        received.has(Line { department: name, amount: part })
       }
     }
 
-    invariant entries[..at].sum(entry => entry.value)
-      == owned_by_others(source, entries[..at])
-        + owners.sum_for(entries[..at], :department(source))
-        + entries[..at].filter(entry => entry.key is :nobody(_, _)).sum(entry => entry.value)
-    invariant every i in 0..at {
-      if entries[i].key is :department(name) and name != source and entries[i].value != 0 {
-        received.has(Line { department: name, amount: entries[i].value })
-      }
-    }
-
-    if portion.key is :department(department) and department != source and portion.value != 0 {
-      received.push(Line { department, amount: portion.value })
+    if owner is :department(department) and department != source and amount != 0 {
+      received.push(Line { department, amount })
     }
   }
 
-  prove every name: Text {
-    owners.sum_for(entries, :department(name)) == owners.portion_of(portions, :department(name))
-  } by {
-    owners.sum_is_portion(portions, :department(name))
-  }
-
-  prove entries.sum(entry => entry.value) == portions.values().sum()
-  prove portions.values().sum()
-    == received.sum(line => line.amount)
-      + owners.portion_of(portions, :department(source))
-      + owners.unowned_total(portions)
-
+  proof portions_add_up(source, portions)
   in_order(source, -received.sum(line => line.amount), received)
 }
 

@@ -153,7 +153,7 @@ fn with_owner(portions: Portions, name: Text) -> Portions {
   owned
 }
 
-// An owner's portion among some of the entries, for a loop that has seen only those.
+// An owner's portion as a sum over the entries.
 pub spec fn sum_for(entries: [MapEntry<Owner, Money>], owner: Owner) -> Money {
   entries.filter(entry => entry.key == owner).sum(entry => entry.value)
 }
