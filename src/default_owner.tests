@@ -152,22 +152,22 @@ test "it has to be among the departments, even if no charge needs it" {
   expect correct(books) fails BadBooks.unknown_default_owner("Finanse")
 }
 
-// Posts a run on the books, and then runs again with another default owner.
-fn rerun_with(take books: Books, default_owner: Name?) -> Books {
+// Posts a run on the books, and then gives them another default owner.
+fn switched_to(take books: Books, default_owner: Name?) -> Books {
   Books { ..after_posting(books), default_owner }
 }
 
 test "once it's set, the next run moves just what was listed" {
-  expect output_of(rerun_with(closed_south(none), "West")) == [
+  expect output_of(switched_to(closed_south(none), "West")) == [
     "c2 by default_owner in 2026-06: Sales -4.01, West 4.01",
     "budget 2026-03 has no owner: 40.00 South ended",
   ]
 }
 
 test "once it's changed, the next run moves what it took, even one cent" {
-  expect output_of(rerun_with(closed_print("Finance"), "Finance"))
+  expect output_of(switched_to(closed_print("Finance"), "Finance"))
     == ["budget 2026-02 has no owner: 9.00 Print ended"]
-  expect output_of(rerun_with(closed_print("Finance"), "Ops")) == [
+  expect output_of(switched_to(closed_print("Finance"), "Ops")) == [
     "c1 by default_owner in 2026-06: Print 0.00, Finance -25.00, Ops 25.00",
     "c2 by default_owner in 2026-06: Print 0.00, Finance 4.00, Ops -4.00",
     "c4 by default_owner in 2026-06: Print 0.00, Finance -0.01, Ops 0.01",
@@ -190,7 +190,7 @@ test "once it has merged, the next run moves what it took since then to its succ
 }
 
 test "once it's removed, what it took goes back and is listed" {
-  expect output_of(rerun_with(closed_print("Finance"), none)) == [
+  expect output_of(switched_to(closed_print("Finance"), none)) == [
     "c1 by shares in 2026-06: Print 25.00, Finance -25.00",
     "c2 by shares in 2026-06: Print -4.00, Finance 4.00",
     "c4 by shares in 2026-06: Print 0.01, Finance -0.01",

@@ -29,7 +29,7 @@ pub fn apply_fallbacks(
   for at, charge in charges {
     invariant are_allocations(organization, charges, allocations)
 
-    // The earlier allocations are done, and the later ones are as they were given.
+    // The earlier allocations are done.
     invariant every i in 0..at {
       has_fallen_back(
         organization.chart,
@@ -40,9 +40,10 @@ pub fn apply_fallbacks(
       )
     }
 
+    // The later ones are as they were given.
     invariant every i in at..charges.size { identical(allocations[i], (old allocations)[i]) }
 
-    // Most charges have neither, and it's quicker not to look at their portions.
+    // Most charges have no owner of either kind, and it's quicker not to look at their portions.
     if charge.owner is none and default_owner is none { continue }
     portions = allocations[at].portions
     if not has_ownerless(portions) { continue }

@@ -76,8 +76,6 @@ proof fn portions_are_given(
         and allocation.basis == :shares
         and not owners.has_ownerless(allocation.portions))
   }
-
-  ownerless_is_listed(books, charge, allocation, outcome)
 }
 
 proof fn charge_is_settled(
@@ -185,6 +183,5 @@ proof fn unknown_bill_is_listed(
   require is_valid_bill(books, charge, allocation)
   claim lists_unknown_bill(books, charge, outcome)
 
-  ownerless_is_listed(books, charge, allocation, outcome)
   portions_are_given(books, charge, allocation, outcome)
 }
